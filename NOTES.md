@@ -1,0 +1,20 @@
+# Notes
+
+## Open questions about the spec
+- **What may a formula be?** I took it to be a weighted sum of heights over a divisor, which covers
+  twist, cross level, chord dips and linear filters. A measure such as "the worst twist over any base
+  up to 19 m" has to be declared as one formula for each base.
+- **Is "a short distance apart" counted in samples or in metres?** I chose samples, since inspection
+  trains sample by distance. So a formula also spans a gap in the markers, and doesn't interpolate.
+- **Is a value that equals a limit over it?** I chose no. It has to be strictly above or below.
+- **May a run go backward?** I chose no, so that a distance can be looked up. Markers may repeat. A
+  train that runs toward lower markers can negate them.
+
+## Rules that must always hold
+1. No decoded height is further from my measurement than the height tolerance.
+2. None of my formulas is off by more than its tolerance, anywhere, even where two blocks meet.
+3. The decoded run exceeds each of my limits at exactly the places where the original did.
+4. Every distance marker comes back exactly, and no sample is lost, added or moved.
+5. Asking for a stretch of track gives me just what decoding the whole run gives for that stretch.
+6. A long run takes no more memory to encode or decode than a short one.
+7. A damaged or unfinished file is reported, and is never passed off as good track.
