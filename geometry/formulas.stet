@@ -1,0 +1,80 @@
+// The team's formulas and limits, and how a formula is worked out along a run.
+
+pub type Rail = left | right
+
+// Heights are in any one unit, such as micrometres, and distances may be in another.
+pub data Sample { distance: Int, left: i32, right: i32 }
+
+// The heights of a stretch of track, with each rail in a list of its own for the inner loops.
+pub data Heights { left: List<i32> = [], right: List<i32> = [] } where left.size == right.size
+
+pub fn Heights.of(samples: [Sample]) -> Heights {
+  Heights { left: samples.map(sample => sample.left), right: samples.map(sample => sample.right) }
+}
+
+pub fn Heights.count(self) -> Size { @left.size }
+
+// A weight times the height of one rail, `offset` samples after the place that's being judged.
+pub data Term { rail: Rail, offset: i16, weight: i16 }
+
+// These ranges keep all of a formula's arithmetic exact in 64 bits.
+pub type Terms = List<Term> where it.size < 1 << 16
+pub type Divisor = Int where 1 <= it <= 1 << 30
+pub type Sum = Int where -(1 << 62) < it < 1 << 62
+
+// A value that equals a limit doesn't exceed it.
+pub type Limit = above(i32) | below(i32)
+
+// A derived measure, whose value is the sum of its terms over its divisor. It's never rounded. The
+// tolerance and the limits are in the unit of that value.
+pub data Formula {
+  name: Text,
+  terms: Terms,
+  divisor: Divisor = 1,
+  tolerance: u32,
+  limits: List<Limit> = [],
+}
+
+// How many samples the formula reads before its place.
+pub fn Formula.behind(self) -> Size {
+  var furthest: Size = 0
+  for term in @terms { furthest = max(furthest, -Int(term.offset)) }
+  furthest
+}
+
+// How many samples the formula reads after its place.
+pub fn Formula.ahead(self) -> Size {
+  var furthest: Size = 0
+  for term in @terms { furthest = max(furthest, Int(term.offset)) }
+  furthest
+}
+
+// Returns the sum of the terms at each place where they all fall on a sample. The first of those
+// places is `behind()`.
+pub fn sums_along(formula: Formula, heights: Heights) -> List<Int> {
+  behind = formula.behind()
+  var sums = List.filled(max(heights.count() - behind - formula.ahead(), 0), 0)
+  if sums.is_empty() { return sums }
+
+  for term in formula.terms {
+    rail = if term.rail is :left { heights.left[..] } else { heights.right[..] }
+    start = behind + term.offset
+    add_weighted(edit sums, rail[start..start + sums.size], term.weight)
+  }
+
+  sums
+}
+
+simd fn add_weighted(edit sums: [Int], heights: [i32], weight: i16) {
+  require heights.size == sums.size
+
+  for i in 0..sums.size { sums[i] += Int(heights[i]) * Int(weight) }
+}
+
+// Says whether the value `sum / divisor` is past the limit.
+pub fn Limit.is_exceeded(self, sum: Int, divisor: Divisor) -> Bool {
+  match self {
+    :above(level) => sum > Int(level) * divisor
+    :below(level) => sum < Int(level) * divisor
+  }
+}

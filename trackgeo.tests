@@ -1,0 +1,24 @@
+fn track(heights: [(i32, i32)]) -> List<Sample> {
+  List.filled_by(heights.size, i => Sample {
+    distance: 250 * i,
+    left: heights[i].0,
+    right: heights[i].1,
+  })
+}
+
+test "twist is the change in cross level over its base" {
+  samples = track([(0, 0), (5, 5), (9, 2), (8, 5), (1, 1)])
+  expect exceedances(twist(2, 0, either_way([3])), samples) == [
+    Exceedance { index: 2, distance: 500, limit: :above(3) },
+    Exceedance { index: 4, distance: 1000, limit: :below(-3) },
+  ]
+  expect exceedances(cross_level(0, [:above(2)]), samples).map(found => found.index) == [2, 3]
+}
+
+test "a dip is positive, and is placed at the middle of its chord" {
+  samples = track([(0, 0), (0, 1), (0, -4), (0, 0), (0, 0)])
+  expect exceedances(dip(:right, 1, 0, [:above(4)]), samples)
+    == [Exceedance { index: 2, distance: 500, limit: :above(4) }]
+  expect exceedances(dip(:left, 1, 0, [:above(4)]), samples).is_empty()
+  expect exceedances(dip(:right, 3, 0, [:above(0)]), samples).is_empty()
+}
