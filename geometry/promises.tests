@@ -1,0 +1,45 @@
+import ./formulas { Limit, Term }
+
+fn rise(tolerance: u32, take limits: List<Limit>) -> Formula {
+  terms: List<Term> = [
+    Term { rail: :left, offset: -1, weight: -1 },
+    Term { rail: :left, offset: 0, weight: 1 },
+  ]
+  Formula { name: "rise", terms, divisor: 2, tolerance, limits }
+}
+
+fn left_rail(take left: List<i32>) -> Heights { Heights { right: List.filled(left.size, 0), left } }
+
+test "the leeway is exactly the changes that the check accepts" {
+  formula = rise(3, [:above(2), :below(2), :below(-1), :above(5), :above(2)])
+  profile = Profile { height_tolerance: 99, formulas: [formula] }
+  for sum in -12..=20 {
+    room = leeway(formula, sum)
+    for change in -8..=8 {
+      expect are_kept(profile, left_rail([0, i32(sum)]), left_rail([0, i32(sum + change)]))
+        == (room.least <= change <= room.most)
+    }
+  }
+}
+
+test "a height that's off by too much is refused, on either rail" {
+  profile = Profile { height_tolerance: 2 }
+  original = Heights { left: [10], right: [20] }
+  expect are_kept(profile, original, Heights { left: [12], right: [18] })
+  expect not are_kept(profile, original, Heights { left: [13], right: [20] })
+  expect not are_kept(profile, original, Heights { left: [10], right: [17] })
+}
+
+test "small errors that add up in a formula are refused" {
+  profile = Profile { height_tolerance: 2, formulas: [rise(1, [])] }
+  expect are_kept(profile, left_rail([0, 0]), left_rail([2, 2]))
+  expect are_kept(profile, left_rail([0, 0]), left_rail([-1, 1]))
+  expect not are_kept(profile, left_rail([0, 0]), left_rail([-1, 2]))
+}
+
+test "hiding a fault is refused, and so is inventing one" {
+  profile = Profile { height_tolerance: 2, formulas: [rise(2, [:above(5)])] }
+  expect are_kept(profile, left_rail([0, 11]), left_rail([0, 12]))
+  expect not are_kept(profile, left_rail([0, 11]), left_rail([0, 10]))
+  expect not are_kept(profile, left_rail([0, 10]), left_rail([0, 11]))
+}
