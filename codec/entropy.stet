@@ -97,7 +97,7 @@ fn encode_tokens(tokens: [u8], shares: [u16; 256]) -> List<u8> {
 }
 
 // Reads what a Writer wrote, and calls `visit` with each number's position, value and mark.
-pub inline fn read(edit input: Cursor, count: Size, visit: fn(Int, Int, Bool))
+pub inline fn read(edit input: Cursor, count: Size, visit: fn(Int, Int, Bool) fails Malformed)
     fails Malformed | cursor.Error {
   tokens = read_tokens(edit input, count)
   plain = input.length_prefixed()

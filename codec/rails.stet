@@ -1,0 +1,138 @@
+// Stores one rail's heights for one block, without loss. Each height is predicted from those before
+// it. One that's a whole number of steps from its prediction is "on the grid", and is stored as
+// that number, which is cheap. Any other is stored as its exact distance from the prediction, and
+// marked.
+//
+//   varint          the step
+//   zigzag varint   the origin, which is what the first height is predicted to be
+//   zigzag varints  the 8 weights of the predictor
+//   the rest        a number for each height (entropy.stet)
+
+import cursor { Cursor }
+import leb128
+import ./entropy { Malformed }
+
+// A prediction is the last height, plus a weighted sum of the last `order` rises between heights.
+pub const order = 8
+pub const weight_bits = 8
+const max_weight = 4 << weight_bits
+
+pub const max_step = 65_535
+pub type Step = Int where 1 <= it <= max_step
+pub type Weight = Int where -max_weight <= it <= max_weight
+pub data Grid { step: Step, origin: i32, weights: [Weight; order] }
+
+// What a prediction depends on. The newest rise is first.
+pub data Trend { last: Int, rises: [Int; order] = [0; order] }
+
+// Returns the next rise that the weights predict, in units of 2^-weight_bits, plus a half so that a
+// shift rounds it. Rises are less than 2^32, so this can't wrap.
+pub inline fn Trend.scaled_rise(self, weights: [Weight; order]) -> Int {
+  var total = 1 << (weight_bits - 1)
+  for lag in reverse 0..order { total = total +% Int(weights[lag]) *% @rises[lag] }
+  total
+}
+
+pub inline fn Trend.prediction(self, weights: [Weight; order]) -> Int {
+  @last + (@scaled_rise(weights) >> weight_bits)
+}
+
+pub inline fn Trend.follow(edit self, height: i32) {
+  for lag in reverse 1..order { @rises[lag] = @rises[lag - 1] }
+  @rises[0] = Int(height) - @last
+  @last = height
+}
+
+// Returns the grid whose weights best predict these heights once they've been rounded to `step`.
+pub fn fit_grid(heights: [i32], step: Step) -> Grid {
+  require not heights.is_empty()
+
+  // Rounding acts as white noise, and each error shows up in two rises. Allowing for it keeps the
+  // weights from amplifying it.
+  var correlation = autocorrelation(heights)
+  noise = F64(heights.size) * F64(step * step) / 12.0
+  correlation[0] += 2.0 * noise
+  correlation[1] -= noise
+
+  // This is the Levinson-Durbin recursion.
+  var weights = [0.0; order], unexplained = correlation[0]
+  for size in 0..order {
+    var excess = correlation[size + 1]
+    for lag in 0..size { excess -= weights[lag] * correlation[size - lag] }
+    reflection = excess / unexplained
+    if not (reflection.abs() < 1.0) { break }
+    before = weights
+    for lag in 0..size { weights[lag] -= reflection * before[size - 1 - lag] }
+    weights[size] = reflection
+    unexplained *= 1.0 - reflection * reflection
+  }
+
+  // Any weights are correct, so one that's clamped can only cost bits.
+  var grid = Grid { step, origin: heights[0], weights: [0; order] }
+  for lag, weight in weights {
+    scaled = (weight * F64(1 << weight_bits)).round()
+    grid.weights[lag] = scaled.to_int_clamped(-max_weight, max_weight)
+  }
+
+  grid
+}
+
+simd fn autocorrelation(heights: [i32]) -> [F64; order + 1] {
+  require not heights.is_empty()
+
+  count = heights.size - 1
+  var rises = List.filled(count + order, 0.0)
+  for i in 0..count { rises[i] = F64(heights[i + 1]) - F64(heights[i]) }
+
+  var squares = 0.0, lagged = [0.0; order]
+  for i in 0..count {
+    rise = rises[i]
+    later = rises[i + 1..i + 1 + order]
+    squares += rise * rise
+    for lag in 0..order { lagged[lag] += rise * later[lag] }
+  }
+
+  var correlation = [squares; order + 1]
+  correlation[1..].copy_from(lagged)
+  correlation
+}
+
+pub fn write(grid: Grid, heights: [i32], edit out: List<u8>) {
+  require not heights.is_empty()
+
+  leb128.put(edit out, u64(grid.step))
+  leb128.put_zigzag(edit out, grid.origin)
+  for weight in grid.weights { leb128.put_zigzag(edit out, weight) }
+
+  var numbers = entropy.Writer.new(), trend = Trend { last: grid.origin }
+  for height in heights {
+    miss = Int(height) - trend.prediction(grid.weights)
+    steps = miss / grid.step
+    is_off_grid = steps * grid.step != miss
+    numbers.put(if is_off_grid { miss } else { steps }, is_off_grid)
+    trend.follow(height)
+  }
+
+  numbers.finish(edit out)
+}
+
+pub fn read(edit input: Cursor, count: Size) -> List<i32> fails Malformed | cursor.Error {
+  step = Step.of(input.varint_size()) else fail Malformed {}
+  origin = i32.of(input.zigzag_varint()) else fail Malformed {}
+  var weights: [Weight; order] = [0; order]
+  for edit weight in weights {
+    weight = Weight.of(input.zigzag_varint()) else fail Malformed {}
+  }
+
+  var heights = List.filled(count, i32(0)), trend = Trend { last: origin }
+  entropy.read(edit input, count, (i, number, is_off_grid) => {
+    // No height is this far from its prediction, and refusing one keeps the sums in range.
+    if not (-(1 << 40) < number < 1 << 40) { fail Malformed {} }
+    miss = if is_off_grid { number } else { number * step }
+    height = i32.of(trend.prediction(weights) + miss) else fail Malformed {}
+    heights[i] = height
+    trend.follow(height)
+  })
+
+  heights
+}
