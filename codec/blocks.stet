@@ -1,0 +1,70 @@
+// A block holds consecutive samples, and can be decoded without any other block.
+//
+//   varint          how many samples there are
+//   zigzag varint   the gap between the first two markers, or 0
+//   numbers         how much each gap differs from the one before (entropy.stet)
+//   the rest        the left rail and then the right (rails.stet)
+//
+// The first marker is in the block's frame. Gaps wrap around 2^64, so any markers come back
+// exactly.
+
+import cursor
+import leb128
+import ../geometry/formulas { Heights, Sample }
+import ./entropy { Malformed }
+import ./rails { Grid }
+
+pub const max_samples = 4096
+pub type BlockSize = Int where 1 <= it <= max_samples
+
+// A sample takes at most 23 bytes, and the tables take less than 3 KB.
+pub const max_bytes = 32 * max_samples
+
+pub fn encode(distances: [Int], heights: Heights, left: Grid, right: Grid) -> List<u8> {
+  require 1 <= distances.size <= max_samples, heights.count() == distances.size
+
+  var out = List<u8>()
+  leb128.put(edit out, u64(distances.size))
+  write_markers(distances, edit out)
+  rails.write(left, heights.left, edit out)
+  rails.write(right, heights.right, edit out)
+  out
+}
+
+fn write_markers(distances: [Int], edit out: List<u8>) {
+  require not distances.is_empty()
+
+  var gap = if distances.size > 1 { distances[1] -% distances[0] } else { 0 }
+  leb128.put_zigzag(edit out, gap)
+  var changes = entropy.Writer.new(), previous = distances[0] -% gap
+  for distance in distances {
+    changes.put(distance -% previous -% gap, false)
+    (gap, previous) = (distance -% previous, distance)
+  }
+
+  changes.finish(edit out)
+}
+
+// Returns none if the bytes aren't a block.
+pub fn decode(bytes: [u8], first_distance: Int) -> List<Sample>? {
+  read_samples(bytes, first_distance) catch _ { none }
+}
+
+fn read_samples(bytes: [u8], first_distance: Int) -> List<Sample> fails Malformed | cursor.Error {
+  var input = cursor.new(bytes)
+  count = BlockSize.of(input.varint_size()) else fail Malformed {}
+  var samples = List.filled(count, Sample { distance: 0, left: 0, right: 0 })
+
+  var gap = input.zigzag_varint()
+  var distance = first_distance -% gap
+  entropy.read(edit input, count, (i, change, _) => {
+    gap = gap +% change
+    distance = distance +% gap
+    samples[i].distance = distance
+  })
+
+  for i, height in rails.read(edit input, count) { samples[i].left = height }
+  for i, height in rails.read(edit input, count) { samples[i].right = height }
+  if not input.is_at_end() { fail Malformed {} }
+  samples
+}
