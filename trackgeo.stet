@@ -2,16 +2,41 @@
 
 pub module
 
+import ./codec/blocks
+import ./codec/decoder
+import ./codec/encoder
+import ./codec/frames
 import ./geometry/formulas { Heights }
-
-pub type Divisor = formulas.Divisor
-pub type Terms = formulas.Terms
 
 pub type Sample = formulas.Sample
 pub type Rail = formulas.Rail
 pub type Term = formulas.Term
+pub type Terms = formulas.Terms
+pub type Divisor = formulas.Divisor
 pub type Limit = formulas.Limit
 pub type Formula = formulas.Formula
+
+pub type Encoder = encoder.Encoder
+pub type BlockSize = blocks.BlockSize
+pub type OutOfOrder = encoder.OutOfOrder
+pub type Decoder = decoder.Decoder
+pub type Unreadable = frames.Unreadable
+
+// Encodes a run that's all in memory. For a longer one, use an Encoder.
+pub fn encode(samples: [Sample], block_size: BlockSize = blocks.max_samples) -> List<u8>
+    fails OutOfOrder {
+  var run = Encoder.new(block_size)
+  bytes = run.push(samples)
+  bytes + run.finish()
+}
+
+// Decodes a whole run into memory. For a longer one, use a Decoder.
+pub fn decode(bytes: [u8]) -> List<Sample> fails Unreadable {
+  var run = Decoder.new(), samples = List<Sample>()
+  run.push(bytes, block => samples.extend(block))
+  run.finish()
+  samples
+}
 
 // A number of samples between two terms of a formula.
 pub type Spacing = i16 where it >= 1

@@ -1,0 +1,81 @@
+// A run is the four bytes "TRK1", a frame for each block, and a last frame that has no block. A
+// frame is a header and then its block. The header's numbers are little-endian:
+//
+//   8 bytes   the block's first distance marker
+//   4 bytes   the block's size, or 0 in the last frame
+//   4 bytes   the block's CRC-32C
+//   4 bytes   the CRC-32C of the frame's own offset in the run (8 bytes), and then of the above
+//
+// Since the offset is in the checksum, a frame that's been dropped, repeated or moved is noticed.
+
+import crc
+import ../geometry/formulas { Sample }
+import ./blocks
+
+pub const signature = "TRK1"
+pub const header_size = 20
+
+// Why bytes couldn't be decoded. `damaged` has the offset of the frame that's at fault.
+pub type Unreadable = not_a_run | damaged(Size) | unfinished | trailing_bytes
+
+Unreadable is Shown {
+  fn text(self) -> Text {
+    match self {
+      :not_a_run => "this isn't an encoded track run"
+      :damaged(offset) => "the run is damaged in the frame at byte {offset}"
+      :unfinished => "the run is cut short, or its end is damaged"
+      :trailing_bytes => "there's more data after the end of the run"
+    }
+  }
+}
+
+pub type Writer { offset: Size = 0 }
+
+pub fn Writer.new() -> Writer { Writer {} }
+
+pub fn Writer.add(edit self, first_distance: Int, block: [u8], edit out: List<u8>) {
+  require block.size <= blocks.max_bytes
+
+  if @offset == 0 {
+    out.extend(signature)
+    @offset = signature.size
+  }
+
+  start = out.size
+  out.put_le_i64(first_distance)
+  out.put_le32(u32(block.size))
+  out.put_le32(crc.crc32c(0, block))
+  out.put_le32(header_checksum(@offset, out[start..]))
+  out.extend(block)
+  @offset += header_size + block.size
+}
+
+pub fn Writer.end(edit self, edit out: List<u8>) { @add(0, [], edit out) }
+
+fn header_checksum(offset: Size, fields: [u8]) -> u32 {
+  crc.crc32c(crc.crc32c(0, u64(offset).le_bytes()), fields)
+}
+
+pub data Header { offset: Size, first_distance: Int, block_size: Size, block_checksum: u32 }
+
+// Reads the header of the frame that's at `offset` in its run.
+pub fn read_header(bytes: [u8], offset: Size) -> Header fails Unreadable {
+  require bytes.size == header_size
+
+  if bytes.load_le32(16) != header_checksum(offset, bytes[..16]) { fail :damaged(offset) }
+  block_size = bytes.load_le32(8)
+  if block_size > blocks.max_bytes { fail :damaged(offset) }
+  Header {
+    offset,
+    first_distance: Int.wrap(bytes.load_le64(0)),
+    block_size,
+    block_checksum: bytes.load_le32(12),
+  }
+}
+
+pub fn Header.is_last(self) -> Bool { @block_size == 0 }
+
+pub fn Header.samples(self, block: [u8]) -> List<Sample> fails Unreadable {
+  if crc.crc32c(0, block) != @block_checksum { fail :damaged(@offset) }
+  blocks.decode(block, @first_distance) else fail :damaged(@offset)
+}
