@@ -6,6 +6,7 @@ import ./codec/blocks
 import ./codec/decoder
 import ./codec/encoder
 import ./codec/frames
+import ./codec/lookup
 import ./geometry/formulas { Heights }
 
 pub type Sample = formulas.Sample
@@ -36,6 +37,31 @@ pub fn decode(bytes: [u8]) -> List<Sample> fails Unreadable {
   run.push(bytes, block => samples.extend(block))
   run.finish()
   samples
+}
+
+// Returns the samples whose markers are from `from` to `to`, including both.
+pub fn decode_between(bytes: [u8], from: Int, to: Int) -> List<Sample> fails Unreadable {
+  var samples = List<Sample>()
+  read_between(
+    bytes.size,
+    from,
+    to,
+    (offset, size) => copy bytes[offset..offset + size],
+    found => samples.extend(found),
+  )
+  samples
+}
+
+// The same for a run of `run_size` bytes that's kept elsewhere, such as in a file. `read_at(offset,
+// size)` has to return those bytes of it, and `visit` gets the samples, up to a block at a time.
+pub fn read_between<E>(
+  run_size: Size,
+  from: Int,
+  to: Int,
+  read_at: fn(Size, Size) -> List<u8> fails E,
+  visit: fn([Sample]) fails E,
+) fails E | Unreadable {
+  lookup.read_between(run_size, from, to, read_at, visit)
 }
 
 // A number of samples between two terms of a formula.

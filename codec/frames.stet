@@ -4,16 +4,20 @@
 //   8 bytes   the block's first distance marker
 //   4 bytes   the block's size, or 0 in the last frame
 //   4 bytes   the block's CRC-32C
+//   4 bytes   the size of the frame before, or 0 in the first
+//   8 bytes   in frame n, counting from 0, the offset of frame n & (n - 1), or 0 in the first
 //   4 bytes   the CRC-32C of the frame's own offset in the run (8 bytes), and then of the above
 //
 // Since the offset is in the checksum, a frame that's been dropped, repeated or moved is noticed.
+// The two links let a reader search back from the last frame. They stand in for an index, which the
+// writer would have to hold in memory until the run ended.
 
 import crc
 import ../geometry/formulas { Sample }
 import ./blocks
 
 pub const signature = "TRK1"
-pub const header_size = 20
+pub const header_size = 32
 
 // Why bytes couldn't be decoded. `damaged` has the offset of the frame that's at fault.
 pub type Unreadable = not_a_run | damaged(Size) | unfinished | trailing_bytes
@@ -29,7 +33,15 @@ Unreadable is Shown {
   }
 }
 
-pub type Writer { offset: Size = 0 }
+pub type Writer {
+  offset: Size = 0,
+  count: Size = 0,
+  previous_size: u32 = 0,
+
+  // The offset of the latest frame whose number has this many one bits. Frame n & (n - 1) is always
+  // the latest with one fewer than n has.
+  latest: [Size; 65] = [0; 65],
+}
 
 pub fn Writer.new() -> Writer { Writer {} }
 
@@ -41,13 +53,20 @@ pub fn Writer.add(edit self, first_distance: Int, block: [u8], edit out: List<u8
     @offset = signature.size
   }
 
+  ones = u64(@count).count_ones()
   start = out.size
   out.put_le_i64(first_distance)
   out.put_le32(u32(block.size))
   out.put_le32(crc.crc32c(0, block))
+  out.put_le32(@previous_size)
+  out.put_le_i64(if ones == 0 { 0 } else { @latest[ones - 1] })
   out.put_le32(header_checksum(@offset, out[start..]))
   out.extend(block)
-  @offset += header_size + block.size
+
+  @latest[ones] = @offset
+  @previous_size = u32(header_size + block.size)
+  @offset += @previous_size
+  @count += 1
 }
 
 pub fn Writer.end(edit self, edit out: List<u8>) { @add(0, [], edit out) }
@@ -56,24 +75,46 @@ fn header_checksum(offset: Size, fields: [u8]) -> u32 {
   crc.crc32c(crc.crc32c(0, u64(offset).le_bytes()), fields)
 }
 
-pub data Header { offset: Size, first_distance: Int, block_size: Size, block_checksum: u32 }
+// The offsets of the frame just before, and of one that's usually much further back.
+pub data Links { near: Size, far: Size }
+
+pub data Header {
+  offset: Size,
+  first_distance: Int,
+  block_size: Size,
+  block_checksum: u32,
+  links: Links?,
+}
 
 // Reads the header of the frame that's at `offset` in its run.
 pub fn read_header(bytes: [u8], offset: Size) -> Header fails Unreadable {
   require bytes.size == header_size
 
-  if bytes.load_le32(16) != header_checksum(offset, bytes[..16]) { fail :damaged(offset) }
+  if bytes.load_le32(28) != header_checksum(offset, bytes[..28]) { fail :damaged(offset) }
   block_size = bytes.load_le32(8)
   if block_size > blocks.max_bytes { fail :damaged(offset) }
+
+  var links: Links? = none
+  if offset > signature.size {
+    // A forged link that didn't lead back could keep a search going forever.
+    near = offset - bytes.load_le32(16)
+    far = Int.wrap(bytes.load_le64(20))
+    if not (signature.size <= far <= near < offset) { fail :damaged(offset) }
+    links = Links { near, far }
+  }
+
   Header {
     offset,
     first_distance: Int.wrap(bytes.load_le64(0)),
     block_size,
     block_checksum: bytes.load_le32(12),
+    links,
   }
 }
 
 pub fn Header.is_last(self) -> Bool { @block_size == 0 }
+
+pub fn Header.end(self) -> Size { @offset + header_size + @block_size }
 
 pub fn Header.samples(self, block: [u8]) -> List<Sample> fails Unreadable {
   if crc.crc32c(0, block) != @block_checksum { fail :damaged(@offset) }

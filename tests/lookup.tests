@@ -1,0 +1,94 @@
+import crc
+import trackgeo { Encoder, Sample }
+
+type Gap = Int where 0 <= it <= 2
+type Small = Int where 1 <= it <= 4
+
+fn at_markers(markers: [Int]) -> List<Sample> {
+  List.filled_by(markers.size, i => Sample { distance: markers[i], left: i32(i), right: i32(-i) })
+}
+
+test "a stretch is just what the whole run has there" (gaps: List<Gap>, block_size: Small) {
+  markers = List.filled_by(gaps.size, i => gaps[..i].sum() - 3)
+  bytes = trackgeo.encode(at_markers(markers), block_size)
+  whole = trackgeo.decode(bytes)
+  for from in -4..gaps.sum() {
+    for to in [from - 1, from, from + 3] {
+      expect trackgeo.decode_between(bytes, from, to)
+        == whole.filter(sample => from <= sample.distance <= to)
+    }
+  }
+}
+
+test "markers may be at the very ends of the range" {
+  (least, most) = (Int.min_value(), Int.max_value())
+  samples = at_markers([least, least, 0, most, most])
+  bytes = trackgeo.encode(samples, each(1, 2, 5))
+  expect trackgeo.decode_between(bytes, least, most) == trackgeo.decode(bytes)
+  expect trackgeo.decode_between(bytes, most, most).map(sample => sample.distance) == [most, most]
+  expect trackgeo.decode_between(bytes, least, least).size == 2
+}
+
+test "any place among 255 blocks is found in a few reads" {
+  bytes = trackgeo.encode(at_markers(List.filled_by(510, i => i)), 2)
+  for place in 0..510 {
+    var reads = 0, found = List<Int>()
+    trackgeo.read_between(
+      bytes.size,
+      place,
+      place,
+      (offset, size) => {
+        reads += 1
+        copy bytes[offset..offset + size]
+      },
+      samples => found += samples.map(sample => sample.distance),
+    )
+    expect found == [place] and reads <= 64
+  }
+}
+
+test "a run that's cut short or has more after it is refused" {
+  bytes = trackgeo.encode(at_markers([0, 1, 2, 3]), 2)
+  for size in 0..bytes.size {
+    expect trackgeo.decode_between(bytes[..size], 0, 0) fails :unfinished
+  }
+
+  expect trackgeo.decode_between(bytes + bytes, 0, 0) fails :unfinished
+  expect trackgeo.decode_between("distance,left,right", 0, 0) fails :not_a_run
+}
+
+test "damage gives a failure or the right samples, and spares other blocks" {
+  bytes = trackgeo.encode(at_markers([0, 1, 2, 3, 4, 5]), 2)
+  expected = trackgeo.decode_between(bytes, 3, 3)
+  var spared = 0
+  for at in 0..bytes.size {
+    var damaged = copy bytes
+    damaged[at] ^= 0x10
+    expect trackgeo.decode_between(damaged, 0, 5) fails _
+    found = trackgeo.decode_between(damaged, 3, 3) catch _ { continue }
+    expect found == expected
+    spared += 1
+  }
+
+  expect spared > 0
+}
+
+test "forged links that don't lead back are refused" {
+  var bytes = trackgeo.encode(at_markers([0, 1]), 1)
+  last = bytes.size - 32
+  if each(true, false) {
+    bytes.store_le32(last + 16, each(0, 9999))
+  } else {
+    bytes.store_le64(last + 20, each(0, u64(last), u64(1) << 63))
+  }
+
+  checksum = crc.crc32c(crc.crc32c(0, u64(last).le_bytes()), bytes[last..last + 28])
+  bytes.store_le32(last + 28, checksum)
+  expect trackgeo.decode_between(bytes, 0, 1) fails :unfinished
+}
+
+data Offline {}
+
+test "the caller's own failure comes through" {
+  expect trackgeo.read_between(99, 0, 0, (_, _) => fail Offline {}, _ => {}) fails Offline {}
+}
