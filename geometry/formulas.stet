@@ -14,6 +14,12 @@ pub fn Heights.of(samples: [Sample]) -> Heights {
 
 pub fn Heights.count(self) -> Size { @left.size }
 
+pub fn Heights.part(self, from: Size, to: Size) -> Heights {
+  require from <= to <= @count()
+
+  Heights { left: copy @left[from..to], right: copy @right[from..to] }
+}
+
 // A weight times the height of one rail, `offset` samples after the place that's being judged.
 pub data Term { rail: Rail, offset: i16, weight: i16 }
 

@@ -1,0 +1,98 @@
+// Turns a profile into the bounds that the search has to respect in one block.
+//
+// A window is one formula at one place. The search rounds samples in order, so it adds a window's
+// errors a few at a time, and it keeps the total within bounds after every one of them. It can
+// therefore leave all later samples exact and break nothing. That's why it's never truly stuck, and
+// why a block never leaves the next one with a window that can't be satisfied.
+
+import ../geometry/formulas { Formula, Heights }
+import ../geometry/promises { Profile }
+
+// The search works in 32-bit lanes. To fit them, it uses less of a huge tolerance than it might.
+const max_error = 32_767
+const max_total = 1 << 29
+
+pub type Reach = Int where 0 <= it <= max_error
+
+// All of a formula's terms at one offset. At sample t of a block, it adds to window `t + lead`.
+pub data Tap { lead: Size, left: Int, right: Int }
+
+// What the errors in this block may add to one window. It always includes 0.
+pub data Bounds { least: i32, most: i32 }
+
+// A formula's taps, in the order that a window meets them, and each window that the block may
+// touch.
+pub data Rule { taps: List<Tap>, windows: List<Bounds> }
+
+// `reach` is the most that a height may move.
+pub data Problem { heights: Heights, reach: Reach, rules: List<Rule> }
+
+// Describes the block of `count` samples at `start`. In `current`, the samples before the block are
+// rounded and the rest are exact. Both have to extend for the profile's span on each side of the
+// block, unless the run itself ends sooner.
+pub fn problem(
+  profile: Profile,
+  original: Heights,
+  current: Heights,
+  start: Size,
+  count: Size,
+) -> Problem {
+  require original.count() == current.count(), start + count <= original.count()
+
+  rules = profile.formulas.map(formula => Rule {
+    taps: taps_of(formula),
+    windows: windows_of(formula, original, current, start, count),
+  })
+
+  var reach = min(Int(profile.height_tolerance), max_error)
+  for rule in rules {
+    for tap in rule.taps {
+      reach = min(reach, max_total / (tap.left.abs() + tap.right.abs()))
+    }
+  }
+
+  Problem { heights: original.part(start, start + count), reach, rules }
+}
+
+fn taps_of(formula: Formula) -> List<Tap> {
+  ahead = formula.ahead()
+  var taps = List<Tap>()
+  for term in formula.terms.sorted_by(term => term.offset) {
+    lead = ahead - term.offset
+    if taps.last()?.lead != lead { taps.push(Tap { lead, left: 0, right: 0 }) }
+    edit tap = taps[taps.size - 1]
+    if term.rail is :left { tap.left += term.weight } else { tap.right += term.weight }
+  }
+
+  taps.retain(tap => tap.left != 0 or tap.right != 0)
+  taps
+}
+
+fn windows_of(
+  formula: Formula,
+  original: Heights,
+  current: Heights,
+  start: Size,
+  count: Size,
+) -> List<Bounds> {
+  span = formula.behind() + formula.ahead()
+
+  // A window that reaches past an end of the run isn't judged, so it keeps these wide bounds.
+  var windows = List.filled(count + span, Bounds { least: -max_total, most: max_total })
+  from = max(start - span, 0)
+  sums =
+    formulas.sums_along(formula, original.part(from, min(start + count + span, original.count())))
+
+  // The windows that began in earlier blocks have used up some of their leeway.
+  so_far = formulas.sums_along(formula, current.part(from, min(start + span, current.count())))
+  for i, sum in sums {
+    leeway = promises.leeway(formula, sum)
+    used = if i < so_far.size { so_far[i] - sum } else { 0 }
+    windows[from + span - start + i] = Bounds {
+      least: i32(max(leeway.least - used, -max_total)),
+      most: i32(min(leeway.most - used, max_total)),
+    }
+  }
+
+  windows
+}
