@@ -1,0 +1,350 @@
+// The beam search, which chooses the rounded heights of one block.
+//
+// It keeps eight candidate sequences, one in each lane of a vector. At each sample, a candidate can
+// round each rail down or up to its own grid, which gives it four children. It offers the cheapest
+// two that keep every window in bounds, with the exact sample as a costly fifth that always does.
+// The cheapest eight of those offers go on.
+//
+// Candidates hold only their errors, which are small, and are never copied. Whatever is stored for
+// later stays in the lane order of its own time, and is found again through `ancestry`.
+//
+// Sums in lanes use wrapping operators, since those need no guards. The limits in windows.stet keep
+// them in range for any child that's within reach, and the other children are thrown away.
+
+import ../codec/blocks
+import ../codec/rails { Grid, Trend, order, weight_bits }
+import ../geometry/formulas { Heights }
+import ./windows { Problem, Reach }
+
+pub const width = 8
+type Row = [i32; width]
+
+// The price of a height that's 0, 1, 2… steps from its prediction, and the extra for an exact
+// sample. The last of `by_steps` covers all that are further.
+pub type Price = i32 where 0 <= it <= 1000
+pub data Prices { by_steps: [Price; 8], exact: Price }
+
+pub data Rounded { heights: Heights, price: Int }
+
+// An offer is one number, so that a sort can compare it: its price, then 3 bits for its choice, and
+// then 3 for its parent's lane. In a choice, bit 0 rounds the left rail up and bit 1 the right.
+const exact_choice = 4
+const refused = i32(0x7fff_ffff)
+
+// The lanes start out identical, so all but one get a handicap that soon has them replaced.
+pub const handicap = 1 << 20
+
+// Rounds the first `count` samples of the problem.
+pub simd fn search(
+  problem: Problem,
+  count: Size,
+  left: Grid,
+  right: Grid,
+  prices: Prices,
+) -> Rounded {
+  require count <= problem.heights.count(), count <= blocks.max_samples
+
+  var left_rail = Lanes.new(left), right_rail = Lanes.new(right)
+  var totals = WindowTotals.new(problem, count)
+  var spent = [i32(handicap); width], price = 0
+  spent[0] = 0
+  var trail = List<Trace>()
+  trail.reserve(count)
+
+  for t in 0..count {
+    a = left_rail.options(left, problem.heights.left[t], problem.reach, prices)
+    b = right_rail.options(right, problem.heights.right[t], problem.reach, prices)
+    var offers = [[i32(0); width]; 5]
+    for k in 0..width {
+      base = (spent[k] <<% 6) | i32.wrap(k)
+      offers[0][k] = (base +% a.down[k] +% b.down[k]) | a.no_down[k] | b.no_down[k]
+      offers[1][k] = (base +% a.up[k] +% b.down[k] +% 8) | a.no_up[k] | b.no_down[k]
+      offers[2][k] = (base +% a.down[k] +% b.up[k] +% 16) | a.no_down[k] | b.no_up[k]
+      offers[3][k] = (base +% a.up[k] +% b.up[k] +% 24) | a.no_up[k] | b.no_up[k]
+      offers[4][k] = base +% a.down[k] +% b.down[k] +% (i32(prices.exact) * 64 + exact_choice * 8)
+    }
+
+    totals.refuse_breaches(t, a.error, b.error, left.step, right.step, edit offers)
+    chosen = cheapest(offers)
+
+    cheapest_price = chosen[0] >> 6
+    price += cheapest_price
+    for k in 0..width { spent[k] = (chosen[k] >> 6) -% cheapest_price }
+    left_rail.follow(chosen, chosen_errors(a.error, chosen, 8, left.step))
+    right_rail.follow(chosen, chosen_errors(b.error, chosen, 16, right.step))
+    totals.follow(t, chosen, left_rail.error, right_rail.error)
+    trail.push(Trace.of(chosen, left_rail.error, right_rail.error))
+  }
+
+  Rounded { heights: trace_back(problem.heights, trail), price }
+}
+
+// Returns the row's items in the lanes that the low 3 bits of `lanes` name.
+inline fn gather(row: Row, lanes: Row) -> Row {
+  var result = [i32(0); width]
+  for k in 0..width { result[k] = row[Int(lanes[k] & 7)] }
+  result
+}
+
+// One rail's predictor in every candidate. It's linear, so it splits into the trend of the original
+// heights, which they share, and the same sums over each one's errors.
+type Lanes { trend: Trend, error: Row, rises: [Row; order] }
+
+// The error of rounding down, the prices of down and up in an offer's units, and `refused` for
+// whichever moves the height too far.
+data Options { error: Row, down: Row, up: Row, no_down: Row, no_up: Row }
+
+inline fn Lanes.new(grid: Grid) -> Lanes {
+  Lanes { trend: Trend { last: grid.origin }, error: [0; width], rises: [[0; width]; order] }
+}
+
+inline fn Lanes.options(
+  edit self,
+  grid: Grid,
+  height: i32,
+  reach: Reach,
+  prices: Prices,
+) -> Options {
+  // The shared part of the miss can be huge, so its whole steps are taken out before it goes in a
+  // lane.
+  rise = @trend.scaled_rise(grid.weights)
+  miss = Int(height) - @trend.last - (rise >> weight_bits)
+  whole = miss / grid.step
+  rest = i32.wrap(miss - whole * grid.step)
+  far = i32(whole.clamp(-(1 << 28), 1 << 28))
+  @trend.follow(height)
+
+  var scaled = [i32.wrap(rise & ((1 << weight_bits) - 1)); width]
+  for lag in reverse 0..order {
+    weight = i32(grid.weights[lag])
+    for k in 0..width { scaled[k] = scaled[k] +% weight *% @rises[lag][k] }
+  }
+
+  step = i32(grid.step)
+  per_step = F32(1) / F32(step)
+  least = i32(max(-reach, -(1 << 31) - Int(height)))
+  most = i32(min(reach, (1 << 31) - 1 - Int(height)))
+  var price_list = [i32(0); 8]
+  for k in 0..8 { price_list[k] = i32(prices.by_steps[k]) * 64 }
+
+  var error = [i32(0); width], steps = [i32(0); width]
+  for k in 0..width {
+    lane_miss = rest -% @error[k] -% (scaled[k] >> weight_bits)
+
+    // The nearest whole number is either the floor or one more than it.
+    nearest = nearest_whole(F32(lane_miss) * per_step)
+    over = nearest *% step -% lane_miss
+    error[k] = if over > 0 { over -% step } else { over }
+    steps[k] = far +% if over > 0 { nearest -% 1 } else { nearest }
+  }
+
+  var down = [i32(0); width], up = [i32(0); width]
+  var no_down = [i32(0); width], no_up = [i32(0); width]
+  for k in 0..width {
+    down[k] = min(max(steps[k], 0 -% steps[k]), 7)
+    up[k] = min(max(steps[k] +% 1, -1 -% steps[k]), 7)
+    no_down[k] = if error[k] < least { refused } else { 0 }
+    no_up[k] = if error[k] +% step > most { refused } else { 0 }
+  }
+
+  Options { error, down: gather(price_list, down), up: gather(price_list, up), no_down, no_up }
+}
+
+// Adding 1.5 * 2^23 leaves a float with no fraction, and with the whole number in its low bits.
+// That works up to 2^22, and a lane's miss is less than 2^22.
+inline fn nearest_whole(x: F32) -> i32 { i32.wrap((x + 12_582_912.0).bits()) -% 0x4b40_0000 }
+
+inline fn Lanes.follow(edit self, chosen: Row, error: Row) {
+  for lag in reverse 1..order { @rises[lag] = gather(@rises[lag - 1], chosen) }
+  before = gather(@error, chosen)
+  for k in 0..width { @rises[0][k] = error[k] -% before[k] }
+  @error = error
+}
+
+inline fn chosen_errors(down: Row, chosen: Row, up_bit: i32, step: rails.Step) -> Row {
+  var errors = gather(down, chosen)
+  for k in 0..width {
+    rounded = errors[k] +% if chosen[k] & up_bit != 0 { i32(step) } else { 0 }
+    errors[k] = if chosen[k] & (exact_choice * 8) != 0 { 0 } else { rounded }
+  }
+
+  errors
+}
+
+// Returns the cheapest eight of each lane's two cheapest offers, in order.
+inline fn cheapest(offers: [Row; 5]) -> Row {
+  var best = offers[4], second = [refused; width]
+  for choice in 0..4 {
+    for k in 0..width {
+      second[k] = min(second[k], max(best[k], offers[choice][k]))
+      best[k] = min(best[k], offers[choice][k])
+    }
+  }
+
+  // This is a bitonic sort of all 16, without the work on the half that's dropped.
+  low = sorted(best)
+  high = sorted(second)
+  var kept = [i32(0); width]
+  for k in 0..width { kept[k] = min(low[k], high[7 - k]) }
+  order_pairs<1, 1>(order_pairs<2, 2>(order_pairs<4, 4>(kept)))
+}
+
+inline fn sorted(row: Row) -> Row {
+  fours = order_pairs<1, 1>(order_pairs<3, 2>(order_pairs<1, 1>(row)))
+  order_pairs<1, 1>(order_pairs<2, 2>(order_pairs<7, 4>(fours)))
+}
+
+// Compares lane k with lane `k ^ flip`, and puts the larger in whichever has the bit `upper`.
+inline fn order_pairs<flip, upper>(row: Row) -> Row {
+  var other = [i32(0); width], result = [i32(0); width]
+  for k in 0..width { other[k] = row[(k ^ flip) & 7] }
+  for k in 0..width {
+    result[k] = if k & upper == 0 { min(row[k], other[k]) } else { max(row[k], other[k]) }
+  }
+
+  result
+}
+
+// Each candidate's running total in each open window. A total is stored less the window's least,
+// and plus the least i32, so that one signed comparison tests both bounds.
+type WindowTotals {
+  taps: List<Tap>,
+  windows: List<Window>,
+  rings: List<Row>,
+
+  // Each row has ten fields of 3 bits. Counting through the rows, field n is the lane that a
+  // candidate's ancestor had n samples ago.
+  ancestry: List<Row>,
+}
+
+data Window { start: i32, ceiling: i32 }
+
+type Index = Int where 0 <= it < 1 << 48
+type Shift = Int where 0 <= it < 30
+
+data Tap {
+  left: i32,
+  right: i32,
+  window: Index,  // The window that it adds to at the block's first sample.
+  ring: Index,
+  ring_mask: Index,
+  gap: Index,  // The samples since the window's last tap, or the whole block if it had none.
+  ancestry_row: Index,
+  ancestry_shift: Shift,
+  is_last: Bool,
+}
+
+inline fn WindowTotals.new(problem: Problem, count: Size) -> WindowTotals {
+  var taps = List<Tap>(), all_windows = List<Window>(), ring = 0, deepest = 0
+  for rule in problem.rules {
+    longest = rule.taps.first()?.lead else continue
+    ring_size = 1 << longest.bit_width()
+    for i, tap in rule.taps {
+      gap = if i == 0 { count } else { min(rule.taps[i - 1].lead - tap.lead, count) }
+      depth = if gap < count { gap - 1 } else { 0 }
+      deepest = max(deepest, depth)
+      taps.push(Tap {
+        left: i32(tap.left),
+        right: i32(tap.right),
+        window: all_windows.size + tap.lead,
+        ring,
+        ring_mask: ring_size - 1,
+        gap,
+        ancestry_row: depth / 10,
+        ancestry_shift: depth % 10 * 3,
+        is_last: i == rule.taps.size - 1,
+      })
+    }
+
+    ring += ring_size
+    for bounds in rule.windows[..count + longest] {
+      start = i32(-(1 << 31)) -% bounds.least
+      all_windows.push(Window { start, ceiling: start +% bounds.most })
+    }
+  }
+
+  WindowTotals {
+    taps,
+    windows: all_windows,
+    rings: List.filled(ring, [i32(0); width]),
+    ancestry: List.filled(deepest / 10 + 1, [i32(0); width]),
+  }
+}
+
+// Refuses each offer that would put a window out of bounds. `left` and `right` are the errors of
+// rounding down.
+inline fn WindowTotals.refuse_breaches(
+  edit self,
+  t: Size,
+  left: Row,
+  right: Row,
+  left_step: rails.Step,
+  right_step: rails.Step,
+  edit offers: [Row; 5],
+) {
+  for tap in @taps {
+    window = @windows[tap.window + t]
+    slot = tap.ring + ((tap.window + t) & tap.ring_mask)
+    var total = [window.start; width]
+    if t >= tap.gap {
+      var lanes = copy @ancestry[tap.ancestry_row]
+      for k in 0..width { lanes[k] >>= tap.ancestry_shift }
+      total = gather(@rings[slot], lanes)
+    }
+
+    @rings[slot] = total
+    left_up = tap.left *% i32(left_step)
+    right_up = tap.right *% i32(right_step)
+    for k in 0..width {
+      down = total[k] +% tap.left *% left[k] +% tap.right *% right[k]
+      offers[0][k] |= if down > window.ceiling { refused } else { 0 }
+      offers[1][k] |= if down +% left_up > window.ceiling { refused } else { 0 }
+      offers[2][k] |= if down +% right_up > window.ceiling { refused } else { 0 }
+      offers[3][k] |= if down +% left_up +% right_up > window.ceiling { refused } else { 0 }
+    }
+  }
+}
+
+inline fn WindowTotals.follow(edit self, t: Size, chosen: Row, left: Row, right: Row) {
+  for tap in @taps {
+    if tap.is_last { continue }
+    slot = tap.ring + ((tap.window + t) & tap.ring_mask)
+    var total = gather(@rings[slot], chosen)
+    for k in 0..width {
+      total[k] = total[k] +% tap.left *% left[k] +% tap.right *% right[k]
+    }
+
+    @rings[slot] = total
+  }
+
+  var carry: Row = [0, 1, 2, 3, 4, 5, 6, 7]
+  for edit row in @ancestry {
+    var fields = gather(row, chosen)
+    for k in 0..width {
+      (fields[k], carry[k]) = ((fields[k] <<% 3) | carry[k], (fields[k] >> 27) & 7)
+    }
+
+    row = fields
+  }
+}
+
+// What each candidate chose at one sample. `errors` has the left rail's in its low 16 bits.
+data Trace { chosen: Row, errors: Row }
+
+inline fn Trace.of(chosen: Row, left: Row, right: Row) -> Trace {
+  var errors = [i32(0); width]
+  for k in 0..width { errors[k] = (left[k] & 0xffff) | (right[k] <<% 16) }
+  Trace { chosen, errors }
+}
+
+// Follows the cheapest candidate back to the start of the block.
+fn trace_back(original: Heights, trail: [Trace]) -> Heights {
+  var left = copy original.left[..trail.size], right = copy original.right[..trail.size], lane = 0
+  for t, trace in reverse trail {
+    left[t] += i16.wrap(trace.errors[lane])
+    right[t] += trace.errors[lane] >> 16
+    lane = trace.chosen[lane] & 7
+  }
+
+  Heights { left, right }
+}

@@ -1,0 +1,160 @@
+import random
+import ../geometry/formulas { Formula, Rail, Term }
+import ../geometry/promises { Profile }
+
+// The plain version of the search. Each candidate is a whole list of heights, and everything about
+// it is worked out again from that list.
+data Candidate { left: List<i32> = [], right: List<i32> = [], price: Int }
+
+fn steps_down(grid: Grid, chosen: [i32], height: i32) -> (Int, Int) {
+  var trend = Trend { last: grid.origin }
+  for earlier in chosen.last_items(order + 1) { trend.follow(earlier) }
+  prediction = trend.prediction(grid.weights)
+  steps = (Int(height) - prediction).floor_div(grid.step)
+  (steps, prediction + steps * grid.step)
+}
+
+fn is_in_bounds(problem: Problem, candidate: Candidate) -> Bool {
+  t = candidate.left.size - 1
+  problem.rules.all(rule => rule.taps.all(newest => {
+    window = t + newest.lead
+    var total = 0
+    for tap in rule.taps {
+      at = window - tap.lead
+      if 0 <= at <= t {
+        total += tap.left * (Int(candidate.left[at]) - problem.heights.left[at])
+        total += tap.right * (Int(candidate.right[at]) - problem.heights.right[at])
+      }
+    }
+
+    rule.windows[window].least <= total <= rule.windows[window].most
+  }))
+}
+
+fn plain_search(problem: Problem, left: Grid, right: Grid, prices: Prices) -> Rounded {
+  var beam =
+    List.filled_by(width, lane => Candidate { price: if lane == 0 { 0 } else { handicap } })
+  for t in 0..problem.heights.count() {
+    (true_left, true_right) = (problem.heights.left[t], problem.heights.right[t])
+    var offers = List<((Int, Int, Int), Candidate)>()
+    for lane, parent in beam {
+      (left_steps, left_down) = steps_down(left, parent.left, true_left)
+      (right_steps, right_down) = steps_down(right, parent.right, true_right)
+      var children = List<((Int, Int, Int), Candidate)>()
+      for choice in 0..5 {
+        (left_up, right_up) = (choice % 2, choice / 2 % 2)
+        a = if choice == 4 { Int(true_left) } else { left_down + left_up * left.step }
+        b = if choice == 4 { Int(true_right) } else { right_down + right_up * right.step }
+        if (a - true_left).abs() > problem.reach or (b - true_right).abs() > problem.reach {
+          continue
+        }
+
+        price = parent.price
+          + prices.by_steps[min((left_steps + left_up).abs(), 7)]
+          + prices.by_steps[min((right_steps + right_up).abs(), 7)]
+          + if choice == 4 { Int(prices.exact) } else { 0 }
+        new_left = i32.of(a) else continue
+        new_right = i32.of(b) else continue
+        child = Candidate {
+          left: parent.left + [new_left],
+          right: parent.right + [new_right],
+          price,
+        }
+
+        if is_in_bounds(problem, child) { children.push(((price, choice, lane), child)) }
+      }
+
+      offers.extend(children.sorted_by(child => child.0).first_items(2))
+    }
+
+    beam = offers.sorted_by(offer => offer.0).first_items(width).map(offer => offer.1)
+  }
+
+  Rounded { heights: Heights { left: beam[0].left, right: beam[0].right }, price: beam[0].price }
+}
+
+const usual_prices = Prices { by_steps: [10, 30, 60, 90, 100, 110, 120, 130], exact: 300 }
+
+fn whole_run(profile: Profile, heights: Heights) -> Problem {
+  windows.problem(profile, heights, heights, 0, heights.count())
+}
+
+fn random_formula(edit rng: random.Rng, scale: Int) -> Formula {
+  terms = List.filled_by(rng.between(1, 5), _ => Term {
+    rail: Rail.all[rng.below(2)],
+    offset: i16(rng.between(-14, 14)),
+    weight: i16(rng.between(-2, 2)),
+  })
+
+  level = i32(rng.below(4 * scale))
+  Formula { name: "random", terms, tolerance: u32(rng.below(4 * scale)), limits: [:above(level)] }
+}
+
+test "the search makes the plain version's choices" (seed: Int) {
+  var rng = random.new(seed)
+  scale = [3, 100, 30_000][rng.below(3)]
+  profile = Profile {
+    height_tolerance: u32(scale),
+    formulas: List.filled_by(rng.below(4), _ => random_formula(edit rng, scale)),
+  }
+
+  heights = Heights {
+    left: List.filled_by(50, i => i32(i * scale / 3 + rng.below(3 * scale))),
+    right: List.filled_by(50, i => i32(i * i * scale / 90 - rng.below(3 * scale))),
+  }
+
+  left = rails.fit_grid(heights.left, rng.between(1, 2 * scale))
+  right = rails.fit_grid(heights.right, rng.between(1, 2 * scale))
+  problem = whole_run(profile, heights)
+  found = search(problem, 50, left, right, usual_prices)
+  expect found == plain_search(problem, left, right, usual_prices)
+  expect promises.are_kept(profile, heights, found.heights)
+}
+
+test "it does so for extreme heights, weights and grids" (
+  pairs: List<(i32, i32)>,
+  weights: (i16, i16, i16),
+  tolerances: (u32, u32),
+  grids: (Grid, Grid),
+  prices: Prices,
+) {
+  terms: List<Term> = [
+    Term { rail: :left, offset: -1, weight: weights.0 },
+    Term { rail: :right, offset: -1, weight: weights.1 },
+    Term { rail: :left, offset: 1, weight: weights.2 },
+  ]
+  formula = Formula { name: "extreme", terms, tolerance: tolerances.0 }
+  profile = Profile { height_tolerance: tolerances.1, formulas: [formula] }
+  heights = Heights { left: pairs.map(pair => pair.0), right: pairs.map(pair => pair.1) }
+  problem = whole_run(profile, heights)
+  found = search(problem, pairs.size, grids.0, grids.1, prices)
+  expect found == plain_search(problem, grids.0, grids.1, prices)
+  expect promises.are_kept(profile, heights, found.heights)
+}
+
+fn level_grid(step: rails.Step) -> Grid { Grid { step, origin: 0, weights: [0; order] } }
+
+test "it passes up the nearest value for a cheaper one" {
+  heights = Heights { left: [6, 7, 6], right: [0, -6, 0] }
+  problem = whole_run(Profile { height_tolerance: 7 }, heights)
+  expect search(problem, 3, level_grid(10), level_grid(10), usual_prices).heights
+    == Heights { left: [0, 0, 0], right: [0, 0, 0] }
+}
+
+test "it pays more now to avoid being stuck later" {
+  // Rounding 4 down to 0 is nearer and cheaper, but then there's no way to round the 7.
+  terms: List<Term> = [
+    Term { rail: :left, offset: -1, weight: -1 },
+    Term { rail: :left, offset: 0, weight: 1 },
+  ]
+  formula = Formula { name: "rise", terms, tolerance: 6 }
+  heights = Heights { left: [4, 7], right: [0, 0] }
+  problem = whole_run(Profile { height_tolerance: 6, formulas: [formula] }, heights)
+  expect search(problem, 2, level_grid(10), level_grid(10), usual_prices).heights.left == [10, 10]
+}
+
+test "it falls back to the exact sample when no rounding will do" {
+  heights = Heights { left: [1, 5, 16], right: [0, 0, 0] }
+  problem = whole_run(Profile { height_tolerance: 2 }, heights)
+  expect search(problem, 3, level_grid(10), level_grid(10), usual_prices).heights.left == [0, 5, 15]
+}
