@@ -8,6 +8,7 @@ import ./codec/encoder
 import ./codec/frames
 import ./codec/lookup
 import ./geometry/formulas { Heights }
+import ./geometry/promises
 
 pub type Sample = formulas.Sample
 pub type Rail = formulas.Rail
@@ -16,6 +17,7 @@ pub type Terms = formulas.Terms
 pub type Divisor = formulas.Divisor
 pub type Limit = formulas.Limit
 pub type Formula = formulas.Formula
+pub type Profile = promises.Profile
 
 pub type Encoder = encoder.Encoder
 pub type BlockSize = blocks.BlockSize
@@ -24,9 +26,12 @@ pub type Decoder = decoder.Decoder
 pub type Unreadable = frames.Unreadable
 
 // Encodes a run that's all in memory. For a longer one, use an Encoder.
-pub fn encode(samples: [Sample], block_size: BlockSize = blocks.max_samples) -> List<u8>
-    fails OutOfOrder {
-  var run = Encoder.new(block_size)
+pub fn encode(
+  profile: Profile,
+  samples: [Sample],
+  block_size: BlockSize = blocks.max_samples,
+) -> List<u8> fails OutOfOrder {
+  var run = Encoder.new(profile, block_size)
   bytes = run.push(samples)
   bytes + run.finish()
 }

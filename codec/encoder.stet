@@ -1,6 +1,9 @@
 // Encodes a run as its samples arrive.
 
 import ../geometry/formulas { Heights, Sample }
+import ../geometry/promises { Profile }
+import ../search/beam
+import ../search/windows
 import ./blocks { BlockSize }
 import ./frames
 import ./rails
@@ -15,13 +18,24 @@ OutOfOrder is Shown {
 }
 
 pub unique type Encoder {
+  profile: Profile,
   block_size: BlockSize,
+  span: Size,
+
+  // The last `span` samples that were written, as they were measured and as they'll be decoded.
+  written: Heights = Heights {},
+  written_as: Heights = Heights {},
+
+  // The next block, and the `span` samples after it. Those say how near a limit its last windows
+  // are.
   waiting: List<Sample> = [],
   last_distance: Int = Int.min_value(),
   writer: frames.Writer = frames.Writer.new(),
 }
 
-pub fn Encoder.new(block_size: BlockSize = blocks.max_samples) -> Encoder { Encoder { block_size } }
+pub fn Encoder.new(take profile: Profile, block_size: BlockSize = blocks.max_samples) -> Encoder {
+  Encoder { block_size, span: promises.span(profile), profile }
+}
 
 // Takes the next samples, and returns the next bytes of the run, which are often none. If it fails,
 // it has taken none of them, and the run can go on.
@@ -38,10 +52,10 @@ pub fn Encoder.push(edit self, samples: [Sample]) -> List<u8> fails OutOfOrder {
   @last_distance = previous
   var out = List<u8>(), taken = 0
   while taken < samples.size {
-    more = samples[taken..].first_items(@block_size - @waiting.size)
+    more = samples[taken..].first_items(@block_size + @span - @waiting.size)
     @waiting.extend(more)
     taken += more.size
-    if @waiting.size == @block_size { @write_block(edit out) }
+    if @waiting.size == @block_size + @span { @write_block(edit out) }
   }
 
   out
@@ -56,10 +70,28 @@ pub fn Encoder.finish(take self) -> List<u8> {
 }
 
 fn Encoder.write_block(edit self, edit out: List<u8>) {
-  heights = Heights.of(@waiting)
-  distances = @waiting.map(sample => sample.distance)
-  left = rails.fit_grid(heights.left, 1)
-  right = rails.fit_grid(heights.right, 1)
-  @writer.add(distances[0], blocks.encode(distances, heights, left, right), edit out)
-  @waiting.clear()
+  start = @written.count()
+  count = min(@block_size, @waiting.size)
+  end = start + count
+  exact = Heights.of(@waiting)
+  original = @written.then(exact)
+
+  problem = windows.problem(@profile, original, @written_as.then(exact), start, count)
+  step = max(problem.reach, 1)
+  left = rails.fit_grid(problem.heights.left, step)
+  right = rails.fit_grid(problem.heights.right, step)
+  prices = beam.Prices { by_steps: [16, 32, 60, 85, 100, 110, 120, 130], exact: 350 }
+  block = beam.search(problem, count, left, right, prices).heights
+  rounded = @written_as.then(block).then(exact.part(count, exact.count()))
+
+  // This covers every window that the block touches, including those that it shares with others.
+  if not promises.are_kept(@profile, original, rounded) {
+    panic("the search broke a tolerance or moved an exceedance")
+  }
+
+  distances = @waiting[..count].map(sample => sample.distance)
+  @writer.add(distances[0], blocks.encode(distances, block, left, right), edit out)
+  @written = original.part(max(end - @span, 0), end)
+  @written_as = rounded.part(max(end - @span, 0), end)
+  @waiting.remove_range(0, count)
 }

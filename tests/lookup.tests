@@ -1,8 +1,10 @@
 import crc
-import trackgeo { Encoder, Sample }
+import trackgeo { Profile, Sample }
 
 type Gap = Int where 0 <= it <= 2
 type Small = Int where 1 <= it <= 4
+
+const profile = Profile { height_tolerance: 2, formulas: [trackgeo.twist(2, 2)] }
 
 fn at_markers(markers: [Int]) -> List<Sample> {
   List.filled_by(markers.size, i => Sample { distance: markers[i], left: i32(i), right: i32(-i) })
@@ -10,7 +12,7 @@ fn at_markers(markers: [Int]) -> List<Sample> {
 
 test "a stretch is just what the whole run has there" (gaps: List<Gap>, block_size: Small) {
   markers = List.filled_by(gaps.size, i => gaps[..i].sum() - 3)
-  bytes = trackgeo.encode(at_markers(markers), block_size)
+  bytes = trackgeo.encode(profile, at_markers(markers), block_size)
   whole = trackgeo.decode(bytes)
   for from in -4..gaps.sum() {
     for to in [from - 1, from, from + 3] {
@@ -23,14 +25,14 @@ test "a stretch is just what the whole run has there" (gaps: List<Gap>, block_si
 test "markers may be at the very ends of the range" {
   (least, most) = (Int.min_value(), Int.max_value())
   samples = at_markers([least, least, 0, most, most])
-  bytes = trackgeo.encode(samples, each(1, 2, 5))
+  bytes = trackgeo.encode(profile, samples, each(1, 2, 5))
   expect trackgeo.decode_between(bytes, least, most) == trackgeo.decode(bytes)
   expect trackgeo.decode_between(bytes, most, most).map(sample => sample.distance) == [most, most]
   expect trackgeo.decode_between(bytes, least, least).size == 2
 }
 
 test "any place among 255 blocks is found in a few reads" {
-  bytes = trackgeo.encode(at_markers(List.filled_by(510, i => i)), 2)
+  bytes = trackgeo.encode(profile, at_markers(List.filled_by(510, i => i)), 2)
   for place in 0..510 {
     var reads = 0, found = List<Int>()
     trackgeo.read_between(
@@ -48,7 +50,7 @@ test "any place among 255 blocks is found in a few reads" {
 }
 
 test "a run that's cut short or has more after it is refused" {
-  bytes = trackgeo.encode(at_markers([0, 1, 2, 3]), 2)
+  bytes = trackgeo.encode(profile, at_markers([0, 1, 2, 3]), 2)
   for size in 0..bytes.size {
     expect trackgeo.decode_between(bytes[..size], 0, 0) fails :unfinished
   }
@@ -58,7 +60,7 @@ test "a run that's cut short or has more after it is refused" {
 }
 
 test "damage gives a failure or the right samples, and spares other blocks" {
-  bytes = trackgeo.encode(at_markers([0, 1, 2, 3, 4, 5]), 2)
+  bytes = trackgeo.encode(profile, at_markers([0, 1, 2, 3, 4, 5]), 2)
   expected = trackgeo.decode_between(bytes, 3, 3)
   var spared = 0
   for at in 0..bytes.size {
@@ -74,7 +76,7 @@ test "damage gives a failure or the right samples, and spares other blocks" {
 }
 
 test "forged links that don't lead back are refused" {
-  var bytes = trackgeo.encode(at_markers([0, 1]), 1)
+  var bytes = trackgeo.encode(profile, at_markers([0, 1]), 1)
   last = bytes.size - 32
   if each(true, false) {
     bytes.store_le32(last + 16, each(0, 9999))

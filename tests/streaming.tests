@@ -1,27 +1,30 @@
-import trackgeo { Decoder, Encoder, OutOfOrder, Sample }
+import trackgeo { Decoder, Encoder, OutOfOrder, Profile, Sample }
 
 type Small = Int where 1 <= it <= 9
+
+const lossless = Profile { height_tolerance: 0 }
+const profile = Profile { height_tolerance: 9, formulas: [trackgeo.twist(3, 6)] }
 
 fn ramp(count: Size) -> List<Sample> {
   List.filled_by(count, i => Sample { distance: 250 * i, left: i32(i * i), right: i32(-7 * i) })
 }
 
-test "decoding undoes encoding" (unsorted: List<Sample>, block_size: Small) {
+test "with no tolerance, decoding undoes encoding" (unsorted: List<Sample>, block_size: Small) {
   samples = unsorted.sorted_by(sample => sample.distance)
-  expect trackgeo.decode(trackgeo.encode(samples, block_size)) == samples
+  expect trackgeo.decode(trackgeo.encode(lossless, samples, block_size)) == samples
 }
 
 test "a run may be empty, or end just where a block does" {
   samples = ramp(each(0, 1, 4095, 4096, 4097))
-  expect trackgeo.decode(trackgeo.encode(samples)) == samples
+  expect trackgeo.decode(trackgeo.encode(lossless, samples)) == samples
 }
 
 test "how samples and bytes are split up makes no difference" (piece: Small, block_size: Small) {
   samples = ramp(30)
-  var encoder = Encoder.new(block_size), bytes = List<u8>()
+  var encoder = Encoder.new(profile, block_size), bytes = List<u8>()
   for some_samples in samples.chunks(piece) { bytes += encoder.push(some_samples) }
   bytes += encoder.finish()
-  expect bytes == trackgeo.encode(samples, block_size)
+  expect bytes == trackgeo.encode(profile, samples, block_size)
 
   var decoder = Decoder.new(), decoded = List<Sample>()
   for some_bytes in bytes.chunks(piece) { decoder.push(some_bytes, block => decoded.extend(block)) }
@@ -31,16 +34,16 @@ test "how samples and bytes are split up makes no difference" (piece: Small, blo
 
 test "a marker that goes back is refused, and the run can go on" {
   samples = ramp(9)
-  var encoder = Encoder.new(2)
+  var encoder = Encoder.new(profile, 2)
   var bytes = encoder.push(samples[..3])
   expect encoder.push(samples[1..]) fails OutOfOrder { index: 0, distance: 250, previous: 500 }
   expect encoder.push(samples[3..] + [samples[7]]) fails OutOfOrder { index: 6, .. }
   bytes += encoder.push(samples[3..])
-  expect bytes + encoder.finish() == trackgeo.encode(samples, 2)
+  expect bytes + encoder.finish() == trackgeo.encode(profile, samples, 2)
 }
 
 test "a run that's cut short is reported, after its whole blocks have been given" {
-  bytes = trackgeo.encode(ramp(8), 4)
+  bytes = trackgeo.encode(profile, ramp(8), 4)
   for size in 0..bytes.size { expect trackgeo.decode(bytes[..size]) fails :unfinished }
 
   var decoder = Decoder.new(), decoded = List<Sample>()
@@ -49,7 +52,7 @@ test "a run that's cut short is reported, after its whole blocks have been given
 }
 
 test "a change to any byte is reported" {
-  bytes = trackgeo.encode(ramp(8), 4)
+  bytes = trackgeo.encode(profile, ramp(8), 4)
   for at in 0..bytes.size {
     var damaged = copy bytes
     damaged[at] ^= u8(1) << (at % 8)
@@ -64,7 +67,7 @@ test "a change to any byte is reported" {
 }
 
 test "a block that's dropped or repeated is reported, and can't be pushed past" {
-  var encoder = Encoder.new(4)
+  var encoder = Encoder.new(lossless, 4)
   frames = ramp(12).chunks(4).map(block => encoder.push(block))
   end = encoder.finish()
   expect trackgeo.decode(frames[0] + frames[1] + end) fails :damaged(_)
