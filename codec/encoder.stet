@@ -80,8 +80,7 @@ fn Encoder.write_block(edit self, edit out: List<u8>) {
   step = max(problem.reach, 1)
   left = rails.fit_grid(problem.heights.left, step)
   right = rails.fit_grid(problem.heights.right, step)
-  prices = beam.Prices { by_steps: [16, 32, 60, 85, 100, 110, 120, 130], exact: 350 }
-  block = beam.search(problem, count, left, right, prices).heights
+  block = beam.search(problem, count, left, right).heights
   rounded = @written_as.then(block).then(exact.part(count, exact.count()))
 
   // This covers every window that the block touches, including those that it shares with others.

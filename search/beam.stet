@@ -19,10 +19,15 @@ import ./windows { Problem, Reach }
 pub const width = 8
 type Row = [i32; width]
 
-// The price of a height that's 0, 1, 2… steps from its prediction, and the extra for an exact
-// sample. The last of `by_steps` covers all that are further.
-pub type Price = i32 where 0 <= it <= 1000
-pub data Prices { by_steps: [Price; 8], exact: Price }
+// Prices are in sixteenths of a bit. The first are for a height that's 0, 1, 2… steps from its
+// prediction, and the last of those covers all that are further. In trials, the output's size
+// hardly depended on them, so they're fixed.
+const step_prices: Row = [0, 16, 64, 110, 140, 150, 160, 170]
+const exact_price = 400
+
+// An error makes the next predictions worse, and leaves less room in its windows. This is the price
+// of one that's a whole step.
+const error_price = 8
 
 pub data Rounded { heights: Heights, price: Int }
 
@@ -35,13 +40,7 @@ const refused = i32(0x7fff_ffff)
 pub const handicap = 1 << 20
 
 // Rounds the first `count` samples of the problem.
-pub simd fn search(
-  problem: Problem,
-  count: Size,
-  left: Grid,
-  right: Grid,
-  prices: Prices,
-) -> Rounded {
+pub simd fn search(problem: Problem, count: Size, left: Grid, right: Grid) -> Rounded {
   require count <= problem.heights.count(), count <= blocks.max_samples
 
   var left_rail = Lanes.new(left), right_rail = Lanes.new(right)
@@ -52,8 +51,8 @@ pub simd fn search(
   trail.reserve(count)
 
   for t in 0..count {
-    a = left_rail.options(left, problem.heights.left[t], problem.reach, prices)
-    b = right_rail.options(right, problem.heights.right[t], problem.reach, prices)
+    a = left_rail.options(left, problem.heights.left[t], problem.reach)
+    b = right_rail.options(right, problem.heights.right[t], problem.reach)
     var offers = [[i32(0); width]; 5]
     for k in 0..width {
       base = (spent[k] <<% 6) | i32.wrap(k)
@@ -61,7 +60,7 @@ pub simd fn search(
       offers[1][k] = (base +% a.up[k] +% b.down[k] +% 8) | a.no_up[k] | b.no_down[k]
       offers[2][k] = (base +% a.down[k] +% b.up[k] +% 16) | a.no_down[k] | b.no_up[k]
       offers[3][k] = (base +% a.up[k] +% b.up[k] +% 24) | a.no_up[k] | b.no_up[k]
-      offers[4][k] = base +% a.down[k] +% b.down[k] +% (i32(prices.exact) * 64 + exact_choice * 8)
+      offers[4][k] = base +% a.down[k] +% b.down[k] +% (exact_price * 64 + exact_choice * 8)
     }
 
     totals.refuse_breaches(t, a.error, b.error, left.step, right.step, edit offers)
@@ -98,13 +97,7 @@ inline fn Lanes.new(grid: Grid) -> Lanes {
   Lanes { trend: Trend { last: grid.origin }, error: [0; width], rises: [[0; width]; order] }
 }
 
-inline fn Lanes.options(
-  edit self,
-  grid: Grid,
-  height: i32,
-  reach: Reach,
-  prices: Prices,
-) -> Options {
+inline fn Lanes.options(edit self, grid: Grid, height: i32, reach: Reach) -> Options {
   // The shared part of the miss can be huge, so its whole steps are taken out before it goes in a
   // lane.
   rise = @trend.scaled_rise(grid.weights)
@@ -124,8 +117,6 @@ inline fn Lanes.options(
   per_step = F32(1) / F32(step)
   least = i32(max(-reach, -(1 << 31) - Int(height)))
   most = i32(min(reach, (1 << 31) - 1 - Int(height)))
-  var price_list = [i32(0); 8]
-  for k in 0..8 { price_list[k] = i32(prices.by_steps[k]) * 64 }
 
   var error = [i32(0); width], steps = [i32(0); width]
   for k in 0..width {
@@ -147,7 +138,14 @@ inline fn Lanes.options(
     no_up[k] = if error[k] +% step > most { refused } else { 0 }
   }
 
-  Options { error, down: gather(price_list, down), up: gather(price_list, up), no_down, no_up }
+  (down, up) = (gather(step_prices, down), gather(step_prices, up))
+  per_error = (error_price << 16) / step
+  for k in 0..width {
+    down[k] = (down[k] +% (((0 -% error[k]) *% per_error) >> 16)) <<% 6
+    up[k] = (up[k] +% (((error[k] +% step) *% per_error) >> 16)) <<% 6
+  }
+
+  Options { error, down, up, no_down, no_up }
 }
 
 // Adding 1.5 * 2^23 leaves a float with no fraction, and with the whole number in its low bits.

@@ -14,6 +14,10 @@ fn steps_down(grid: Grid, chosen: [i32], height: i32) -> (Int, Int) {
   (steps, prediction + steps * grid.step)
 }
 
+fn price_of(grid: Grid, steps: Int, error: Int) -> Int {
+  step_prices[min(steps.abs(), 7)] + error.abs() * (error_price * 65_536 / grid.step) / 65_536
+}
+
 fn is_in_bounds(problem: Problem, candidate: Candidate) -> Bool {
   t = candidate.left.size - 1
   problem.rules.all(rule => rule.taps.all(newest => {
@@ -31,7 +35,7 @@ fn is_in_bounds(problem: Problem, candidate: Candidate) -> Bool {
   }))
 }
 
-fn plain_search(problem: Problem, left: Grid, right: Grid, prices: Prices) -> Rounded {
+fn plain_search(problem: Problem, left: Grid, right: Grid) -> Rounded {
   var beam =
     List.filled_by(width, lane => Candidate { price: if lane == 0 { 0 } else { handicap } })
   for t in 0..problem.heights.count() {
@@ -50,9 +54,9 @@ fn plain_search(problem: Problem, left: Grid, right: Grid, prices: Prices) -> Ro
         }
 
         price = parent.price
-          + prices.by_steps[min((left_steps + left_up).abs(), 7)]
-          + prices.by_steps[min((right_steps + right_up).abs(), 7)]
-          + if choice == 4 { Int(prices.exact) } else { 0 }
+          + price_of(left, left_steps + left_up, left_down + left_up * left.step - true_left)
+          + price_of(right, right_steps + right_up, right_down + right_up * right.step - true_right)
+          + if choice == 4 { exact_price } else { 0 }
         new_left = i32.of(a) else continue
         new_right = i32.of(b) else continue
         child = Candidate {
@@ -72,8 +76,6 @@ fn plain_search(problem: Problem, left: Grid, right: Grid, prices: Prices) -> Ro
 
   Rounded { heights: Heights { left: beam[0].left, right: beam[0].right }, price: beam[0].price }
 }
-
-const usual_prices = Prices { by_steps: [10, 30, 60, 90, 100, 110, 120, 130], exact: 300 }
 
 fn whole_run(profile: Profile, heights: Heights) -> Problem {
   windows.problem(profile, heights, heights, 0, heights.count())
@@ -106,8 +108,8 @@ test "the search makes the plain version's choices" (seed: Int) {
   left = rails.fit_grid(heights.left, rng.between(1, 2 * scale))
   right = rails.fit_grid(heights.right, rng.between(1, 2 * scale))
   problem = whole_run(profile, heights)
-  found = search(problem, 50, left, right, usual_prices)
-  expect found == plain_search(problem, left, right, usual_prices)
+  found = search(problem, 50, left, right)
+  expect found == plain_search(problem, left, right)
   expect promises.are_kept(profile, heights, found.heights)
 }
 
@@ -116,7 +118,6 @@ test "it does so for extreme heights, weights and grids" (
   weights: (i16, i16, i16),
   tolerances: (u32, u32),
   grids: (Grid, Grid),
-  prices: Prices,
 ) {
   terms: List<Term> = [
     Term { rail: :left, offset: -1, weight: weights.0 },
@@ -127,8 +128,8 @@ test "it does so for extreme heights, weights and grids" (
   profile = Profile { height_tolerance: tolerances.1, formulas: [formula] }
   heights = Heights { left: pairs.map(pair => pair.0), right: pairs.map(pair => pair.1) }
   problem = whole_run(profile, heights)
-  found = search(problem, pairs.size, grids.0, grids.1, prices)
-  expect found == plain_search(problem, grids.0, grids.1, prices)
+  found = search(problem, pairs.size, grids.0, grids.1)
+  expect found == plain_search(problem, grids.0, grids.1)
   expect promises.are_kept(profile, heights, found.heights)
 }
 
@@ -137,7 +138,7 @@ fn level_grid(step: rails.Step) -> Grid { Grid { step, origin: 0, weights: [0; o
 test "it passes up the nearest value for a cheaper one" {
   heights = Heights { left: [6, 7, 6], right: [0, -6, 0] }
   problem = whole_run(Profile { height_tolerance: 7 }, heights)
-  expect search(problem, 3, level_grid(10), level_grid(10), usual_prices).heights
+  expect search(problem, 3, level_grid(10), level_grid(10)).heights
     == Heights { left: [0, 0, 0], right: [0, 0, 0] }
 }
 
@@ -150,11 +151,11 @@ test "it pays more now to avoid being stuck later" {
   formula = Formula { name: "rise", terms, tolerance: 6 }
   heights = Heights { left: [4, 7], right: [0, 0] }
   problem = whole_run(Profile { height_tolerance: 6, formulas: [formula] }, heights)
-  expect search(problem, 2, level_grid(10), level_grid(10), usual_prices).heights.left == [10, 10]
+  expect search(problem, 2, level_grid(10), level_grid(10)).heights.left == [10, 10]
 }
 
 test "it falls back to the exact sample when no rounding will do" {
   heights = Heights { left: [1, 5, 16], right: [0, 0, 0] }
   problem = whole_run(Profile { height_tolerance: 2 }, heights)
-  expect search(problem, 3, level_grid(10), level_grid(10), usual_prices).heights.left == [0, 5, 15]
+  expect search(problem, 3, level_grid(10), level_grid(10)).heights.left == [0, 5, 15]
 }
