@@ -2,11 +2,10 @@
 
 import ../geometry/formulas { Heights, Sample }
 import ../geometry/promises { Profile }
-import ../search/beam
+import ../search/tuner { Tuner }
 import ../search/windows
 import ./blocks { BlockSize }
 import ./frames
-import ./rails
 
 // A marker that's less than the one before it. `index` counts the samples of that one call.
 pub data OutOfOrder { index: Size, distance: Int, previous: Int }
@@ -30,6 +29,7 @@ pub unique type Encoder {
   // are.
   waiting: List<Sample> = [],
   last_distance: Int = Int.min_value(),
+  tuner: Tuner = Tuner.new(),
   writer: frames.Writer = frames.Writer.new(),
 }
 
@@ -77,11 +77,8 @@ fn Encoder.write_block(edit self, edit out: List<u8>) {
   original = @written.then(exact)
 
   problem = windows.problem(@profile, original, @written_as.then(exact), start, count)
-  step = max(problem.reach, 1)
-  left = rails.fit_grid(problem.heights.left, step)
-  right = rails.fit_grid(problem.heights.right, step)
-  block = beam.search(problem, count, left, right).heights
-  rounded = @written_as.then(block).then(exact.part(count, exact.count()))
+  block = @tuner.round(problem)
+  rounded = @written_as.then(block.heights).then(exact.part(count, exact.count()))
 
   // This covers every window that the block touches, including those that it shares with others.
   if not promises.are_kept(@profile, original, rounded) {
@@ -89,7 +86,8 @@ fn Encoder.write_block(edit self, edit out: List<u8>) {
   }
 
   distances = @waiting[..count].map(sample => sample.distance)
-  @writer.add(distances[0], blocks.encode(distances, block, left, right), edit out)
+  bytes = blocks.encode(distances, block.heights, block.left, block.right)
+  @writer.add(distances[0], bytes, edit out)
   @written = original.part(max(end - @span, 0), end)
   @written_as = rounded.part(max(end - @span, 0), end)
   @waiting.remove_range(0, count)

@@ -29,7 +29,8 @@ const exact_price = 400
 // of one that's a whole step.
 const error_price = 8
 
-pub data Rounded { heights: Heights, price: Int }
+// `was_stuck` says whether any sample fell back to its exact heights.
+pub data Rounded { heights: Heights, left: Grid, right: Grid, price: Int, was_stuck: Bool }
 
 // An offer is one number, so that a sort can compare it: its price, then 3 bits for its choice, and
 // then 3 for its parent's lane. In a choice, bit 0 rounds the left rail up and bit 1 the right.
@@ -75,7 +76,8 @@ pub simd fn search(problem: Problem, count: Size, left: Grid, right: Grid) -> Ro
     trail.push(Trace.of(chosen, left_rail.error, right_rail.error))
   }
 
-  Rounded { heights: trace_back(problem.heights, trail), price }
+  (heights, was_stuck) = trace_back(problem.heights, trail)
+  Rounded { heights, left, right, price, was_stuck }
 }
 
 // Returns the row's items in the lanes that the low 3 bits of `lanes` name.
@@ -335,14 +337,16 @@ inline fn Trace.of(chosen: Row, left: Row, right: Row) -> Trace {
   Trace { chosen, errors }
 }
 
-// Follows the cheapest candidate back to the start of the block.
-fn trace_back(original: Heights, trail: [Trace]) -> Heights {
-  var left = copy original.left[..trail.size], right = copy original.right[..trail.size], lane = 0
+// Follows the cheapest candidate back to the start of the block, and says if it was ever stuck.
+fn trace_back(original: Heights, trail: [Trace]) -> (Heights, Bool) {
+  var left = copy original.left[..trail.size], right = copy original.right[..trail.size]
+  var lane = 0, choices = i32(0)
   for t, trace in reverse trail {
     left[t] += i16.wrap(trace.errors[lane])
     right[t] += trace.errors[lane] >> 16
+    choices |= trace.chosen[lane]
     lane = trace.chosen[lane] & 7
   }
 
-  Heights { left, right }
+  (Heights { left, right }, choices & (exact_choice * 8) != 0)
 }

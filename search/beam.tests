@@ -4,7 +4,7 @@ import ../geometry/promises { Profile }
 
 // The plain version of the search. Each candidate is a whole list of heights, and everything about
 // it is worked out again from that list.
-data Candidate { left: List<i32> = [], right: List<i32> = [], price: Int }
+data Candidate { left: List<i32> = [], right: List<i32> = [], price: Int, was_stuck: Bool = false }
 
 fn steps_down(grid: Grid, chosen: [i32], height: i32) -> (Int, Int) {
   var trend = Trend { last: grid.origin }
@@ -63,6 +63,7 @@ fn plain_search(problem: Problem, left: Grid, right: Grid) -> Rounded {
           left: parent.left + [new_left],
           right: parent.right + [new_right],
           price,
+          was_stuck: parent.was_stuck or choice == 4,
         }
 
         if is_in_bounds(problem, child) { children.push(((price, choice, lane), child)) }
@@ -74,7 +75,9 @@ fn plain_search(problem: Problem, left: Grid, right: Grid) -> Rounded {
     beam = offers.sorted_by(offer => offer.0).first_items(width).map(offer => offer.1)
   }
 
-  Rounded { heights: Heights { left: beam[0].left, right: beam[0].right }, price: beam[0].price }
+  best = beam[0]
+  heights = Heights { left: best.left, right: best.right }
+  Rounded { heights, left, right, price: best.price, was_stuck: best.was_stuck }
 }
 
 fn whole_run(profile: Profile, heights: Heights) -> Problem {

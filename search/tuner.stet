@@ -1,0 +1,88 @@
+// Chooses the grid's step, and rounds blocks with it.
+//
+// A coarser grid has cheaper codes, until the search is stuck so often that exact samples cost more
+// than that saves. Where that happens depends on both the formulas and the track, so it's found by
+// trial. The step only affects the size of the output, and never its accuracy.
+
+import ../codec/rails { Step }
+import ../geometry/formulas { Heights }
+import ./beam { Rounded }
+import ./windows { Problem }
+
+const trial_size = 1024
+const samples_between_tunings = 1 << 17
+
+// How a step did at the start of a block. `rate` is the search's price for each sample.
+data Trial { step: Step, bytes: Size, rate: Int, was_stuck: Bool }
+
+pub type Tuner { best: Trial? = none, samples_since: Size = 0 }
+
+pub fn Tuner.new() -> Tuner { Tuner {} }
+
+pub fn Tuner.round(edit self, problem: Problem) -> Rounded {
+  require problem.heights.count() > 0
+
+  if problem.reach == 0 {
+    (left, right) = fit_grids(problem.heights, 1)
+    return Rounded { heights: problem.heights, left, right, price: 0, was_stuck: false }
+  }
+
+  @samples_since += problem.heights.count()
+  if @best is some(best) and @samples_since <= samples_between_tunings {
+    block = round_with(problem, problem.heights, best.step)
+    if is_similar(rate_of(block), best.rate) { return block }
+  }
+
+  best = tune(problem)
+  (@best, @samples_since) = (best, 0)
+  round_with(problem, problem.heights, best.step)
+}
+
+// A large change in price means that the track has changed its character. Half a bit is added to
+// each side so that small changes to a price near 0 don't count.
+fn is_similar(rate: Int, other: Int) -> Bool {
+  2 * (max(rate, other) + 8) <= 3 * (min(rate, other) + 8)
+}
+
+// Halves the step until the search is never stuck, and then looks closer around the best so far.
+fn tune(problem: Problem) -> Trial {
+  sample = problem.heights.part(0, min(problem.heights.count(), trial_size))
+  coarsest = 2 * problem.reach + 1
+  var latest = trial(problem, sample, coarsest)
+  var best = latest
+  while latest.was_stuck and latest.step > 1 {
+    latest = trial(problem, sample, latest.step / 2)
+    if latest.bytes < best.bytes { best = latest }
+  }
+
+  for percent in [141, 119, 109] {
+    middle = best.step
+    for step in [middle * 100 / percent, middle * percent / 100] {
+      if step == middle or not (1 <= step <= coarsest) { continue }
+      latest = trial(problem, sample, step)
+      if latest.bytes < best.bytes { best = latest }
+    }
+  }
+
+  best
+}
+
+fn trial(problem: Problem, sample: Heights, step: Step) -> Trial {
+  block = round_with(problem, sample, step)
+  var out = List<u8>()
+  rails.write(block.left, block.heights.left, edit out)
+  rails.write(block.right, block.heights.right, edit out)
+  Trial { step, bytes: out.size, rate: rate_of(block), was_stuck: block.was_stuck }
+}
+
+// `heights` is the problem's heights, or the first of them.
+fn round_with(problem: Problem, heights: Heights, step: Step) -> Rounded {
+  (left, right) = fit_grids(heights, step)
+  beam.search(problem, heights.count(), left, right)
+}
+
+fn fit_grids(heights: Heights, step: Step) -> (rails.Grid, rails.Grid) {
+  (rails.fit_grid(heights.left, step), rails.fit_grid(heights.right, step))
+}
+
+fn rate_of(block: Rounded) -> Int { block.price / block.heights.count() }
