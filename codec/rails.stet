@@ -10,6 +10,7 @@
 
 import cursor { Cursor }
 import leb128
+import ../geometry/formulas
 import ./entropy { Malformed }
 
 // A prediction is the last height, plus a weighted sum of the last `order` rises between heights.
@@ -22,25 +23,37 @@ pub type Step = Int where 1 <= it <= max_step
 pub type Weight = Int where -max_weight <= it <= max_weight
 pub data Grid { step: Step, origin: i32, weights: [Weight; order] }
 
-// What a prediction depends on. The newest rise is first.
-pub data Trend { last: Int, rises: [Int; order] = [0; order] }
+// The same predictor as weights on the last `order + 1` heights, with the oldest first.
+fn height_weights(grid: Grid) -> [i16; order + 1] {
+  var weights = [i16(0); order + 1]
+  weights[order] = 1 << weight_bits
+  for lag, weight in grid.weights {
+    weights[order - lag] += i16(weight)
+    weights[order - lag - 1] -= i16(weight)
+  }
 
-// Returns the next rise that the weights predict, in units of 2^-weight_bits, plus a half so that a
-// shift rounds it. Rises are less than 2^32, so this can't wrap.
-pub inline fn Trend.scaled_rise(self, weights: [Weight; order]) -> Int {
-  var total = 1 << (weight_bits - 1)
-  for lag in reverse 0..order { total = total +% Int(weights[lag]) *% @rises[lag] }
-  total
+  weights
 }
 
-pub inline fn Trend.prediction(self, weights: [Weight; order]) -> Int {
-  @last + (@scaled_rise(weights) >> weight_bits)
+const half = 1 << (weight_bits - 1)
+
+// Returns each height's prediction in units of 2^-weight_bits, plus a half so that a shift rounds
+// it. The heights before the first are taken to be the origin.
+pub fn scaled_predictions(grid: Grid, heights: [i32]) -> List<Int> {
+  var padded = List.filled(order + 1, grid.origin), scaled = List.filled(heights.size, half)
+  padded.extend(heights)
+  for start, weight in height_weights(grid) {
+    formulas.add_weighted(edit scaled, padded[start..start + heights.size], weight)
+  }
+
+  scaled
 }
 
-pub inline fn Trend.follow(edit self, height: i32) {
-  for lag in reverse 1..order { @rises[lag] = @rises[lag - 1] }
-  @rises[0] = Int(height) - @last
-  @last = height
+// Returns a whole number of steps that's within one step of `miss`, and is exact if any is. A miss
+// is less than 2^40, and `per_step` is 1 / step. This is several times faster than a division.
+pub inline fn nearest_steps(miss: Int, per_step: F64) -> Int {
+  // Adding 1.5 * 2^52 leaves a float with no fraction, and with the whole number in its low bits.
+  Int.wrap((F64(miss) * per_step + 6_755_399_441_055_744.0).bits() -% 0x4338_0000_0000_0000)
 }
 
 // Returns the grid whose weights best predict these heights once they've been rounded to `step`.
@@ -104,13 +117,13 @@ pub fn write(grid: Grid, heights: [i32], edit out: List<u8>) {
   leb128.put_zigzag(edit out, grid.origin)
   for weight in grid.weights { leb128.put_zigzag(edit out, weight) }
 
-  var numbers = entropy.Writer.new(), trend = Trend { last: grid.origin }
-  for height in heights {
-    miss = Int(height) - trend.prediction(grid.weights)
-    steps = miss / grid.step
+  per_step = 1.0 / F64(grid.step)
+  var numbers = entropy.Writer.new()
+  for i, scaled in scaled_predictions(grid, heights) {
+    miss = Int(heights[i]) - (scaled >> weight_bits)
+    steps = nearest_steps(miss, per_step)
     is_off_grid = steps * grid.step != miss
     numbers.put(if is_off_grid { miss } else { steps }, is_off_grid)
-    trend.follow(height)
   }
 
   numbers.finish(edit out)
@@ -124,15 +137,21 @@ pub fn read(edit input: Cursor, count: Size) -> List<i32> fails Malformed | curs
     weight = Weight.of(input.zigzag_varint()) else fail Malformed {}
   }
 
-  var heights = List.filled(count, i32(0)), trend = Trend { last: origin }
+  w = height_weights(Grid { step, origin, weights })
+  var heights = List.filled(order + 1 + count, origin), last = Int(origin)
   entropy.read(edit input, count, (i, number, is_off_grid) => {
     // No height is this far from its prediction, and refusing one keeps the sums in range.
     if not (-(1 << 40) < number < 1 << 40) { fail Malformed {} }
     miss = if is_off_grid { number } else { number * step }
-    height = i32.of(trend.prediction(weights) + miss) else fail Malformed {}
-    heights[i] = height
-    trend.follow(height)
+
+    // The last height is kept in a register and added last, since each pass has to wait for it.
+    earlier = heights[i..i + order + 2]
+    var scaled = half
+    for k in 0..order { scaled = scaled +% Int(w[k]) * Int(earlier[k]) }
+    last = ((scaled +% Int(w[order]) *% last) >> weight_bits) + miss
+    heights[i + order + 1] = i32.of(last) else fail Malformed {}
   })
 
+  heights.remove_range(0, order + 1)
   heights
 }

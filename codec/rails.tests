@@ -31,10 +31,9 @@ test "the widest swings come back under the largest weights" {
 }
 
 test "a prediction is the last height plus the weighted rises, rounded" {
-  var trend = Trend { last: 100 }
-  trend.follow(104)
-  trend.follow(111)
-  expect trend.prediction([128, 64, 0, 0, 0, 0, 0, 0]) == 116  // 111 + 7/2 + 4/4
+  grid = Grid { step: 1, origin: 100, weights: [128, 64, 0, 0, 0, 0, 0, 0] }
+  predictions = scaled_predictions(grid, [104, 111, 0]).map(scaled => scaled >> weight_bits)
+  expect predictions == [100, 106, 116]  // The last is 111 + 7/2 + 4/4.
 }
 
 test "heights on the grid are much cheaper than heights off it" {

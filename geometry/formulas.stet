@@ -75,7 +75,7 @@ pub fn sums_along(formula: Formula, heights: Heights) -> List<Int> {
   sums
 }
 
-simd fn add_weighted(edit sums: [Int], heights: [i32], weight: i16) {
+pub simd fn add_weighted(edit sums: [Int], heights: [i32], weight: i16) {
   require heights.size == sums.size
 
   for i in 0..sums.size { sums[i] += Int(heights[i]) * Int(weight) }

@@ -11,8 +11,9 @@
 // Sums in lanes use wrapping operators, since those need no guards. The limits in windows.stet keep
 // them in range for any child that's within reach, and the other children are thrown away.
 
+import arrays
 import ../codec/blocks
-import ../codec/rails { Grid, Trend, order, weight_bits }
+import ../codec/rails { Grid, order, weight_bits }
 import ../geometry/formulas { Heights }
 import ./windows { Problem, Reach }
 
@@ -44,6 +45,8 @@ pub const handicap = 1 << 20
 pub simd fn search(problem: Problem, count: Size, left: Grid, right: Grid) -> Rounded {
   require count <= problem.heights.count(), count <= blocks.max_samples
 
+  left_targets = targets(left, problem.heights.left[..count], problem.reach)
+  right_targets = targets(right, problem.heights.right[..count], problem.reach)
   var left_rail = Lanes.new(left), right_rail = Lanes.new(right)
   var totals = WindowTotals.new(problem, count)
   var spent = [i32(handicap); width], price = 0
@@ -52,8 +55,8 @@ pub simd fn search(problem: Problem, count: Size, left: Grid, right: Grid) -> Ro
   trail.reserve(count)
 
   for t in 0..count {
-    a = left_rail.options(left, problem.heights.left[t], problem.reach)
-    b = right_rail.options(right, problem.heights.right[t], problem.reach)
+    a = left_rail.options(left_targets[t])
+    b = right_rail.options(right_targets[t])
     var offers = [[i32(0); width]; 5]
     for k in 0..width {
       base = (spent[k] <<% 6) | i32.wrap(k)
@@ -87,48 +90,73 @@ inline fn gather(row: Row, lanes: Row) -> Row {
   result
 }
 
-// One rail's predictor in every candidate. It's linear, so it splits into the trend of the original
-// heights, which they share, and the same sums over each one's errors.
-type Lanes { trend: Trend, error: Row, rises: [Row; order] }
+// What all the candidates share at one height. The predictor is linear, so a candidate's prediction
+// is the one from the original heights plus one from its own errors. The height can be very far
+// from that, so the whole steps between them are taken out here.
+data Target {
+  steps: i32,
+  scaled: i32,  // The prediction plus those steps, less the height, in units of 2^-weight_bits.
+  least: i32,   // The bounds on its error.
+  most: i32,
+}
+
+inline fn targets(grid: Grid, heights: [i32], reach: Reach) -> List<Target> {
+  per_step = 1.0 / F64(grid.step)
+  predictions = rails.scaled_predictions(grid, heights)
+  List.filled_by(heights.size, t => {
+    height = Int(heights[t])
+    steps = rails.nearest_steps(height - (predictions[t] >> weight_bits), per_step)
+    Target {
+      steps: i32(steps.clamp(-(1 << 28), 1 << 28)),  // Far fewer already cost the most.
+      scaled: i32(predictions[t] + (steps * grid.step - height) * (1 << weight_bits)),
+      least: i32(max(-reach, -(1 << 31) - height)),
+      most: i32(min(reach, (1 << 31) - 1 - height)),
+    }
+  })
+}
+
+// One rail's last error in every candidate, and the rises between its errors, with the newest
+// first.
+type Lanes {
+  error: Row,
+  rises: [Row; order],
+  weights: [Row; order],
+  step: i32,
+  per_step: F32,
+  per_error: i32,
+}
 
 // The error of rounding down, the prices of down and up in an offer's units, and `refused` for
 // whichever moves the height too far.
 data Options { error: Row, down: Row, up: Row, no_down: Row, no_up: Row }
 
 inline fn Lanes.new(grid: Grid) -> Lanes {
-  Lanes { trend: Trend { last: grid.origin }, error: [0; width], rises: [[0; width]; order] }
+  Lanes {
+    error: [0; width],
+    rises: [[0; width]; order],
+    weights: arrays.map(grid.weights, weight => [i32(weight); width]),
+    step: i32(grid.step),
+    per_step: F32(1) / F32(grid.step),
+    per_error: i32((error_price << 16) / grid.step),
+  }
 }
 
-inline fn Lanes.options(edit self, grid: Grid, height: i32, reach: Reach) -> Options {
-  // The shared part of the miss can be huge, so its whole steps are taken out before it goes in a
-  // lane.
-  rise = @trend.scaled_rise(grid.weights)
-  miss = Int(height) - @trend.last - (rise >> weight_bits)
-  whole = miss / grid.step
-  rest = i32.wrap(miss - whole * grid.step)
-  far = i32(whole.clamp(-(1 << 28), 1 << 28))
-  @trend.follow(height)
-
-  var scaled = [i32.wrap(rise & ((1 << weight_bits) - 1)); width]
+inline fn Lanes.options(self, target: Target) -> Options {
+  var scaled = [target.scaled; width]
   for lag in reverse 0..order {
-    weight = i32(grid.weights[lag])
-    for k in 0..width { scaled[k] = scaled[k] +% weight *% @rises[lag][k] }
+    for k in 0..width { scaled[k] = scaled[k] +% @weights[lag][k] *% @rises[lag][k] }
   }
 
-  step = i32(grid.step)
-  per_step = F32(1) / F32(step)
-  least = i32(max(-reach, -(1 << 31) - Int(height)))
-  most = i32(min(reach, (1 << 31) - 1 - Int(height)))
-
+  step = @step
   var error = [i32(0); width], steps = [i32(0); width]
   for k in 0..width {
-    lane_miss = rest -% @error[k] -% (scaled[k] >> weight_bits)
+    lane_miss = 0 -% @error[k] -% (scaled[k] >> weight_bits)
 
     // The nearest whole number is either the floor or one more than it.
-    nearest = nearest_whole(F32(lane_miss) * per_step)
+    nearest = nearest_whole(F32(lane_miss) * @per_step)
     over = nearest *% step -% lane_miss
     error[k] = if over > 0 { over -% step } else { over }
-    steps[k] = far +% if over > 0 { nearest -% 1 } else { nearest }
+    steps[k] = target.steps +% if over > 0 { nearest -% 1 } else { nearest }
   }
 
   var down = [i32(0); width], up = [i32(0); width]
@@ -136,15 +164,14 @@ inline fn Lanes.options(edit self, grid: Grid, height: i32, reach: Reach) -> Opt
   for k in 0..width {
     down[k] = min(max(steps[k], 0 -% steps[k]), 7)
     up[k] = min(max(steps[k] +% 1, -1 -% steps[k]), 7)
-    no_down[k] = if error[k] < least { refused } else { 0 }
-    no_up[k] = if error[k] +% step > most { refused } else { 0 }
+    no_down[k] = if error[k] < target.least { refused } else { 0 }
+    no_up[k] = if error[k] +% step > target.most { refused } else { 0 }
   }
 
   (down, up) = (gather(step_prices, down), gather(step_prices, up))
-  per_error = (error_price << 16) / step
   for k in 0..width {
-    down[k] = (down[k] +% (((0 -% error[k]) *% per_error) >> 16)) <<% 6
-    up[k] = (up[k] +% (((error[k] +% step) *% per_error) >> 16)) <<% 6
+    down[k] = (down[k] +% (((0 -% error[k]) *% @per_error) >> 16)) <<% 6
+    up[k] = (up[k] +% (((error[k] +% step) *% @per_error) >> 16)) <<% 6
   }
 
   Options { error, down, up, no_down, no_up }

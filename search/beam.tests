@@ -7,9 +7,13 @@ import ../geometry/promises { Profile }
 data Candidate { left: List<i32> = [], right: List<i32> = [], price: Int, was_stuck: Bool = false }
 
 fn steps_down(grid: Grid, chosen: [i32], height: i32) -> (Int, Int) {
-  var trend = Trend { last: grid.origin }
-  for earlier in chosen.last_items(order + 1) { trend.follow(earlier) }
-  prediction = trend.prediction(grid.weights)
+  past = List.filled(order + 1, grid.origin) + chosen.last_items(order + 1)
+  var rise = 0
+  for lag, weight in grid.weights {
+    rise += weight * (Int(past[past.size - 1 - lag]) - past[past.size - 2 - lag])
+  }
+
+  prediction = past[past.size - 1] + (rise + 128).floor_div(256)
   steps = (Int(height) - prediction).floor_div(grid.step)
   (steps, prediction + steps * grid.step)
 }
