@@ -48,7 +48,7 @@ fn Train.next(edit self) -> Sample {
 
   // Every 2 km, the left rail ramps up by 100 mm for a curve. Every 730 m, it has a dipped joint.
   cant = 100_000.0 * ((400.0 - (F64(@count % 8000) / 4.0 - 1000.0).abs()) / 100.0).clamp(0.0, 1.0)
-  joint = 5000.0 * max(1.0 - (F64(@count % 2920) / 4.0 - 365.0).abs() / 1.5, 0.0)
+  joint = 7000.0 * max(1.0 - (F64(@count % 2920) / 4.0 - 365.0).abs() / 1.5, 0.0)
   level = 30_000.0 * (metres / 300.0).sin() + @both.next(edit @rng)
   left = level + cant - joint + @left.next(edit @rng) + 25.0 * @rng.normal()
   right = level + @right.next(edit @rng) + 25.0 * @rng.normal()
