@@ -1,5 +1,6 @@
 // Encodes a run as its samples arrive.
 
+import ../geometry/audit { Audit }
 import ../geometry/formulas { Heights, Sample }
 import ../geometry/promises { Profile }
 import ../search/tuner { Tuner }
@@ -17,15 +18,10 @@ OutOfOrder is Shown {
 }
 
 pub unique type Encoder {
-  profile: Profile,
+  audit: Audit,
   block_size: BlockSize,
-  span: Size,
 
-  // The last `span` samples that were written, as they were measured and as they'll be decoded.
-  written: Heights = Heights {},
-  written_as: Heights = Heights {},
-
-  // The next block, and the `span` samples after it. Those say how near a limit its last windows
+  // The next block, and the profile's span after it, which says how near a limit its last windows
   // are.
   waiting: List<Sample> = [],
   last_distance: Int = Int.min_value(),
@@ -34,7 +30,7 @@ pub unique type Encoder {
 }
 
 pub fn Encoder.new(take profile: Profile, block_size: BlockSize = blocks.max_samples) -> Encoder {
-  Encoder { block_size, span: promises.span(profile), profile }
+  Encoder { audit: Audit.new(profile), block_size }
 }
 
 // Takes the next samples, and returns the next bytes of the run, which are often none. If it fails,
@@ -52,10 +48,10 @@ pub fn Encoder.push(edit self, samples: [Sample]) -> List<u8> fails OutOfOrder {
   @last_distance = previous
   var out = List<u8>(), taken = 0
   while taken < samples.size {
-    more = samples[taken..].first_items(@block_size + @span - @waiting.size)
+    more = samples[taken..].first_items(@block_size + @audit.span - @waiting.size)
     @waiting.extend(more)
     taken += more.size
-    if @waiting.size == @block_size + @span { @write_block(edit out) }
+    if @waiting.size == @block_size + @audit.span { @write_block(edit out) }
   }
 
   out
@@ -70,25 +66,18 @@ pub fn Encoder.finish(take self) -> List<u8> {
 }
 
 fn Encoder.write_block(edit self, edit out: List<u8>) {
-  start = @written.count()
   count = min(@block_size, @waiting.size)
-  end = start + count
-  exact = Heights.of(@waiting)
-  original = @written.then(exact)
-
-  problem = windows.problem(@profile, original, @written_as.then(exact), start, count)
+  original = Heights.of(@audit.measured + @waiting)
+  current = Heights.of(@audit.decoded + @waiting)
+  problem = windows.problem(@audit.profile, original, current, @audit.measured.size, count)
   block = @tuner.round(problem)
-  rounded = @written_as.then(block.heights).then(exact.part(count, exact.count()))
-
-  // This covers every window that the block touches, including those that it shares with others.
-  if not promises.are_kept(@profile, original, rounded) {
-    panic("the search broke a tolerance or moved an exceedance")
-  }
-
   distances = @waiting[..count].map(sample => sample.distance)
   bytes = blocks.encode(distances, block.heights, block.left, block.right)
+
+  // What's checked is what a reader will get from these bytes.
+  decoded = blocks.decode(bytes, distances[0]) else panic("a new block couldn't be decoded")
+  if not @audit.admit(@waiting[..count], decoded) { panic("a new block broke a promise") }
+
   @writer.add(distances[0], bytes, edit out)
-  @written = original.part(max(end - @span, 0), end)
-  @written_as = rounded.part(max(end - @span, 0), end)
   @waiting.remove_range(0, count)
 }

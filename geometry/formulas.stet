@@ -20,10 +20,6 @@ pub fn Heights.part(self, from: Size, to: Size) -> Heights {
   Heights { left: copy @left[from..to], right: copy @right[from..to] }
 }
 
-pub fn Heights.then(self, more: Heights) -> Heights {
-  Heights { left: @left + more.left, right: @right + more.right }
-}
-
 // A weight times the height of one rail, `offset` samples after the place that's being judged.
 pub data Term { rail: Rail, offset: i16, weight: i16 }
 

@@ -1,6 +1,6 @@
 // What rounding may do to a run, and the check that a rounded stretch has done no more than that.
 
-import ./formulas { Formula, Heights, Sum }
+import ./formulas { Formula, Heights, Sample, Sum }
 
 // What a team needs from its decoded runs.
 pub data Profile { height_tolerance: u32, formulas: List<Formula> = [] }
@@ -35,21 +35,21 @@ pub fn leeway(formula: Formula, sum: Sum) -> Leeway {
   Leeway { least, most }
 }
 
-// Says whether `rounded` may stand in for `original`. It doesn't use `leeway`, so that a mistake
+// Says whether `decoded` may stand in for `measured`. It doesn't use `leeway`, so that a mistake
 // there can't get past it.
-pub fn are_kept(profile: Profile, original: Heights, rounded: Heights) -> Bool {
-  require original.count() == rounded.count()
-
-  are_close(original.left, rounded.left, profile.height_tolerance)
-    and are_close(original.right, rounded.right, profile.height_tolerance)
-    and profile.formulas.all(formula => is_kept(formula, original, rounded))
+pub fn are_kept(profile: Profile, measured: [Sample], decoded: [Sample]) -> Bool {
+  if not are_close(measured, decoded, profile.height_tolerance) { return false }
+  original = Heights.of(measured)
+  rounded = Heights.of(decoded)
+  profile.formulas.all(formula => is_kept(formula, original, rounded))
 }
 
-simd fn are_close(original: [i32], rounded: [i32], tolerance: u32) -> Bool {
-  require original.size == rounded.size
-
-  for i in 0..original.size {
-    if (Int(rounded[i]) - Int(original[i])).abs() > tolerance { return false }
+fn are_close(measured: [Sample], decoded: [Sample], tolerance: u32) -> Bool {
+  if decoded.size != measured.size { return false }
+  for i, was in measured {
+    now = decoded[i]
+    error = max((Int(now.left) - was.left).abs(), (Int(now.right) - was.right).abs())
+    if now.distance != was.distance or error > tolerance { return false }
   }
 
   true

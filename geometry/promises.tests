@@ -8,7 +8,9 @@ fn rise(tolerance: u32, take limits: List<Limit>) -> Formula {
   Formula { name: "rise", terms, divisor: 2, tolerance, limits }
 }
 
-fn left_rail(take left: List<i32>) -> Heights { Heights { right: List.filled(left.size, 0), left } }
+fn left_rail(heights: [i32]) -> List<Sample> {
+  heights.map(left => Sample { distance: 0, left, right: 0 })
+}
 
 test "the leeway is exactly the changes that the check accepts" {
   formula = rise(3, [:above(2), :below(2), :below(-1), :above(5), :above(2)])
@@ -24,10 +26,17 @@ test "the leeway is exactly the changes that the check accepts" {
 
 test "a height that's off by too much is refused, on either rail" {
   profile = Profile { height_tolerance: 2 }
-  original = Heights { left: [10], right: [20] }
-  expect are_kept(profile, original, Heights { left: [12], right: [18] })
-  expect not are_kept(profile, original, Heights { left: [13], right: [20] })
-  expect not are_kept(profile, original, Heights { left: [10], right: [17] })
+  original = [Sample { distance: 0, left: 10, right: 20 }]
+  expect are_kept(profile, original, [Sample { distance: 0, left: 12, right: 18 }])
+  expect not are_kept(profile, original, [Sample { distance: 0, left: 13, right: 20 }])
+  expect not are_kept(profile, original, [Sample { distance: 0, left: 10, right: 17 }])
+}
+
+test "a marker that moved is refused, and so is a lost or added sample" {
+  profile = Profile { height_tolerance: 2 }
+  sample = Sample { distance: 0, left: 0, right: 0 }
+  expect not are_kept(profile, [sample], [Sample { ..sample, distance: 1 }])
+  expect not are_kept(profile, [sample], []) and not are_kept(profile, [sample], [sample, sample])
 }
 
 test "small errors that add up in a formula are refused" {

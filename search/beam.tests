@@ -1,5 +1,5 @@
 import random
-import ../geometry/formulas { Formula, Rail, Term }
+import ../geometry/formulas { Formula, Rail, Sample, Term }
 import ../geometry/promises { Profile }
 
 // The plain version of the search. Each candidate is a whole list of heights, and everything about
@@ -84,6 +84,14 @@ fn plain_search(problem: Problem, left: Grid, right: Grid) -> Rounded {
   Rounded { heights, left, right, price: best.price, was_stuck: best.was_stuck }
 }
 
+fn unmarked(heights: Heights) -> List<Sample> {
+  List.filled_by(heights.count(), i => Sample {
+    distance: 0,
+    left: heights.left[i],
+    right: heights.right[i],
+  })
+}
+
 fn whole_run(profile: Profile, heights: Heights) -> Problem {
   windows.problem(profile, heights, heights, 0, heights.count())
 }
@@ -117,7 +125,7 @@ test "the search makes the plain version's choices" (seed: Int) {
   problem = whole_run(profile, heights)
   found = search(problem, 50, left, right)
   expect found == plain_search(problem, left, right)
-  expect promises.are_kept(profile, heights, found.heights)
+  expect promises.are_kept(profile, unmarked(heights), unmarked(found.heights))
 }
 
 test "it does so for extreme heights, weights and grids" (
@@ -137,7 +145,7 @@ test "it does so for extreme heights, weights and grids" (
   problem = whole_run(profile, heights)
   found = search(problem, pairs.size, grids.0, grids.1)
   expect found == plain_search(problem, grids.0, grids.1)
-  expect promises.are_kept(profile, heights, found.heights)
+  expect promises.are_kept(profile, unmarked(heights), unmarked(found.heights))
 }
 
 fn level_grid(step: rails.Step) -> Grid { Grid { step, origin: 0, weights: [0; order] } }
