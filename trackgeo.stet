@@ -8,6 +8,7 @@ import ./codec/encoder
 import ./codec/frames
 import ./codec/lookup
 import ./geometry/formulas { Heights }
+import ./geometry/meaning
 import ./geometry/promises
 
 pub type Sample = formulas.Sample
@@ -122,6 +123,23 @@ pub data Exceedance { index: Size, distance: Int, limit: Limit }
 // Lists the places where the formula exceeds a limit, in order. A place near an end of the samples
 // isn't judged if the formula would read past that end.
 pub fn exceedances(formula: Formula, samples: [Sample]) -> List<Exceedance> {
+  claim every found in result {
+    meaning.is_judged(formula, samples.size, found.index)
+      and found.distance == samples[found.index].distance
+      and formula.limits.has(found.limit)
+      and meaning.exceeds(formula, meaning.total(formula.terms, samples, found.index), found.limit)
+  }
+
+  // No fault is missed.
+  claim every index in 0..samples.size {
+    every limit in formula.limits {
+      if meaning.is_judged(formula, samples.size, index)
+          and meaning.exceeds(formula, meaning.total(formula.terms, samples, index), limit) {
+        result.has(Exceedance { index, distance: samples[index].distance, limit })
+      }
+    }
+  }
+
   behind = formula.behind()
   var found = List<Exceedance>()
   for i, sum in formulas.sums_along(formula, Heights.of(samples)) {

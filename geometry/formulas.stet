@@ -1,5 +1,7 @@
 // The team's formulas and limits, and how a formula is worked out along a run.
 
+import ./meaning
+
 pub type Rail = left | right
 
 // Heights are in any one unit, such as micrometres, and distances may be in another.
@@ -8,7 +10,14 @@ pub data Sample { distance: Int, left: i32, right: i32 }
 // The heights of a stretch of track, with each rail in a list of its own for the inner loops.
 pub data Heights { left: List<i32> = [], right: List<i32> = [] } where left.size == right.size
 
+pub spec fn Heights.holds(self, run: [Sample]) -> Bool {
+  @left.size == run.size
+    and every i in 0..run.size { @left[i] == run[i].left and @right[i] == run[i].right }
+}
+
 pub fn Heights.of(samples: [Sample]) -> Heights {
+  claim result.holds(samples)
+
   Heights { left: samples.map(sample => sample.left), right: samples.map(sample => sample.right) }
 }
 
@@ -43,6 +52,9 @@ pub data Formula {
 
 // How many samples the formula reads before its place.
 pub fn Formula.behind(self) -> Size {
+  claim every term in @terms { -term.offset <= result }
+  claim result == 0 or any term in @terms { -term.offset == result }
+
   var furthest: Size = 0
   for term in @terms { furthest = max(furthest, -Int(term.offset)) }
   furthest
@@ -50,6 +62,9 @@ pub fn Formula.behind(self) -> Size {
 
 // How many samples the formula reads after its place.
 pub fn Formula.ahead(self) -> Size {
+  claim every term in @terms { term.offset <= result }
+  claim result == 0 or any term in @terms { term.offset == result }
+
   var furthest: Size = 0
   for term in @terms { furthest = max(furthest, Int(term.offset)) }
   furthest
@@ -58,11 +73,24 @@ pub fn Formula.ahead(self) -> Size {
 // Returns the sum of the terms at each place where they all fall on a sample. The first of those
 // places is `behind()`.
 pub fn sums_along(formula: Formula, heights: Heights) -> List<Int> {
+  claim every run: List<Sample> {
+    if heights.holds(run) { are_sums(formula, run, result) }
+  }
+
   behind = formula.behind()
   var sums = List.filled(max(heights.count() - behind - formula.ahead(), 0), 0)
   if sums.is_empty() { return sums }
 
-  for term in formula.terms {
+  for done, term in formula.terms {
+    invariant sums.size == heights.count() - behind - formula.ahead()
+    invariant every run: List<Sample> {
+      if heights.holds(run) {
+        every i in 0..sums.size {
+          sums[i] == meaning.total(formula.terms[..done], run, behind + i)
+        }
+      }
+    }
+
     rail = if term.rail is :left { heights.left[..] } else { heights.right[..] }
     start = behind + term.offset
     add_weighted(edit sums, rail[start..start + sums.size], term.weight)
@@ -71,8 +99,16 @@ pub fn sums_along(formula: Formula, heights: Heights) -> List<Int> {
   sums
 }
 
+// Whether these are the formula's sums at every place where it's judged, in order.
+pub spec fn are_sums(formula: Formula, run: [Sample], sums: [Int]) -> Bool {
+  sums.size == max(run.size - formula.behind() - formula.ahead(), 0) and every i in 0..sums.size {
+    sums[i] == meaning.total(formula.terms, run, formula.behind() + i)
+  }
+}
+
 pub simd fn add_weighted(edit sums: [Int], heights: [i32], weight: i16) {
   require heights.size == sums.size
+  claim every i in 0..sums.size { sums[i] == (old sums)[i] + heights[i] * weight }
 
   for i in 0..sums.size { sums[i] += Int(heights[i]) * Int(weight) }
 }

@@ -1,12 +1,15 @@
 // What rounding may do to a run, and the check that a rounded stretch has done no more than that.
 
 import ./formulas { Formula, Heights, Sample, Sum }
+import ./meaning
 
 // What a team needs from its decoded runs.
 pub data Profile { height_tolerance: u32, formulas: List<Formula> = [] }
 
 // The most samples that lie between the first and the last that any one formula reads.
 pub fn span(profile: Profile) -> Size {
+  claim every formula in profile.formulas { formula.behind() + formula.ahead() <= result }
+
   var widest: Size = 0
   for formula in profile.formulas { widest = max(widest, formula.behind() + formula.ahead()) }
   widest
@@ -17,6 +20,10 @@ pub data Leeway { least: Int, most: Int }
 
 // Returns the changes that keep a sum within its tolerance, and on the same side of every limit.
 pub fn leeway(formula: Formula, sum: Sum) -> Leeway {
+  claim every change: Int {
+    (result.least <= change <= result.most) == meaning.is_faithful(formula, sum, sum + change)
+  }
+
   // Leaving the samples exact is always allowed, which is what the search falls back on.
   claim result.least <= 0 <= result.most
 
@@ -38,13 +45,28 @@ pub fn leeway(formula: Formula, sum: Sum) -> Leeway {
 // Says whether `decoded` may stand in for `measured`. It doesn't use `leeway`, so that a mistake
 // there can't get past it.
 pub fn are_kept(profile: Profile, measured: [Sample], decoded: [Sample]) -> Bool {
+  claim result == meaning.stands_in(profile, measured, decoded)
+
   if not are_close(measured, decoded, profile.height_tolerance) { return false }
   original = Heights.of(measured)
   rounded = Heights.of(decoded)
-  profile.formulas.all(formula => is_kept(formula, original, rounded))
+  for done, formula in profile.formulas {
+    invariant every earlier in profile.formulas[..done] {
+      meaning.keeps_formula(earlier, measured, decoded)
+    }
+
+    before = formulas.sums_along(formula, original)
+    after = formulas.sums_along(formula, rounded)
+    proof judged_by_sums(formula, measured, decoded, before, after)
+    if not are_faithful(formula, before, after) { return false }
+  }
+
+  true
 }
 
 fn are_close(measured: [Sample], decoded: [Sample], tolerance: u32) -> Bool {
+  claim result == meaning.keeps_samples(tolerance, measured, decoded)
+
   if decoded.size != measured.size { return false }
   for i, was in measured {
     now = decoded[i]
@@ -55,11 +77,10 @@ fn are_close(measured: [Sample], decoded: [Sample], tolerance: u32) -> Bool {
   true
 }
 
-simd fn is_kept(formula: Formula, original: Heights, rounded: Heights) -> Bool {
-  require original.count() == rounded.count()
+simd fn are_faithful(formula: Formula, before: [Int], after: [Int]) -> Bool {
+  require before.size == after.size
+  claim result == every i in 0..before.size { meaning.is_faithful(formula, before[i], after[i]) }
 
-  before = formulas.sums_along(formula, original)
-  after = formulas.sums_along(formula, rounded)
   allowed = Int(formula.tolerance) * formula.divisor
   for i in 0..before.size {
     if (after[i] - before[i]).abs() > allowed { return false }
@@ -73,4 +94,28 @@ simd fn is_kept(formula: Formula, original: Heights, rounded: Heights) -> Bool {
   }
 
   true
+}
+
+proof fn judged_by_sums(
+  formula: Formula,
+  measured: [Sample],
+  decoded: [Sample],
+  before: [Int],
+  after: [Int],
+) {
+  require measured.size == decoded.size
+  require formulas.are_sums(formula, measured, before), formulas.are_sums(formula, decoded, after)
+  claim before.size == after.size
+  claim meaning.keeps_formula(formula, measured, decoded)
+    == every i in 0..before.size { meaning.is_faithful(formula, before[i], after[i]) }
+
+  spec behind = formula.behind()
+  prove every i in 0..before.size { meaning.is_judged(formula, measured.size, behind + i) }
+  prove every place in 0..measured.size {
+    if meaning.is_judged(formula, measured.size, place) {
+      0 <= place - behind < before.size
+        and before[place - behind] == meaning.total(formula.terms, measured, place)
+        and after[place - behind] == meaning.total(formula.terms, decoded, place)
+    }
+  }
 }
