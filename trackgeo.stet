@@ -152,3 +152,15 @@ pub fn exceedances(formula: Formula, samples: [Sample]) -> List<Exceedance> {
 
   found
 }
+
+// Someone who only has the decoded run misses no fault, and is sent to none that isn't there.
+pub proof fn faults_survive(
+  profile: Profile,
+  formula: Formula,
+  measured: List<Sample>,
+  decoded: List<Sample>,
+) {
+  require meaning.stands_in(profile, measured, decoded), profile.formulas.has(formula)
+  claim every fault in exceedances(formula, measured) { exceedances(formula, decoded).has(fault) }
+  claim every fault in exceedances(formula, decoded) { exceedances(formula, measured).has(fault) }
+}

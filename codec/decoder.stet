@@ -1,6 +1,7 @@
 // Decodes a run from its start, as its bytes arrive.
 
 import ../geometry/formulas { Sample }
+import ./blocks
 import ./frames { Unreadable, header_size, signature }
 
 pub type Decoder {
@@ -15,6 +16,9 @@ pub fn Decoder.new() -> Decoder { Decoder {} }
 // Takes the next bytes of the run, in pieces of any size, and calls `visit` with the samples of
 // each block that they complete. A block is only passed on once its checksum has been verified.
 pub fn Decoder.push<E>(edit self, bytes: [u8], visit: fn([Sample]) fails E) fails E | Unreadable {
+  // However long the run, less than one frame is left to decode.
+  claim if succeeds { @pending.size - @used < header_size + blocks.max_bytes }
+
   @pending.remove_range(0, @used)
   @used = 0
   @pending.extend(bytes)

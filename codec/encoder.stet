@@ -28,6 +28,11 @@ pub unique type Encoder {
   tuner: Tuner = Tuner.new(),
   writer: frames.Writer = frames.Writer.new(),
 }
+  // However long the run, it holds no more of it than this and the span that the audit keeps.
+  claim @waiting.size <= @block_size + @audit.span
+
+// Every sample that it has taken. The audit has passed all but those that are waiting.
+pub spec fn Encoder.taken(self) -> [Sample] { @audit.all_measured + @waiting }
 
 pub fn Encoder.new(take profile: Profile, block_size: BlockSize = blocks.max_samples) -> Encoder {
   Encoder { audit: Audit.new(profile), block_size }
@@ -36,6 +41,12 @@ pub fn Encoder.new(take profile: Profile, block_size: BlockSize = blocks.max_sam
 // Takes the next samples, and returns the next bytes of the run, which are often none. If it fails,
 // it has taken none of them, and the run can go on.
 pub fn Encoder.push(edit self, samples: [Sample]) -> List<u8> fails OutOfOrder {
+  claim succeeds == every i in 0..samples.size {
+    samples[i].distance >= if i == 0 { old @last_distance } else { samples[i - 1].distance }
+  }
+
+  claim if succeeds { @taken() == (old self).taken() + samples } else { identical(self, old self) }
+
   var previous = @last_distance
   for index, sample in samples {
     if sample.distance < previous {
@@ -48,6 +59,8 @@ pub fn Encoder.push(edit self, samples: [Sample]) -> List<u8> fails OutOfOrder {
   @last_distance = previous
   var out = List<u8>(), taken = 0
   while taken < samples.size {
+    invariant @taken() == (old self).taken() + samples[..taken]
+
     more = samples[taken..].first_items(@block_size + @audit.span - @waiting.size)
     @waiting.extend(more)
     taken += more.size
@@ -66,6 +79,8 @@ pub fn Encoder.finish(take self) -> List<u8> {
 }
 
 fn Encoder.write_block(edit self, edit out: List<u8>) {
+  claim @taken() == (old self).taken()
+
   count = min(@block_size, @waiting.size)
   original = Heights.of(@audit.measured + @waiting)
   current = Heights.of(@audit.decoded + @waiting)
