@@ -37,8 +37,6 @@ pub fn Audit.admit(edit self, measured: [Sample], decoded: [Sample]) -> Bool {
   before = @measured + measured
   after = @decoded + decoded
   spec cut = max(@all_measured.size - @span, 0)
-  prove before == (@all_measured + measured)[cut..]
-  prove after == (@all_decoded + decoded)[cut..]
   proof only_the_end_matters(@profile, @all_measured, @all_decoded, measured, decoded, cut)
   if not promises.are_kept(@profile, before, after) { return false }
 

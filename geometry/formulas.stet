@@ -82,7 +82,6 @@ pub fn sums_along(formula: Formula, heights: Heights) -> List<Int> {
   if sums.is_empty() { return sums }
 
   for done, term in formula.terms {
-    invariant sums.size == heights.count() - behind - formula.ahead()
     invariant every run: List<Sample> {
       if heights.holds(run) {
         every i in 0..sums.size {

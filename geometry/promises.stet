@@ -57,7 +57,6 @@ pub fn are_kept(profile: Profile, measured: [Sample], decoded: [Sample]) -> Bool
 
     before = formulas.sums_along(formula, original)
     after = formulas.sums_along(formula, rounded)
-    proof judged_by_sums(formula, measured, decoded, before, after)
     if not are_faithful(formula, before, after) { return false }
   }
 
@@ -94,28 +93,4 @@ simd fn are_faithful(formula: Formula, before: [Int], after: [Int]) -> Bool {
   }
 
   true
-}
-
-proof fn judged_by_sums(
-  formula: Formula,
-  measured: [Sample],
-  decoded: [Sample],
-  before: [Int],
-  after: [Int],
-) {
-  require measured.size == decoded.size
-  require formulas.are_sums(formula, measured, before), formulas.are_sums(formula, decoded, after)
-  claim before.size == after.size
-  claim meaning.keeps_formula(formula, measured, decoded)
-    == every i in 0..before.size { meaning.is_faithful(formula, before[i], after[i]) }
-
-  spec behind = formula.behind()
-  prove every i in 0..before.size { meaning.is_judged(formula, measured.size, behind + i) }
-  prove every place in 0..measured.size {
-    if meaning.is_judged(formula, measured.size, place) {
-      0 <= place - behind < before.size
-        and before[place - behind] == meaning.total(formula.terms, measured, place)
-        and after[place - behind] == meaning.total(formula.terms, decoded, place)
-    }
-  }
 }

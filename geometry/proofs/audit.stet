@@ -20,7 +20,6 @@ proof fn only_the_end_matters(
   claim stands_in(profile, a + more_a, b + more_b)
     == stands_in(profile, (a + more_a)[cut..], (b + more_b)[cut..])
 
-  samples_split(profile.height_tolerance, a, b, more_a, more_b, cut)
   if more_a.size == more_b.size {
     prove every formula in profile.formulas {
       keeps_formula(formula, a + more_a, b + more_b)
@@ -29,19 +28,6 @@ proof fn only_the_end_matters(
       formula_splits(formula, a, b, more_a, more_b, cut)
     }
   }
-}
-
-proof fn samples_split(
-  tolerance: Int,
-  a: [Sample],
-  b: [Sample],
-  more_a: [Sample],
-  more_b: [Sample],
-  cut: Int,
-) {
-  require keeps_samples(tolerance, a, b), 0 <= cut <= a.size
-  claim keeps_samples(tolerance, a + more_a, b + more_b)
-    == keeps_samples(tolerance, (a + more_a)[cut..], (b + more_b)[cut..])
 }
 
 proof fn formula_splits(
@@ -61,7 +47,6 @@ proof fn formula_splits(
   spec all_b = b + more_b
   if keeps_formula(formula, all_a, all_b) { part_keeps(formula, all_a, all_b, cut) }
   if keeps_formula(formula, all_a[cut..], all_b[cut..]) {
-    prove all_a[0..a.size] == a and all_b[0..a.size] == b
     whole_keeps(formula, all_a, all_b, cut, a.size)
   }
 }
@@ -82,7 +67,6 @@ proof fn part_keeps(formula: Formula, a: [Sample], b: [Sample], cut: Int) {
   } by {
     same_total(formula, a, cut, a.size, place)
     same_total(formula, b, cut, a.size, place)
-    prove if is_judged(formula, a.size - cut, place) { is_judged(formula, a.size, place + cut) }
   }
 }
 
@@ -96,6 +80,7 @@ proof fn whole_keeps(formula: Formula, a: [Sample], b: [Sample], cut: Int, end: 
       meaning.is_faithful(formula, total(formula.terms, a, place), total(formula.terms, b, place))
     }
   } by {
+    // Each place was covered either by the earlier checks or by the latest one.
     prove if is_judged(formula, a.size, place) {
       is_judged(formula, end, place) or is_judged(formula, a.size - cut, place - cut)
     }
