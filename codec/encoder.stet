@@ -35,6 +35,10 @@ pub unique type Encoder {
 pub spec fn Encoder.taken(self) -> [Sample] { @audit.all_measured + @waiting }
 
 pub fn Encoder.new(take profile: Profile, block_size: BlockSize = blocks.max_samples) -> Encoder {
+  claim result.audit.profile == old profile
+    and result.block_size == block_size
+    and result.taken() == []
+
   Encoder { audit: Audit.new(profile), block_size }
 }
 
@@ -46,6 +50,7 @@ pub fn Encoder.push(edit self, samples: [Sample]) -> List<u8> fails OutOfOrder {
   }
 
   claim if succeeds { @taken() == (old self).taken() + samples } else { identical(self, old self) }
+  claim @audit.profile == old @audit.profile and @block_size == old @block_size
 
   var previous = @last_distance
   for index, sample in samples {
@@ -80,6 +85,7 @@ pub fn Encoder.finish(take self) -> List<u8> {
 
 fn Encoder.write_block(edit self, edit out: List<u8>) {
   claim @taken() == (old self).taken()
+  claim @audit.profile == old @audit.profile and @block_size == old @block_size
 
   count = min(@block_size, @waiting.size)
   original = Heights.of(@audit.measured + @waiting)

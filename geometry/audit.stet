@@ -18,16 +18,20 @@ pub type Audit {
 }
   // The whole run keeps its promises, wherever its blocks meet.
   claim stands_in(@profile, @all_measured, @all_decoded)
-  claim every formula in @profile.formulas { formula.behind() + formula.ahead() <= @span }
+  claim @span == promises.span(@profile)
   claim @measured == @all_measured[max(@all_measured.size - @span, 0)..]
   claim @decoded == @all_decoded[max(@all_decoded.size - @span, 0)..]
 
-pub fn Audit.new(take profile: Profile) -> Audit { Audit { span: promises.span(profile), profile } }
+pub fn Audit.new(take profile: Profile) -> Audit {
+  claim result.profile == old profile and result.all_measured == []
+
+  Audit { span: promises.span(profile), profile }
+}
 
 // Adds the next block if the run keeps its promises with it, and says whether it did.
 pub fn Audit.admit(edit self, measured: [Sample], decoded: [Sample]) -> Bool {
   claim result == stands_in(@profile, old @all_measured + measured, old @all_decoded + decoded)
-  claim @profile == old @profile and @span == old @span
+  claim @profile == old @profile
   claim if result {
     @all_measured == old @all_measured + measured and @all_decoded == old @all_decoded + decoded
   } else {

@@ -9,6 +9,8 @@ pub data Profile { height_tolerance: u32, formulas: List<Formula> = [] }
 // The most samples that lie between the first and the last that any one formula reads.
 pub fn span(profile: Profile) -> Size {
   claim every formula in profile.formulas { formula.behind() + formula.ahead() <= result }
+  claim result == 0
+    or any formula in profile.formulas { formula.behind() + formula.ahead() == result }
 
   var widest: Size = 0
   for formula in profile.formulas { widest = max(widest, formula.behind() + formula.ahead()) }
