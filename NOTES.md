@@ -18,3 +18,14 @@
 5. Asking for a stretch of track gives me just what decoding the whole run gives for that stretch.
 6. A long run takes no more memory to encode or decode than a short one.
 7. A damaged or unfinished file is reported, and is never passed off as good track.
+
+## Other rules
+- The file doesn't hold the profile or the units. Decoding needs neither, so the team keeps them.
+- A tolerance is a limit and not a target. No height moves by more than 32,767 units, whatever its
+  tolerance, and less if a formula's weights are huge.
+- An encoder holds back up to a block (4,096 samples unless it's told fewer) and the longest
+  formula's span. Those samples are lost if it's never finished.
+- Decoding by distance needs a finished run, and only notices damage in the parts that it reads.
+- A `Decoder` gives all the whole blocks before a cut or damage, and none after it.
+- Both ends of a stretch are included. A stretch with no samples in it is empty, and isn't an error.
+- A file that any version wrote has to stay readable, so a new layout needs a new signature.
