@@ -11,7 +11,6 @@
 // Sums in lanes use wrapping operators, since those need no guards. The limits in windows.stet keep
 // them in range for any child that's within reach, and the other children are thrown away.
 
-import arrays
 import ../codec/blocks
 import ../codec/rails { Grid, order, weight_bits }
 import ../geometry/formulas { Heights }
@@ -131,10 +130,13 @@ type Lanes {
 data Options { error: Row, down: Row, up: Row, no_down: Row, no_up: Row }
 
 inline fn Lanes.new(grid: Grid) -> Lanes {
+  var weights = [[i32(0); width]; order]
+  for lag in 0..order { weights[lag] = [i32(grid.weights[lag]); width] }
+
   Lanes {
     error: [0; width],
     rises: [[0; width]; order],
-    weights: arrays.map(grid.weights, weight => [i32(weight); width]),
+    weights,
     step: i32(grid.step),
     per_step: F32(1) / F32(grid.step),
     per_error: i32((error_price << 16) / grid.step),
