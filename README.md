@@ -55,7 +55,8 @@ describes the file. [demo/main.stet](demo/main.stet) records 20 km to a file and
 ## Size and speed
 
 These are for 10,000 km of the demo's made-up line, which is 40 million samples, on one core of a
-Xeon. A sample is a marker and both heights, and takes 128 bits raw. No real track has been tried.
+shared Xeon, where times vary by a third. A sample is a marker and both heights, and takes 128 bits
+raw. No real track has been tried.
 
 | Profile | Bits a sample | To encode one | To decode one |
 |-|-|-|-|
