@@ -8,7 +8,7 @@ import ./codec/encoder
 import ./codec/frames
 import ./codec/lookup
 import ./geometry/formulas { Heights }
-import ./geometry/meaning
+import ./geometry/meaning { height, is_judged, total }
 import ./geometry/promises
 
 pub type Sample = formulas.Sample
@@ -75,11 +75,24 @@ pub type Spacing = i16 where it >= 1
 
 // The left rail's height above the right rail's.
 pub fn cross_level(tolerance: u32, take limits: List<Limit> = []) -> Formula {
+  claim result.tolerance == tolerance and result.limits == old limits and result.divisor == 1
+  claim every size: Int, place: Int { is_judged(result, size, place) == (0 <= place < size) }
+  claim every run: List<Sample>, place: Int {
+    total(result.terms, run, place) == meaning.cross_level(run, place)
+  }
+
   Formula { name: "cross level", terms: across(0, 1), tolerance, limits }
 }
 
 // The cross level here, less the cross level `base` samples earlier.
 pub fn twist(base: Spacing, tolerance: u32, take limits: List<Limit> = []) -> Formula {
+  claim result.tolerance == tolerance and result.limits == old limits and result.divisor == 1
+  claim every size: Int, place: Int { is_judged(result, size, place) == (base <= place < size) }
+  claim every run: List<Sample>, place: Int {
+    total(result.terms, run, place)
+      == meaning.cross_level(run, place) - meaning.cross_level(run, place - base)
+  }
+
   Formula { name: "twist over {base}", terms: across(0, 1) + across(-base, -1), tolerance, limits }
 }
 
@@ -90,6 +103,18 @@ pub fn dip(
   tolerance: u32,
   take limits: List<Limit> = [],
 ) -> Formula {
+  claim result.tolerance == tolerance and result.limits == old limits and result.divisor == 2
+  claim every size: Int, place: Int {
+    is_judged(result, size, place) == (half_chord <= place < size - half_chord)
+  }
+
+  claim every run: List<Sample>, place: Int {
+    total(result.terms, run, place)
+      == height(run, rail, place - half_chord)
+        + height(run, rail, place + half_chord)
+        - 2 * height(run, rail, place)
+  }
+
   terms: List<Term> = [
     Term { rail, offset: -half_chord, weight: 1 },
     Term { rail, offset: 0, weight: -2 },
@@ -104,14 +129,19 @@ pub fn dip(
   }
 }
 
-fn across(offset: i16, weight: i16) -> List<Term> {
-  [Term { rail: :left, offset, weight }, Term { rail: :right, offset, weight: -weight }]
+fn across(offset: i16, weight: i8) -> List<Term> {
+  [Term { rail: :left, offset, weight }, Term { rail: :right, offset, weight: -i16(weight) }]
 }
 
 pub type Magnitude = i32 where it >= 0
 
 // Returns the limits for a measure that mustn't pass each of these sizes in either direction.
 pub fn either_way(sizes: [Magnitude]) -> List<Limit> {
+  claim every level: i32 {
+    result.has(:above(level)) == sizes.any(size => size == level)
+      and result.has(:below(level)) == sizes.any(size => size == -level)
+  }
+
   var limits = List<Limit>()
   for size in sizes { limits.extend([Limit.above(size), Limit.below(-size)]) }
   limits
@@ -124,17 +154,17 @@ pub data Exceedance { index: Size, distance: Int, limit: Limit }
 // isn't judged if the formula would read past that end.
 pub fn exceedances(formula: Formula, samples: [Sample]) -> List<Exceedance> {
   claim every found in result {
-    meaning.is_judged(formula, samples.size, found.index)
+    is_judged(formula, samples.size, found.index)
       and found.distance == samples[found.index].distance
       and formula.limits.has(found.limit)
-      and meaning.exceeds(formula, meaning.total(formula.terms, samples, found.index), found.limit)
+      and meaning.exceeds(formula, total(formula.terms, samples, found.index), found.limit)
   }
 
   // No fault is missed.
   claim every index in 0..samples.size {
     every limit in formula.limits {
-      if meaning.is_judged(formula, samples.size, index)
-          and meaning.exceeds(formula, meaning.total(formula.terms, samples, index), limit) {
+      if is_judged(formula, samples.size, index)
+          and meaning.exceeds(formula, total(formula.terms, samples, index), limit) {
         result.has(Exceedance { index, distance: samples[index].distance, limit })
       }
     }

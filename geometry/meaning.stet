@@ -13,6 +13,10 @@ pub spec fn height(run: [Sample], rail: Rail, at: Int) -> Int {
   if rail is :left { sample.left } else { sample.right }
 }
 
+pub spec fn cross_level(run: [Sample], at: Int) -> Int {
+  height(run, :left, at) - height(run, :right, at)
+}
+
 // A formula's value at a place is this total over its divisor.
 pub spec fn total(terms: [Term], run: [Sample], place: Int) -> Int {
   terms.sum(term => term.weight * height(run, term.rail, place + term.offset))

@@ -68,6 +68,34 @@ test "track that hovers at a limit exceeds it at the same places" {
   expect trackgeo.exceedances(formula, decoded) == trackgeo.exceedances(formula, run)
 }
 
+// The worst change in a measure that's worked out by hand, so that no Formula is trusted.
+fn worst_error(take formula: Formula, measure: fn([Sample], Int) -> Int) -> Int {
+  var rng = random.new(6)
+  run = wander(edit rng, 1500, 300)
+  decoded = trackgeo.decode(
+    trackgeo.encode(Profile { height_tolerance: 99, formulas: [formula] }, run, 500)
+  )
+  var worst = 0
+  for place in 5..run.size - 5 {
+    worst = max(worst, (measure(decoded, place) - measure(run, place)).abs())
+  }
+
+  worst
+}
+
+fn cant(sample: Sample) -> Int { Int(sample.left) - sample.right }
+
+test "each ready-made formula uses all of the caller's tolerance, and no more" {
+  expect worst_error(trackgeo.cross_level(24), (run, at) => cant(run[at])) == 24
+  expect worst_error(twist(5, 24), (run, at) => cant(run[at]) - cant(run[at - 5])) == 24
+
+  // This is twice the dip, which keeps it whole.
+  expect worst_error(
+    dip(:right, 5, 24),
+    (run, at) => Int(run[at - 5].right) + run[at + 5].right - 2 * Int(run[at].right),
+  ) == 48
+}
+
 test "a formula with no tolerance comes back exactly" {
   var rng = random.new(4)
   profile = Profile { height_tolerance: 50, formulas: [twist(2, 0), dip(:left, 3, 0)] }
