@@ -9,20 +9,32 @@ pub type Decoder {
   used: Size = 0,    // How much of `pending` has been decoded.
   offset: Size = 0,  // Where the rest of it is in the run.
   has_ended: Bool = false,
-}
+  fault: Unreadable? = none,
+} where used <= pending.size
 
 pub fn Decoder.new() -> Decoder { Decoder {} }
 
 // Takes the next bytes of the run, in pieces of any size, and calls `visit` with the samples of
 // each block that they complete. A block is only passed on once its checksum has been verified.
 pub fn Decoder.push<E>(edit self, bytes: [u8], visit: fn([Sample]) fails E) fails E | Unreadable {
-  // However long the run, less than one frame is left to decode.
+  // However long the run, it holds only these bytes and those that were left to decode, which are
+  // less than one frame. Once it has met a fault, it takes no more.
+  claim @pending.size <= old @pending.size - old @used + bytes.size or identical(self, old self)
   claim if succeeds { @pending.size - @used < header_size + blocks.max_bytes }
+  claim if fails Unreadable { @fault is not none }
+  claim if old @fault is not none { fails and identical(self, old self) }
 
-  @pending.remove_range(0, @used)
-  @used = 0
+  if @fault is some(fault) { fail fault }
+  @pending.remove_range(0, replace(edit @used, 0))
   @pending.extend(bytes)
-  while @next_block() is some(samples) { visit(samples) }
+  loop {
+    next = @next_block() catch fault {
+      @fault = fault
+      fail fault
+    }
+
+    visit(next else return)
+  }
 }
 
 // Fails unless the bytes that were pushed were one whole run.

@@ -1,0 +1,41 @@
+import ../geometry/promises { Profile }
+import ./encoder { Encoder }
+
+// A hundred frames, each of which is smaller than 100 bytes.
+fn long_run() -> List<u8> {
+  var encoder = Encoder.new(Profile { height_tolerance: 0 }, 1)
+  bytes = encoder.push(List.filled_by(100, i => Sample { distance: i, left: 0, right: 0 }))
+  bytes + encoder.finish()
+}
+
+test "it holds no more than a frame and the latest piece" {
+  var decoder = Decoder.new()
+  piece_size = each(1, 33, 250)
+  for piece in long_run().chunks(piece_size) {
+    decoder.push(piece, _ => {})
+    expect decoder.pending.size < 100 + piece_size
+  }
+
+  decoder.finish()
+}
+
+test "it doesn't hoard what follows a fault, even if the caller carries on" {
+  var bytes = long_run(), decoder = Decoder.new()
+  if each(true, false) { bytes[each(0, 10, 40)] ^= 1 } else { bytes += long_run() }
+  for piece in bytes.chunks(50) {
+    decoder.push(piece, _ => {}) catch _ {}
+    expect decoder.pending.size < 150
+  }
+
+  expect decoder.finish() fails _
+}
+
+data Busy {}
+
+test "it loses no block after the caller's own failure" {
+  var decoder = Decoder.new(), count = 0
+  expect decoder.push(long_run(), _ => fail Busy {}) fails Busy {}
+  decoder.push([], block => count += block.size)
+  decoder.finish()
+  expect count == 99
+}
