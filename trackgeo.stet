@@ -39,6 +39,9 @@ pub fn encode(
 
 // Decodes a whole run into memory. For a longer one, use a Decoder.
 pub fn decode(bytes: [u8]) -> List<Sample> fails Unreadable {
+  claim never panics
+  claim terminates
+
   var run = Decoder.new(), samples = List<Sample>()
   run.push(bytes, block => samples.extend(block))
   run.finish()
@@ -47,6 +50,9 @@ pub fn decode(bytes: [u8]) -> List<Sample> fails Unreadable {
 
 // Returns the samples whose markers are from `from` to `to`, including both.
 pub fn decode_between(bytes: [u8], from: Int, to: Int) -> List<Sample> fails Unreadable {
+  claim never panics
+  claim terminates
+
   var samples = List<Sample>()
   read_between(
     bytes.size,

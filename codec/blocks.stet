@@ -47,6 +47,10 @@ fn write_markers(distances: [Int], edit out: List<u8>) {
 
 // Returns none if the bytes aren't a block.
 pub fn decode(bytes: [u8], first_distance: Int) -> List<Sample>? {
+  claim never panics
+  claim terminates
+  claim if result is some(samples) { 1 <= samples.size <= max_samples }
+
   read_samples(bytes, first_distance) catch _ { none }
 }
 

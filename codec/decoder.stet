@@ -1,5 +1,7 @@
 // Decodes a run from its start, as its bytes arrive.
 
+must only panic explicitly
+
 import ../geometry/formulas { Sample }
 import ./blocks
 import ./frames { Unreadable, header_size, signature }
@@ -10,7 +12,7 @@ pub type Decoder {
   offset: Size = 0,  // Where the rest of it is in the run.
   has_ended: Bool = false,
   fault: Unreadable? = none,
-} where used <= pending.size
+} where used <= pending.size and used <= offset
 
 pub fn Decoder.new() -> Decoder { Decoder {} }
 
@@ -28,12 +30,15 @@ pub fn Decoder.push<E>(edit self, bytes: [u8], visit: fn([Sample]) fails E) fail
   @pending.remove_range(0, replace(edit @used, 0))
   @pending.extend(bytes)
   loop {
+    decreases @pending.size - @used
+
     next = @next_block() catch fault {
       @fault = fault
       fail fault
     }
 
-    visit(next else return)
+    samples = next else break
+    visit(samples)
   }
 }
 
@@ -45,6 +50,11 @@ pub fn Decoder.finish(take self) fails Unreadable {
 
 // This doesn't move past a frame that it fails on, so a caller can't skip damage by accident.
 fn Decoder.next_block(edit self) -> List<Sample>? fails Unreadable {
+  claim never panics except [frames.run_is_too_long]
+  claim terminates
+  claim @pending.size == old @pending.size
+  claim if succeeds and result is not none { @used > old @used }
+
   if @offset == 0 {
     if not signature.bytes.starts_with(@pending.first_items(signature.size)) { fail :not_a_run }
     if @pending.size < signature.size { return none }
@@ -69,6 +79,8 @@ fn Decoder.next_block(edit self) -> List<Sample>? fails Unreadable {
 }
 
 fn Decoder.advance(edit self, size: Size) {
+  require size <= @pending.size - @used
+
   @used += size
-  @offset += size
+  @offset = Size.of(@offset + size) else frames.run_is_too_long()
 }

@@ -123,9 +123,15 @@ pub inline fn read(edit input: Cursor, count: Size, visit: fn(Int, Int, Bool) fa
 }
 
 fn read_tokens(edit input: Cursor, count: Size) -> List<u8> fails Malformed | cursor.Error {
+  claim if succeeds { result.size == count }
+
   var token_at = [u8(0); all_shares], shares = [u32(0); 256], starts = [u32(0); 256], used = 0
   kinds = Int(input.u8()) + 1
   for _ in 0..kinds {
+    invariant every slot in 0..used {
+      starts[token_at[slot]] <= slot < starts[token_at[slot]] + shares[token_at[slot]] <= used
+    }
+
     token = input.u8()
     share = input.varint_size()
     if share == 0 or share > all_shares - used or shares[token] != 0 { fail Malformed {} }

@@ -65,11 +65,14 @@ pub fn Writer.add(edit self, first_distance: Int, block: [u8], edit out: List<u8
 
   @latest[ones] = @offset
   @previous_size = u32(header_size + block.size)
-  @offset += @previous_size
+  @offset = Size.of(@offset + @previous_size) else run_is_too_long()
   @count += 1
 }
 
 pub fn Writer.end(edit self, edit out: List<u8>) { @add(0, [], edit out) }
+
+// No disk holds the 64 PiB that it takes to get here.
+pub fn run_is_too_long() -> never { panic("a run is longer than 2^56 bytes") }
 
 fn header_checksum(offset: Size, fields: [u8]) -> u32 {
   crc.crc32c(crc.crc32c(0, u64(offset).le_bytes()), fields)
@@ -84,11 +87,12 @@ pub data Header {
   block_size: Size,
   block_checksum: u32,
   links: Links?,
-}
+} where if links is some(back) { back.far <= back.near < offset } else { true }
 
 // Reads the header of the frame that's at `offset` in its run.
 pub fn read_header(bytes: [u8], offset: Size) -> Header fails Unreadable {
   require bytes.size == header_size
+  claim if succeeds { result.offset == offset }
 
   if bytes.load_le32(28) != header_checksum(offset, bytes[..28]) { fail :damaged(offset) }
   block_size = bytes.load_le32(8)
@@ -114,7 +118,7 @@ pub fn read_header(bytes: [u8], offset: Size) -> Header fails Unreadable {
 
 pub fn Header.is_last(self) -> Bool { @block_size == 0 }
 
-pub fn Header.end(self) -> Size { @offset + header_size + @block_size }
+pub fn Header.end(self) -> Int { @offset + header_size + @block_size }
 
 pub fn Header.samples(self, block: [u8]) -> List<Sample> fails Unreadable {
   if crc.crc32c(0, block) != @block_checksum { fail :damaged(@offset) }

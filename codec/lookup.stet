@@ -1,5 +1,7 @@
 // Finds and decodes a stretch of a finished run by its distance markers.
 
+must only panic explicitly
+
 import ../geometry/formulas { Sample }
 import ./frames { Header, Unreadable, header_size, signature }
 
@@ -18,6 +20,8 @@ pub fn read_between<E>(
 
   var header = find_start(last, from, read_at)
   while header.offset < last.offset and header.first_distance <= to {
+    decreases last.offset - header.offset
+
     if header.end() > last.offset { fail :damaged(header.offset) }
     var samples = header.samples(read_at(header.offset + header_size, header.block_size))
     samples.retain(sample => from <= sample.distance <= to)
@@ -33,6 +37,8 @@ fn find_start<E>(last: Header, from: Int, read_at: fn(Size, Size) -> List<u8> fa
     fails E | Unreadable {
   var header = last
   while header.links is some(links) {
+    decreases header.offset
+
     far = header_at(links.far, read_at)
     header = if far.first_distance >= from or links.near == links.far {
       far
@@ -48,6 +54,8 @@ fn find_start<E>(last: Header, from: Int, read_at: fn(Size, Size) -> List<u8> fa
 
 fn header_at<E>(offset: Size, read_at: fn(Size, Size) -> List<u8> fails E) -> Header
     fails E | Unreadable {
+  claim if succeeds { result.offset == offset }
+
   bytes = read_at(offset, header_size)
   if bytes.size != header_size { fail :unfinished }
   frames.read_header(bytes, offset)

@@ -130,6 +130,8 @@ pub fn write(grid: Grid, heights: [i32], edit out: List<u8>) {
 }
 
 pub fn read(edit input: Cursor, count: Size) -> List<i32> fails Malformed | cursor.Error {
+  claim if succeeds { result.size == count }
+
   step = Step.of(input.varint_size()) else fail Malformed {}
   origin = i32.of(input.zigzag_varint()) else fail Malformed {}
   var weights: [Weight; order] = [0; order]

@@ -75,6 +75,32 @@ test "damage gives a failure or the right samples, and spares other blocks" {
   expect spared > 0
 }
 
+// Gives the header at `offset` the right checksum for whatever it now holds.
+fn reseal(edit bytes: [u8], offset: Size) {
+  checksum = crc.crc32c(crc.crc32c(0, u64(offset).le_bytes()), bytes[offset..offset + 28])
+  bytes.store_le32(offset + 28, checksum)
+}
+
+test "a block that runs into the last frame, or past it, is refused before it's read" {
+  var bytes = trackgeo.encode(profile, at_markers([0, 1]))
+  bytes.store_le32(4 + 8, bytes.load_le32(4 + 8) + each(1, 32, 33, 100_000))
+  reseal(edit bytes, 4)
+  expect trackgeo.decode_between(bytes, 0, 1) fails :damaged(4)
+
+  var largest_read = 0
+  expect trackgeo.read_between(
+    bytes.size,
+    0,
+    1,
+    (offset, size) => {
+      largest_read = max(largest_read, size)
+      copy bytes[offset..].first_items(size)
+    },
+    _ => {},
+  ) fails :damaged(4)
+  expect largest_read == 32
+}
+
 test "forged links that don't lead back are refused" {
   var bytes = trackgeo.encode(profile, at_markers([0, 1]), 1)
   last = bytes.size - 32
@@ -84,8 +110,7 @@ test "forged links that don't lead back are refused" {
     bytes.store_le64(last + 20, each(0, u64(last), u64(1) << 63))
   }
 
-  checksum = crc.crc32c(crc.crc32c(0, u64(last).le_bytes()), bytes[last..last + 28])
-  bytes.store_le32(last + 28, checksum)
+  reseal(edit bytes, last)
   expect trackgeo.decode_between(bytes, 0, 1) fails :unfinished
 }
 
