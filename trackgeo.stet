@@ -2,6 +2,8 @@
 
 pub module
 
+must terminate
+
 import ./codec/blocks
 import ./codec/decoder
 import ./codec/encoder

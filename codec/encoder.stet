@@ -64,6 +64,7 @@ pub fn Encoder.push(edit self, samples: [Sample]) -> List<u8> fails OutOfOrder {
   @last_distance = previous
   var out = List<u8>(), taken = 0
   while taken < samples.size {
+    decreases (samples.size - taken, @waiting.size)
     invariant @taken() == (old self).taken() + samples[..taken]
 
     more = samples[taken..].first_items(@block_size + @audit.span - @waiting.size)
@@ -78,12 +79,19 @@ pub fn Encoder.push(edit self, samples: [Sample]) -> List<u8> fails OutOfOrder {
 // Returns the last bytes of the run.
 pub fn Encoder.finish(take self) -> List<u8> {
   var out = List<u8>()
-  while not @waiting.is_empty() { @write_block(edit out) }
+  while not @waiting.is_empty() {
+    decreases @waiting.size
+
+    @write_block(edit out)
+  }
+
   @writer.end(edit out)
   out
 }
 
 fn Encoder.write_block(edit self, edit out: List<u8>) {
+  require not @waiting.is_empty()
+  claim @waiting.size < old @waiting.size
   claim @taken() == (old self).taken()
   claim @audit.profile == old @audit.profile and @block_size == old @block_size
 

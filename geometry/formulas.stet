@@ -1,5 +1,7 @@
 // The team's formulas and limits, and how a formula is worked out along a run.
 
+must only panic explicitly
+
 import ./meaning
 
 pub type Rail = left | right
@@ -52,6 +54,7 @@ pub data Formula {
 
 // How many samples the formula reads before its place.
 pub fn Formula.behind(self) -> Size {
+  claim result <= 1 << 15
   claim every term in @terms { -term.offset <= result }
   claim result == 0 or any term in @terms { -term.offset == result }
 
@@ -62,6 +65,7 @@ pub fn Formula.behind(self) -> Size {
 
 // How many samples the formula reads after its place.
 pub fn Formula.ahead(self) -> Size {
+  claim result < 1 << 15
   claim every term in @terms { term.offset <= result }
   claim result == 0 or any term in @terms { term.offset == result }
 
@@ -73,6 +77,8 @@ pub fn Formula.ahead(self) -> Size {
 // Returns the sum of the terms at each place where they all fall on a sample. The first of those
 // places is `behind()`.
 pub fn sums_along(formula: Formula, heights: Heights) -> List<Int> {
+  claim result.size == max(heights.count() - formula.behind() - formula.ahead(), 0)
+  claim are_within(result, formula.terms.size * max_product)
   claim every run: List<Sample> {
     if heights.holds(run) { are_sums(formula, run, result) }
   }
@@ -82,6 +88,7 @@ pub fn sums_along(formula: Formula, heights: Heights) -> List<Int> {
   if sums.is_empty() { return sums }
 
   for done, term in formula.terms {
+    invariant are_within(sums, done * max_product)
     invariant every run: List<Sample> {
       if heights.holds(run) {
         every i in 0..sums.size {
@@ -105,8 +112,16 @@ pub spec fn are_sums(formula: Formula, run: [Sample], sums: [Int]) -> Bool {
   }
 }
 
+// The most that a weight times a height can be.
+pub const max_product = 1 << 46
+
+pub spec fn are_within(sums: [Int], bound: Int) -> Bool {
+  every sum in sums { -bound <= sum <= bound }
+}
+
 pub simd fn add_weighted(edit sums: [Int], heights: [i32], weight: i16) {
   require heights.size == sums.size
+  proved require are_within(sums, 1 << 62)
   claim every i in 0..sums.size { sums[i] == (old sums)[i] + heights[i] * weight }
 
   for i in 0..sums.size { sums[i] += Int(heights[i]) * Int(weight) }

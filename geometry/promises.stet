@@ -1,5 +1,7 @@
 // What rounding may do to a run, and the check that a rounded stretch has done no more than that.
 
+must only panic explicitly
+
 import ./formulas { Formula, Heights, Sample, Sum }
 import ./meaning
 
@@ -80,6 +82,7 @@ fn are_close(measured: [Sample], decoded: [Sample], tolerance: u32) -> Bool {
 
 simd fn are_faithful(formula: Formula, before: [Int], after: [Int]) -> Bool {
   require before.size == after.size
+  proved require formulas.are_within(before + after, (1 << 62) - 1)
   claim result == every i in 0..before.size { meaning.is_faithful(formula, before[i], after[i]) }
 
   allowed = Int(formula.tolerance) * formula.divisor

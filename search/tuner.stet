@@ -51,6 +51,8 @@ fn tune(problem: Problem) -> Trial {
   var latest = trial(problem, sample, coarsest)
   var best = latest
   while latest.was_stuck and latest.step > 1 {
+    decreases latest.step
+
     latest = trial(problem, sample, latest.step / 2)
     if latest.bytes < best.bytes { best = latest }
   }
@@ -68,6 +70,8 @@ fn tune(problem: Problem) -> Trial {
 }
 
 fn trial(problem: Problem, sample: Heights, step: Step) -> Trial {
+  claim result.step == step
+
   block = round_with(problem, sample, step)
   var out = List<u8>()
   rails.write(block.left, block.heights.left, edit out)
