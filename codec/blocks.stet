@@ -8,6 +8,8 @@
 // The first marker is in the block's frame. Gaps wrap around 2^64, so any markers come back
 // exactly.
 
+must only panic explicitly
+
 import cursor
 import leb128
 import ../geometry/formulas { Heights, Sample }
@@ -17,11 +19,12 @@ import ./rails { Grid }
 pub const max_samples = 4096
 pub type BlockSize = Int where 1 <= it <= max_samples
 
-// A sample takes at most 23 bytes, and the tables take less than 3 KB.
+// A sample takes at most 30 bytes, and the tables take less than 3 KB.
 pub const max_bytes = 32 * max_samples
 
 pub fn encode(distances: [Int], heights: Heights, left: Grid, right: Grid) -> List<u8> {
   require 1 <= distances.size <= max_samples, heights.count() == distances.size
+  claim 1 <= result.size <= max_bytes
 
   var out = List<u8>()
   leb128.put(edit out, u64(distances.size))
@@ -32,12 +35,15 @@ pub fn encode(distances: [Int], heights: Heights, left: Grid, right: Grid) -> Li
 }
 
 fn write_markers(distances: [Int], edit out: List<u8>) {
-  require not distances.is_empty()
+  require 1 <= distances.size <= max_samples
+  claim old out.size <= out.size <= old out.size + 10 + entropy.most_bytes(distances.size)
 
   var gap = if distances.size > 1 { distances[1] -% distances[0] } else { 0 }
   leb128.put_zigzag(edit out, gap)
   var changes = entropy.Writer.new(), previous = distances[0] -% gap
-  for distance in distances {
+  for done, distance in distances {
+    invariant changes.holds(done)
+
     changes.put(distance -% previous -% gap, false)
     (gap, previous) = (distance -% previous, distance)
   }

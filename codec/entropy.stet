@@ -11,6 +11,8 @@
 //
 // If there's only one token, there are no rANS words.
 
+must only panic explicitly
+
 import cursor { Cursor }
 import leb128
 import cursor/low_bits
@@ -24,9 +26,20 @@ pub data Malformed {}
 
 pub type Writer { tokens: List<u8> = [], plain: low_bits.Writer = low_bits.Writer.new() }
 
+pub spec fn Writer.holds(self, count: Int) -> Bool {
+  @tokens.size == count and @plain.position() <= 63 * count
+}
+
+// The most bytes that a list of `count` numbers takes: the table, then two for each token, and then
+// the plain bits.
+pub spec fn most_bytes(count: Int) -> Int { 800 + 10 * count }
+
 pub fn Writer.new() -> Writer { Writer {} }
 
 pub inline fn Writer.put(edit self, number: Int, is_marked: Bool) {
+  claim @tokens.size == old @tokens.size + 1
+  claim @plain.position() <= (old @plain).position() + 63
+
   magnitude = u64.wrap(max(number, 0 -% number))
   shift = max(magnitude.bit_width() - 2, 0)
   @tokens.push(u8((2 * shift + Int(magnitude >> shift)) * 2 + Int(is_marked)))
@@ -39,11 +52,15 @@ pub inline fn Writer.put(edit self, number: Int, is_marked: Bool) {
 
 pub fn Writer.finish(take self, edit out: List<u8>) {
   require not @tokens.is_empty()
+  proved require @holds(@tokens.size)
+  claim old out.size <= out.size <= old out.size + most_bytes(@tokens.size)
 
   shares = shares_of(@tokens)
   kinds = shares.count(share => share > 0)
   out.push(u8(kinds - 1))
   for token, share in shares {
+    invariant old out.size <= out.size <= old out.size + 1 + 3 * token
+
     if share > 0 {
       out.push(u8(token))
       leb128.put(edit out, u64(share))
@@ -54,17 +71,32 @@ pub fn Writer.finish(take self, edit out: List<u8>) {
   cursor.put_length_prefixed(edit out, (take @plain).finish())
 }
 
+spec fn are_shares_for(tokens: [u8], shares: [u16; 256]) -> Bool {
+  shares.sum() == all_shares and every token in tokens { shares[token] > 0 }
+}
+
 // Divides `all_shares` among the tokens by how often they occur, with at least one for any that
 // does.
 fn shares_of(tokens: [u8]) -> [u16; 256] {
   require not tokens.is_empty()
+  claim are_shares_for(tokens, result)
 
   var counts = [0; 256]
-  for token in tokens { counts[token] += 1 }
+  for done, token in tokens {
+    invariant counts.sum() == done and every count in counts { count >= 0 }
+    invariant every seen in tokens[..done] { counts[seen] > 0 }
+
+    counts[token] += 1
+  }
 
   spare = all_shares - counts.count(count => count > 0)
   var shares = [u16(0); 256], left = all_shares, commonest = 0
   for token, count in counts {
+    invariant left == all_shares - shares.sum()
+    invariant (shares.sum() - counts[..token].count(each => each > 0)) * tokens.size
+      <= counts[..token].sum() * spare
+    invariant every k in 0..256 { (shares[k] > 0) == (k < token and counts[k] > 0) }
+
     if count == 0 { continue }
     shares[token] = u16(1 + count * spare / tokens.size)
     left -= shares[token]
@@ -77,8 +109,15 @@ fn shares_of(tokens: [u8]) -> [u16; 256] {
 
 // rANS works backward, so the words are filled in from the end. They begin with the final states.
 fn encode_tokens(tokens: [u8], shares: [u16; 256]) -> List<u8> {
+  proved require are_shares_for(tokens, shares)
+  claim result.size <= 2 * tokens.size + 8
+
   var starts = [u32(0); 256]
-  for token in 1..256 { starts[token] = starts[token - 1] + shares[token - 1] }
+  for token in 1..256 {
+    invariant every k in 0..token { starts[k] == shares[..k].sum() }
+
+    starts[token] = starts[token - 1] + shares[token - 1]
+  }
 
   var words = List.filled(2 * tokens.size + 8, u8(0)), at = words.size
   var state = least_state, other = least_state
@@ -88,6 +127,8 @@ fn encode_tokens(tokens: [u8], shares: [u16; 256]) -> List<u8> {
     words.store_le16(at - 2, u16.wrap(state))
     at -= 2 * Int(is_full)
     kept = state >> (16 * Int(is_full))
+    prove share > 0 and starts[token] + share <= all_shares
+    prove kept / share < 1 << 20
     (state, other) = (other, ((kept / share) << share_bits) + kept % share + starts[token])
   }
 

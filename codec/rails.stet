@@ -8,6 +8,8 @@
 //   zigzag varints  the 8 weights of the predictor
 //   the rest        a number for each height (entropy.stet)
 
+must only panic explicitly
+
 import cursor { Cursor }
 import leb128
 import ../geometry/formulas
@@ -40,20 +42,27 @@ const half = 1 << (weight_bits - 1)
 // Returns each height's prediction in units of 2^-weight_bits, plus a half so that a shift rounds
 // it. The heights before the first are taken to be the origin.
 pub fn scaled_predictions(grid: Grid, heights: [i32]) -> List<Int> {
+  claim result.size == heights.size and formulas.are_within(result, 1 << 50)
+
   var padded = List.filled(order + 1, grid.origin), scaled = List.filled(heights.size, half)
   padded.extend(heights)
   for start, weight in height_weights(grid) {
+    invariant formulas.are_within(scaled, half + start * formulas.max_product)
+
     formulas.add_weighted(edit scaled, padded[start..start + heights.size], weight)
   }
 
   scaled
 }
 
+type Steps = Int where -(1 << 44) < it < 1 << 44
+
 // Returns a whole number of steps that's within one step of `miss`, and is exact if any is. A miss
 // is less than 2^40, and `per_step` is 1 / step. This is several times faster than a division.
-pub inline fn nearest_steps(miss: Int, per_step: F64) -> Int {
+pub inline fn nearest_steps(miss: Int, per_step: F64) -> Steps {
   // Adding 1.5 * 2^52 leaves a float with no fraction, and with the whole number in its low bits.
-  Int.wrap((F64(miss) * per_step + 6_755_399_441_055_744.0).bits() -% 0x4338_0000_0000_0000)
+  bits = (F64(miss) * per_step + 6_755_399_441_055_744.0).bits()
+  Steps.of(Int.wrap(bits -% 0x4338_0000_0000_0000)) else panic("there are no more steps than units")
 }
 
 // Returns the grid whose weights best predict these heights once they've been rounded to `step`.
@@ -112,14 +121,21 @@ simd fn autocorrelation(heights: [i32]) -> [F64; order + 1] {
 
 pub fn write(grid: Grid, heights: [i32], edit out: List<u8>) {
   require not heights.is_empty()
+  claim old out.size <= out.size <= old out.size + 100 + entropy.most_bytes(heights.size)
 
   leb128.put(edit out, u64(grid.step))
   leb128.put_zigzag(edit out, grid.origin)
-  for weight in grid.weights { leb128.put_zigzag(edit out, weight) }
+  for done, weight in grid.weights {
+    invariant old out.size <= out.size <= old out.size + 20 + 10 * done
+
+    leb128.put_zigzag(edit out, weight)
+  }
 
   per_step = 1.0 / F64(grid.step)
   var numbers = entropy.Writer.new()
   for i, scaled in scaled_predictions(grid, heights) {
+    invariant numbers.holds(i)
+
     miss = Int(heights[i]) - (scaled >> weight_bits)
     steps = nearest_steps(miss, per_step)
     is_off_grid = steps * grid.step != miss

@@ -30,6 +30,16 @@ test "the widest swings come back under the largest weights" {
   expect read_all(written(grid, heights), 40) == heights
 }
 
+type Miss = Int where -(1 << 40) < it < 1 << 40
+
+// The prover can't see into a float's bits, so the encoder takes this on trust.
+test "the nearest steps are within half a step, and exact if any are" (miss: Miss, step: Step) {
+  on_grid = miss - miss % step
+  for near in [miss, on_grid, on_grid + step / 2, on_grid - 1] {
+    expect 2 * (nearest_steps(near, 1.0 / F64(step)) * step - near).abs() <= step
+  }
+}
+
 test "a prediction is the last height plus the weighted rises, rounded" {
   grid = Grid { step: 1, origin: 100, weights: [128, 64, 0, 0, 0, 0, 0, 0] }
   predictions = scaled_predictions(grid, [104, 111, 0]).map(scaled => scaled >> weight_bits)
