@@ -2,6 +2,7 @@
 
 pub module
 
+must only panic explicitly
 must terminate
 
 import ./codec/blocks

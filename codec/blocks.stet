@@ -8,8 +8,6 @@
 // The first marker is in the block's frame. Gaps wrap around 2^64, so any markers come back
 // exactly.
 
-must only panic explicitly
-
 import cursor
 import leb128
 import ../geometry/formulas { Heights, Sample }

@@ -1,7 +1,5 @@
 // Decodes a run from its start, as its bytes arrive.
 
-must only panic explicitly
-
 import ../geometry/formulas { Sample }
 import ./blocks
 import ./frames { Unreadable, header_size, signature }

@@ -11,8 +11,6 @@
 //
 // If there's only one token, there are no rANS words.
 
-must only panic explicitly
-
 import cursor { Cursor }
 import leb128
 import cursor/low_bits

@@ -12,8 +12,6 @@
 // The two links let a reader search back from the last frame. They stand in for an index, which the
 // writer would have to hold in memory until the run ended.
 
-must only panic explicitly
-
 import crc
 import ../geometry/formulas { Sample }
 import ./blocks

@@ -1,7 +1,5 @@
 // Finds and decodes a stretch of a finished run by its distance markers.
 
-must only panic explicitly
-
 import ../geometry/formulas { Sample }
 import ./frames { Header, Unreadable, header_size, signature }
 

@@ -8,8 +8,6 @@
 //   zigzag varints  the 8 weights of the predictor
 //   the rest        a number for each height (entropy.stet)
 
-must only panic explicitly
-
 import cursor { Cursor }
 import leb128
 import ../geometry/formulas
@@ -62,7 +60,7 @@ type Steps = Int where -(1 << 44) < it < 1 << 44
 pub inline fn nearest_steps(miss: Int, per_step: F64) -> Steps {
   // Adding 1.5 * 2^52 leaves a float with no fraction, and with the whole number in its low bits.
   bits = (F64(miss) * per_step + 6_755_399_441_055_744.0).bits()
-  Steps.of(Int.wrap(bits -% 0x4338_0000_0000_0000)) else panic("there are no more steps than units")
+  Steps.of(Int.wrap(bits -% 0x4338_0000_0000_0000)) else panic("the nearest steps are too many")
 }
 
 // Returns the grid whose weights best predict these heights once they've been rounded to `step`.

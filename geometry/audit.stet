@@ -1,7 +1,5 @@
 // Checks a run one block at a time, so that no mistake in the search or the codec can be written.
 
-must only panic explicitly
-
 import ./formulas { Formula, Sample }
 import ./meaning { is_judged, keeps_formula, keeps_samples, stands_in, total }
 import ./promises { Profile }

@@ -1,7 +1,5 @@
 // The team's formulas and limits, and how a formula is worked out along a run.
 
-must only panic explicitly
-
 import ./meaning
 
 pub type Rail = left | right

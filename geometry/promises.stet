@@ -1,7 +1,5 @@
 // What rounding may do to a run, and the check that a rounded stretch has done no more than that.
 
-must only panic explicitly
-
 import ./formulas { Formula, Heights, Sample, Sum }
 import ./meaning
 

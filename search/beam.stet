@@ -43,6 +43,8 @@ pub const handicap = 1 << 20
 // Rounds the first `count` samples of the problem.
 pub simd fn search(problem: Problem, count: Size, left: Grid, right: Grid) -> Rounded {
   require count <= problem.heights.count(), count <= blocks.max_samples
+  proved require problem.is_whole()
+  claim result.heights.count() == count and -(1 << 40) <= result.price <= 1 << 40
 
   left_targets = targets(left, problem.heights.left[..count], problem.reach)
   right_targets = targets(right, problem.heights.right[..count], problem.reach)
@@ -54,6 +56,8 @@ pub simd fn search(problem: Problem, count: Size, left: Grid, right: Grid) -> Ro
   trail.reserve(count)
 
   for t in 0..count {
+    invariant totals.covers(count)
+
     a = left_rail.options(left_targets[t])
     b = right_rail.options(right_targets[t])
     var offers = [[i32(0); width]; 5]
@@ -104,7 +108,9 @@ inline fn targets(grid: Grid, heights: [i32], reach: Reach) -> List<Target> {
   predictions = rails.scaled_predictions(grid, heights)
   List.filled_by(heights.size, t => {
     height = Int(heights[t])
-    steps = rails.nearest_steps(height - (predictions[t] >> weight_bits), per_step)
+    miss = height - (predictions[t] >> weight_bits)
+    steps = rails.nearest_steps(miss, per_step)
+    if (steps * grid.step - miss).abs() > grid.step { panic("the nearest steps are too far off") }
     Target {
       steps: i32(steps.clamp(-(1 << 28), 1 << 28)),  // Far fewer already cost the most.
       scaled: i32(predictions[t] + (steps * grid.step - height) * (1 << weight_bits)),
@@ -248,7 +254,7 @@ type WindowTotals {
 
 data Window { start: i32, ceiling: i32 }
 
-type Index = Int where 0 <= it < 1 << 48
+type Index = Int where 0 <= it < 1 << 49
 type Shift = Int where 0 <= it < 30
 
 data Tap {
@@ -263,20 +269,46 @@ data Tap {
   is_last: Bool,
 }
 
+// Whether all that these taps read in a block of `count` samples is in lists of these sizes.
+spec fn stay_within(taps: [Tap], count: Int, windows: Int, rings: Int, ancestry: Int) -> Bool {
+  every tap in taps {
+    tap.window + count <= windows
+      and tap.ring + tap.ring_mask < rings
+      and tap.ancestry_row < ancestry
+  }
+}
+
+spec fn WindowTotals.covers(self, count: Int) -> Bool {
+  stay_within(@taps, count, @windows.size, @rings.size, @ancestry.size)
+}
+
 inline fn WindowTotals.new(problem: Problem, count: Size) -> WindowTotals {
-  var taps = List<Tap>(), all_windows = List<Window>(), ring = 0, deepest = 0
+  proved require problem.is_whole(), count <= problem.heights.count(), count <= blocks.max_samples
+  claim result.covers(count)
+
+  var taps = List<Tap>(), all_windows = List<Window>(), rings = List<Row>(), deepest = 0
   for rule in problem.rules {
+    invariant stay_within(taps, count, all_windows.size, rings.size, deepest / 10 + 1)
+
     longest = rule.taps.first()?.lead else continue
     ring_size = 1 << longest.bit_width()
     for i, tap in rule.taps {
+      invariant stay_within(
+        taps,
+        count,
+        all_windows.size + count + longest,
+        rings.size + ring_size,
+        deepest / 10 + 1,
+      )
+
       gap = if i == 0 { count } else { min(rule.taps[i - 1].lead - tap.lead, count) }
       depth = if gap < count { gap - 1 } else { 0 }
       deepest = max(deepest, depth)
       taps.push(Tap {
-        left: i32(tap.left),
-        right: i32(tap.right),
+        left: tap.left,
+        right: tap.right,
         window: all_windows.size + tap.lead,
-        ring,
+        ring: rings.size,
         ring_mask: ring_size - 1,
         gap,
         ancestry_row: depth / 10,
@@ -285,7 +317,7 @@ inline fn WindowTotals.new(problem: Problem, count: Size) -> WindowTotals {
       })
     }
 
-    ring += ring_size
+    rings.grow_by(ring_size, [0; width])
     for bounds in rule.windows[..count + longest] {
       start = i32(-(1 << 31)) -% bounds.least
       all_windows.push(Window { start, ceiling: start +% bounds.most })
@@ -295,7 +327,7 @@ inline fn WindowTotals.new(problem: Problem, count: Size) -> WindowTotals {
   WindowTotals {
     taps,
     windows: all_windows,
-    rings: List.filled(ring, [i32(0); width]),
+    rings,
     ancestry: List.filled(deepest / 10 + 1, [i32(0); width]),
   }
 }
@@ -368,14 +400,21 @@ inline fn Trace.of(chosen: Row, left: Row, right: Row) -> Trace {
 
 // Follows the cheapest candidate back to the start of the block, and says if it was ever stuck.
 fn trace_back(original: Heights, trail: [Trace]) -> (Heights, Bool) {
+  require trail.size <= original.count()
+  claim result.0.count() == trail.size
+
   var left = copy original.left[..trail.size], right = copy original.right[..trail.size]
   var lane = 0, choices = i32(0)
   for t, trace in reverse trail {
-    left[t] += i16.wrap(trace.errors[lane])
-    right[t] += trace.errors[lane] >> 16
+    left[t] = moved(left[t], i16.wrap(trace.errors[lane]))
+    right[t] = moved(right[t], trace.errors[lane] >> 16)
     choices |= trace.chosen[lane]
     lane = trace.chosen[lane] & 7
   }
 
   (Heights { left, right }, choices & (exact_choice * 8) != 0)
+}
+
+inline fn moved(height: i32, error: i32) -> i32 {
+  height.checked_add(error) else panic("a height was rounded out of its range")
 }

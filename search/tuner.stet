@@ -4,6 +4,7 @@
 // than that saves. Where that happens depends on both the formulas and the track, so it's found by
 // trial. The step only affects the size of the output, and never its accuracy.
 
+import ../codec/blocks
 import ../codec/rails { Step }
 import ../geometry/formulas { Heights }
 import ./beam { Rounded }
@@ -12,23 +13,27 @@ import ./windows { Problem }
 const trial_size = 1024
 const samples_between_tunings = 1 << 17
 
+type Rate = Int where -(1 << 40) <= it <= 1 << 40
+
 // How a step did at the start of a block. `rate` is the search's price for each sample.
-data Trial { step: Step, bytes: Size, rate: Int, was_stuck: Bool }
+data Trial { step: Step, bytes: Size, rate: Rate, was_stuck: Bool }
 
 pub type Tuner { best: Trial? = none, samples_since: Size = 0 }
 
 pub fn Tuner.new() -> Tuner { Tuner {} }
 
 pub fn Tuner.round(edit self, problem: Problem) -> Rounded {
-  require problem.heights.count() > 0
+  require 1 <= problem.heights.count() <= blocks.max_samples
+  proved require problem.is_whole()
+  claim result.heights.count() == problem.heights.count()
 
   if problem.reach == 0 {
     (left, right) = fit_grids(problem.heights, 1)
     return Rounded { heights: problem.heights, left, right, price: 0, was_stuck: false }
   }
 
-  @samples_since += problem.heights.count()
-  if @best is some(best) and @samples_since <= samples_between_tunings {
+  if @best is some(best) and @samples_since + problem.heights.count() <= samples_between_tunings {
+    @samples_since += problem.heights.count()
     block = round_with(problem, problem.heights, best.step)
     if is_similar(rate_of(block), best.rate) { return block }
   }
@@ -40,12 +45,15 @@ pub fn Tuner.round(edit self, problem: Problem) -> Rounded {
 
 // A large change in price means that the track has changed its character. Half a bit is added to
 // each side so that small changes to a price near 0 don't count.
-fn is_similar(rate: Int, other: Int) -> Bool {
+fn is_similar(rate: Rate, other: Rate) -> Bool {
   2 * (max(rate, other) + 8) <= 3 * (min(rate, other) + 8)
 }
 
 // Halves the step until the search is never stuck, and then looks closer around the best so far.
 fn tune(problem: Problem) -> Trial {
+  require problem.heights.count() > 0
+  proved require problem.is_whole()
+
   sample = problem.heights.part(0, min(problem.heights.count(), trial_size))
   coarsest = 2 * problem.reach + 1
   var latest = trial(problem, sample, coarsest)
@@ -70,6 +78,8 @@ fn tune(problem: Problem) -> Trial {
 }
 
 fn trial(problem: Problem, sample: Heights, step: Step) -> Trial {
+  require 1 <= sample.count() <= min(problem.heights.count(), blocks.max_samples)
+  proved require problem.is_whole()
   claim result.step == step
 
   block = round_with(problem, sample, step)
@@ -81,12 +91,22 @@ fn trial(problem: Problem, sample: Heights, step: Step) -> Trial {
 
 // `heights` is the problem's heights, or the first of them.
 fn round_with(problem: Problem, heights: Heights, step: Step) -> Rounded {
+  require 1 <= heights.count() <= min(problem.heights.count(), blocks.max_samples)
+  proved require problem.is_whole()
+
   (left, right) = fit_grids(heights, step)
   beam.search(problem, heights.count(), left, right)
 }
 
 fn fit_grids(heights: Heights, step: Step) -> (rails.Grid, rails.Grid) {
+  require heights.count() > 0
+
   (rails.fit_grid(heights.left, step), rails.fit_grid(heights.right, step))
 }
 
-fn rate_of(block: Rounded) -> Int { block.price / block.heights.count() }
+fn rate_of(block: Rounded) -> Rate {
+  require block.heights.count() > 0
+  proved require -(1 << 40) <= block.price <= 1 << 40
+
+  block.price / block.heights.count()
+}

@@ -15,7 +15,8 @@ const max_total = 1 << 29
 pub type Reach = Int where 0 <= it <= max_error
 
 // All of a formula's terms at one offset. At sample t of a block, it adds to window `t + lead`.
-pub data Tap { lead: Size, left: Int, right: Int }
+pub data Tap { lead: Lead, left: i32, right: i32 }
+pub type Lead = Int where 0 <= it < 1 << 16
 
 // What the errors in this block may add to one window. It always includes 0.
 pub data Bounds { least: i32, most: i32 }
@@ -26,6 +27,21 @@ pub data Rule { taps: List<Tap>, windows: List<Bounds> }
 
 // `reach` is the most that a height may move.
 pub data Problem { heights: Heights, reach: Reach, rules: List<Rule> }
+
+// Whether the search will find each window that these taps add to in a block of `count` samples.
+pub spec fn Rule.covers(self, count: Int) -> Bool {
+  are_in_order(@taps) and every tap in @taps { count + tap.lead <= @windows.size }
+}
+
+pub spec fn are_in_order(taps: [Tap]) -> Bool {
+  every i in 0..taps.size {
+    every j in 0..i { taps[j].lead > taps[i].lead }
+  }
+}
+
+pub spec fn Problem.is_whole(self) -> Bool {
+  every rule in @rules { rule.covers(@heights.count()) }
+}
 
 // Describes the block of `count` samples at `start`. In `current`, the samples before the block are
 // rounded and the rest are exact. Both have to extend for the profile's span on each side of the
@@ -38,6 +54,7 @@ pub fn problem(
   count: Size,
 ) -> Problem {
   require original.count() == current.count(), start + count <= original.count()
+  claim result.heights.count() == count and result.is_whole()
 
   rules = profile.formulas.map(formula => Rule {
     taps: taps_of(formula),
@@ -47,7 +64,7 @@ pub fn problem(
   var reach = min(Int(profile.height_tolerance), max_error)
   for rule in rules {
     for tap in rule.taps {
-      reach = min(reach, max_total / (tap.left.abs() + tap.right.abs()))
+      reach = min(reach, max_total / (Int(tap.left).abs() + Int(tap.right).abs()))
     }
   }
 
@@ -55,9 +72,22 @@ pub fn problem(
 }
 
 fn taps_of(formula: Formula) -> List<Tap> {
+  claim are_in_order(result)
+  claim every tap in result {
+    tap.lead <= formula.behind() + formula.ahead() and (tap.left != 0 or tap.right != 0)
+  }
+
   ahead = formula.ahead()
   var taps = List<Tap>()
-  for term in formula.terms.sorted_by(term => term.offset) {
+  terms = formula.terms.sorted_by(term => term.offset)
+  for done, term in terms {
+    invariant are_in_order(taps)
+    invariant every tap in taps {
+      done > 0
+        and ahead - terms[done - 1].offset <= tap.lead <= formula.behind() + ahead
+        and max(Int(tap.left).abs(), Int(tap.right).abs()) <= done << 15
+    }
+
     lead = ahead - term.offset
     if taps.last()?.lead != lead { taps.push(Tap { lead, left: 0, right: 0 }) }
     edit tap = taps[taps.size - 1]
@@ -75,6 +105,9 @@ fn windows_of(
   start: Size,
   count: Size,
 ) -> List<Bounds> {
+  require original.count() == current.count(), start + count <= original.count()
+  claim result.size == count + formula.behind() + formula.ahead()
+
   span = formula.behind() + formula.ahead()
 
   // A window that reaches past an end of the run isn't judged, so it keeps these wide bounds.
@@ -88,6 +121,7 @@ fn windows_of(
   for i, sum in sums {
     leeway = promises.leeway(formula, sum)
     used = if i < so_far.size { so_far[i] - sum } else { 0 }
+    if not (leeway.least <= used <= leeway.most) { panic("a block left a window out of bounds") }
     windows[from + span - start + i] = Bounds {
       least: i32(max(leeway.least - used, -max_total)),
       most: i32(min(leeway.most - used, max_total)),
