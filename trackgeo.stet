@@ -9,6 +9,7 @@ import ./codec/blocks
 import ./codec/decoder
 import ./codec/encoder
 import ./codec/frames
+import ./codec/layout
 import ./codec/lookup
 import ./geometry/formulas { Heights }
 import ./geometry/meaning { height, is_judged, total }
@@ -44,6 +45,8 @@ pub fn encode(
 pub fn decode(bytes: [u8]) -> List<Sample> fails Unreadable {
   claim never panics
   claim terminates
+  claim succeeds == layout.is_whole(bytes)
+  claim if succeeds { result == layout.contents(bytes) }
 
   var run = Decoder.new(), samples = List<Sample>()
   run.push(bytes, block => samples.extend(block))

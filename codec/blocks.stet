@@ -53,7 +53,9 @@ fn write_markers(distances: [Int], edit out: List<u8>) {
 pub fn decode(bytes: [u8], first_distance: Int) -> List<Sample>? {
   claim never panics
   claim terminates
-  claim if result is some(samples) { 1 <= samples.size <= max_samples }
+  claim if result is some(samples) {
+    1 <= samples.size <= max_samples and samples[0].distance == first_distance
+  }
 
   read_samples(bytes, first_distance) catch _ { none }
 }
@@ -74,5 +76,8 @@ fn read_samples(bytes: [u8], first_distance: Int) -> List<Sample> fails Malforme
   for i, height in rails.read(edit input, count) { samples[i].left = height }
   for i, height in rails.read(edit input, count) { samples[i].right = height }
   if not input.is_at_end() { fail Malformed {} }
+
+  // A lookup goes by the frame's marker, so it would miss a block that began anywhere else.
+  if samples[0].distance != first_distance { fail Malformed {} }
   samples
 }

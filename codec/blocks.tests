@@ -46,6 +46,15 @@ test "a block that's too short or too long is refused" {
   expect decode(bytes + [0], 0) is none
 }
 
+test "a block that doesn't begin at its frame's marker is refused" {
+  var bytes: List<u8> = [1, 0], changes = entropy.Writer.new()
+  change = each(0, 5)
+  changes.put(change, false)
+  changes.finish(edit bytes)
+  for _ in 0..2 { rails.write(rails.fit_grid([0], 1), [0], edit bytes) }
+  expect (decode(bytes, 100) is none) == (change != 0)
+}
+
 // A checksum only stops accidents, so a forged block gets this far.
 test "a forged block never causes a panic" {
   bytes = small_block()

@@ -3,20 +3,65 @@
 import ../geometry/formulas { Sample }
 import ./blocks
 import ./frames { Unreadable, header_size, signature }
+import ./layout { contents, frame_at, is_whole }
 
 pub type Decoder {
   pending: List<u8> = [],
-  used: Size = 0,    // How much of `pending` has been decoded.
-  offset: Size = 0,  // Where the rest of it is in the run.
+  dropped: Size = 0,  // How much of the run came before `pending`.
+  used: Size = 0,     // How much of `pending` has been decoded.
   has_ended: Bool = false,
   fault: Unreadable? = none,
-} where used <= pending.size and used <= offset
 
-pub fn Decoder.new() -> Decoder { Decoder {} }
+  // All the bytes that it has taken, and all the samples that it has passed on.
+  pub readonly taken: ProofOnly<List<u8>> = proof_only([]),
+  pub readonly given: ProofOnly<List<Sample>> = proof_only([]),
+} where used <= pending.size and dropped + pending.size <= frames.max_run_size
+  claim @dropped <= @taken.size and @pending == @taken[@dropped..]
+  claim has_reached(@taken, @dropped + @used, @has_ended, @given)
+  claim if @fault is not none { is_hopeless(@taken, @given) }
+
+// Whether `given` is just what lies before `offset`, in any run that begins with these bytes.
+spec fn has_reached(taken: [u8], offset: Int, has_ended: Bool, given: [Sample]) -> Bool {
+  if offset == 0 { return given == [] and not has_ended }
+  offset >= layout.start and every run: List<u8> {
+    if run.starts_with(taken) { splits_at(run, offset, has_ended, given) }
+  }
+}
+
+spec fn splits_at(run: [u8], offset: Int, has_ended: Bool, given: [Sample]) -> Bool {
+  if has_ended {
+    return contents(run) == given and is_whole(run) == (run.size == offset)
+  }
+
+  contents(run) == given + layout.samples_from(run, offset)
+    and is_whole(run) == layout.is_whole_from(run, offset)
+}
+
+// Whether no more bytes could make these a whole run, or add to its samples.
+pub spec fn is_hopeless(taken: [u8], given: [Sample]) -> Bool {
+  every run: List<u8> {
+    if run.starts_with(taken) { not is_whole(run) and contents(run) == given }
+  }
+}
+
+// Whether it has decoded all that it can. It has, unless the caller's own `visit` failed.
+pub spec fn Decoder.is_caught_up(self) -> Bool {
+  @given == contents(@taken) and is_whole(@taken) == (@has_ended and @used == @pending.size)
+}
+
+pub fn Decoder.new() -> Decoder {
+  claim result.taken == [] and result.given == [] and result.is_caught_up()
+
+  Decoder {}
+}
 
 // Takes the next bytes of the run, in pieces of any size, and calls `visit` with the samples of
 // each block that they complete. A block is only passed on once its checksum has been verified.
 pub fn Decoder.push<E>(edit self, bytes: [u8], visit: fn([Sample]) fails E) fails E | Unreadable {
+  // It gives every block before a cut or damage, and none after, and it refuses no good run.
+  claim if succeeds { @taken == old @taken + bytes and @is_caught_up() }
+  claim if fails Unreadable(_) { is_hopeless(old @taken + bytes, @given) }
+
   // However long the run, it holds only these bytes and those that were left to decode, which are
   // less than one frame. Once it has met a fault, it takes no more.
   claim @pending.size <= old @pending.size - old @used + bytes.size or identical(self, old self)
@@ -25,8 +70,7 @@ pub fn Decoder.push<E>(edit self, bytes: [u8], visit: fn([Sample]) fails E) fail
   claim if old @fault is not none { fails and identical(self, old self) }
 
   if @fault is some(fault) { fail fault }
-  @pending.remove_range(0, replace(edit @used, 0))
-  @pending.extend(bytes)
+  @add(bytes)
   loop {
     decreases @pending.size - @used
 
@@ -42,33 +86,56 @@ pub fn Decoder.push<E>(edit self, bytes: [u8], visit: fn([Sample]) fails E) fail
 
 // Fails unless the bytes that were pushed were one whole run.
 pub fn Decoder.finish(take self) fails Unreadable {
+  claim if succeeds { is_whole(@taken) and @given == contents(@taken) }
+  claim if @is_caught_up() and is_whole(@taken) { succeeds }
+
   if not @has_ended { fail :unfinished }
   if @used < @pending.size { fail :trailing_bytes }
 }
 
+fn Decoder.add(edit self, bytes: [u8]) {
+  proved require @fault is none
+  claim @taken == old @taken + bytes and @given == old @given
+  claim @pending.size == old @pending.size - old @used + bytes.size
+
+  if @dropped + @pending.size + bytes.size > frames.max_run_size { frames.run_is_too_long() }
+  @pending.remove_range(0, @used)
+  (@dropped, @used) = (@dropped + @used, 0)
+  @pending.extend(bytes)
+  @taken = proof_only(@taken + bytes)
+}
+
 // This doesn't move past a frame that it fails on, so a caller can't skip damage by accident.
 fn Decoder.next_block(edit self) -> List<Sample>? fails Unreadable {
-  claim never panics except [frames.run_is_too_long]
-  claim terminates
-  claim @pending.size == old @pending.size
-  claim if succeeds and result is not none { @used > old @used }
+  proved require @fault is none
+  claim never panics
+  claim @pending.size == old @pending.size and @taken == old @taken and @fault is none
+  claim if fails { @given == old @given and is_hopeless(@taken, @given) }
+  claim if succeeds {
+    match result {
+      some(samples) => @given == old @given + samples and @used > old @used
+      none => @given == old @given
+        and @is_caught_up()
+        and @pending.size - @used < header_size + blocks.max_bytes
+    }
+  }
 
-  if @offset == 0 {
+  if @dropped + @used == 0 {
     if not signature.bytes.starts_with(@pending.first_items(signature.size)) { fail :not_a_run }
     if @pending.size < signature.size { return none }
-    @advance(signature.size)
+    @used = signature.size
+    prove has_reached(@taken, @dropped + @used, @has_ended, @given)
   }
 
   if not @has_ended {
-    header = frames.read_header(try @pending[@used..].slice(0, header_size), @offset)
-    size = header_size + header.block_size
-    if not header.is_last() {
-      samples = header.samples(try @pending[@used..].slice(header_size, size))
-      @advance(size)
+    prove appears_at(@taken, @pending[@used..], @dropped + @used)
+    (size, samples) = try read_frame(@pending[@used..], @dropped + @used)
+    @used += size
+    if not samples.is_empty() {
+      @given = proof_only(@given + samples)
       return samples
     }
 
-    @advance(size)
     @has_ended = true
   }
 
@@ -76,9 +143,34 @@ fn Decoder.next_block(edit self) -> List<Sample>? fails Unreadable {
   none
 }
 
-fn Decoder.advance(edit self, size: Size) {
-  require size <= @pending.size - @used
+// Returns the size and the samples of the frame that's at `offset` in its run, or none if `bytes`
+// is only the start of it.
+fn read_frame(bytes: [u8], offset: Size) -> (Size, List<Sample>)? fails Unreadable {
+  proved require offset >= layout.start
+  claim if succeeds {
+    if result is some((size, _)) {
+      0 < size <= bytes.size
+    } else {
+      bytes.size < header_size + blocks.max_bytes
+    }
+  }
 
-  @used += size
-  @offset = Size.of(@offset + size) else frames.run_is_too_long()
+  claim every run: List<u8> {
+    if appears_at(run, bytes, offset) {
+      if fails {
+        frame_at(run, offset) is none
+      } else if result is some((size, samples)) {
+        frame_at(run, offset) is some(frame)
+          and frame.end == offset + size
+          and frame.samples == samples
+      } else {
+        run.size > offset + bytes.size or frame_at(run, offset) is none
+      }
+    }
+  }
+
+  header = frames.read_header(try bytes.slice(0, header_size), offset)
+  size = header_size + header.block_size
+  if header.is_last() { return (size, []) }
+  (size, header.samples(try bytes.slice(header_size, size)))
 }

@@ -15,9 +15,13 @@
 import crc
 import ../geometry/formulas { Sample }
 import ./blocks
+import ./layout
 
 pub const signature = "TRK1"
 pub const header_size = 32
+
+// The most that a list can hold, and so the longest run that the proofs can speak of. It's 256 TiB.
+pub const max_run_size = 1 << 48
 
 // Why bytes couldn't be decoded. `damaged` has the offset of the frame that's at fault.
 pub type Unreadable = not_a_run | damaged(Size) | unfinished | trailing_bytes
@@ -65,14 +69,14 @@ pub fn Writer.add(edit self, first_distance: Int, block: [u8], edit out: List<u8
 
   @latest[ones] = @offset
   @previous_size = u32(header_size + block.size)
-  @offset = Size.of(@offset + @previous_size) else run_is_too_long()
+  if @offset + @previous_size > max_run_size { run_is_too_long() }
+  @offset += @previous_size
   @count += 1
 }
 
 pub fn Writer.end(edit self, edit out: List<u8>) { @add(0, [], edit out) }
 
-// No disk holds the 64 PiB that it takes to get here.
-pub fn run_is_too_long() -> never { panic("a run is longer than 2^56 bytes") }
+pub fn run_is_too_long() -> never { panic("a run is longer than 2^48 bytes") }
 
 fn header_checksum(offset: Size, fields: [u8]) -> u32 {
   crc.crc32c(crc.crc32c(0, u64(offset).le_bytes()), fields)
@@ -87,11 +91,13 @@ pub data Header {
   block_size: Size,
   block_checksum: u32,
   links: Links?,
-} where if links is some(back) { back.far <= back.near < offset } else { true }
+} where if links is some(back) { signature.size <= back.far <= back.near < offset } else { true }
 
 // Reads the header of the frame that's at `offset` in its run.
 pub fn read_header(bytes: [u8], offset: Size) -> Header fails Unreadable {
   require bytes.size == header_size
+  proved require offset >= signature.size
+  claim succeeds == layout.is_header(bytes, offset)
   claim if succeeds { result.offset == offset }
 
   if bytes.load_le32(28) != header_checksum(offset, bytes[..28]) { fail :damaged(offset) }
@@ -121,6 +127,13 @@ pub fn Header.is_last(self) -> Bool { @block_size == 0 }
 pub fn Header.end(self) -> Int { @offset + header_size + @block_size }
 
 pub fn Header.samples(self, block: [u8]) -> List<Sample> fails Unreadable {
+  claim if block.size <= blocks.max_bytes {
+    match layout.block_samples(block, @block_checksum, @first_distance) {
+      some(samples) => succeeds and result == samples
+      none => fails
+    }
+  }
+
   if crc.crc32c(0, block) != @block_checksum { fail :damaged(@offset) }
   blocks.decode(block, @first_distance) else fail :damaged(@offset)
 }

@@ -52,6 +52,7 @@ fn find_start<E>(last: Header, from: Int, read_at: fn(Size, Size) -> List<u8> fa
 
 fn header_at<E>(offset: Size, read_at: fn(Size, Size) -> List<u8> fails E) -> Header
     fails E | Unreadable {
+  proved require offset >= signature.size
   claim if succeeds { result.offset == offset }
 
   bytes = read_at(offset, header_size)

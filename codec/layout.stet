@@ -1,0 +1,87 @@
+// What a run's bytes mean, as frames.stet describes them. Only claims use this. It calls none of
+// the code but `blocks.decode`, which is what the audit is given too.
+
+import crc
+import ../geometry/formulas { Sample }
+import ./blocks
+
+// Where the first frame is.
+pub const start = 4
+
+// Only the last frame has no samples. The links mean nothing in the first.
+pub spec data Frame { first_distance: Int, near: Int, far: Int, end: Int, samples: List<Sample> }
+
+pub spec fn is_signed(run: [u8]) -> Bool { run.starts_with("TRK1") }
+
+// Whether these bytes can be the header of a frame at `at`.
+pub spec fn is_header(header: [u8], at: Int) -> Bool {
+  header.size == 32
+    and start <= at <= 1 << 56
+    and header.load_le32(28) == crc.crc32c(crc.crc32c(0, u64(at).le_bytes()), header[..28])
+    and header.load_le32(8) <= blocks.max_bytes
+    and (at == start or start <= Int.wrap(header.load_le64(20)) <= at - header.load_le32(16) < at)
+}
+
+// A block's samples, or none if it's damaged.
+pub spec fn block_samples(block: [u8], checksum: u32, first_distance: Int) -> List<Sample>? {
+  opaque
+
+  claim if result is some(samples) { samples.size > 0 and samples[0].distance == first_distance }
+
+  if block.size > blocks.max_bytes or crc.crc32c(0, block) != checksum { return none }
+  blocks.decode(block, first_distance)
+}
+
+// The frame at `at`, or none if it's damaged or cut short.
+pub spec fn frame_at(run: [u8], at: Int) -> Frame? {
+  claim if result is some(frame) {
+    start <= at
+      and at + 32 <= frame.end <= run.size
+      and (at == start or start <= frame.far <= frame.near < at)
+      and if frame.samples.is_empty() {
+        frame.end == at + 32
+      } else {
+        frame.samples[0].distance == frame.first_distance
+      }
+  }
+
+  if at < start or at + 32 > run.size { return none }
+  header = run[at..at + 32]
+  if not is_header(header, at) { return none }
+  end = at + 32 + header.load_le32(8)
+  if end > run.size { return none }
+  first_distance = Int.wrap(header.load_le64(0))
+  Frame {
+    first_distance,
+    near: at - header.load_le32(16),
+    far: Int.wrap(header.load_le64(20)),
+    end,
+    samples: if end == at + 32 {
+      []
+    } else {
+      try block_samples(run[at + 32..end], header.load_le32(12), first_distance)
+    },
+  }
+}
+
+// The samples from the frame at `at` up to the last frame, a cut or damage.
+pub spec fn samples_from(run: [u8], at: Int) -> List<Sample> {
+  decreases run.size - at
+
+  frame = frame_at(run, at) else return []
+  if frame.samples.is_empty() { [] } else { frame.samples + samples_from(run, frame.end) }
+}
+
+// Whether good frames lead from `at` to a last frame, and nothing follows that.
+pub spec fn is_whole_from(run: [u8], at: Int) -> Bool {
+  decreases run.size - at
+
+  frame = frame_at(run, at) else return false
+  if frame.samples.is_empty() { frame.end == run.size } else { is_whole_from(run, frame.end) }
+}
+
+pub spec fn contents(run: [u8]) -> List<Sample> {
+  if is_signed(run) { samples_from(run, start) } else { [] }
+}
+
+pub spec fn is_whole(run: [u8]) -> Bool { is_signed(run) and is_whole_from(run, start) }
