@@ -36,6 +36,9 @@ pub fn encode(
   samples: [Sample],
   block_size: BlockSize = blocks.max_samples,
 ) -> List<u8> fails OutOfOrder {
+  claim succeeds == layout.is_in_order(samples)
+  claim if succeeds { encoder.is_record_of(result, profile, samples) }
+
   var run = Encoder.new(profile, block_size)
   bytes = run.push(samples)
   bytes + run.finish()

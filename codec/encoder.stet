@@ -2,11 +2,13 @@
 
 import ../geometry/audit { Audit }
 import ../geometry/formulas { Heights, Sample }
+import ../geometry/meaning
 import ../geometry/promises { Profile }
 import ../search/tuner { Tuner }
 import ../search/windows
 import ./blocks { BlockSize }
 import ./frames
+import ./layout
 
 // A marker that's less than the one before it. `index` counts the samples of that one call.
 pub data OutOfOrder { index: Size, distance: Int, previous: Int }
@@ -31,13 +33,31 @@ pub unique type Encoder {
   // However long the run, it holds no more of it than this and the span that the audit keeps.
   claim @waiting.size <= @block_size + @audit.span
 
+  // What it has written is just what the audit has passed.
+  claim @writer.is_open() and @writer.samples == @audit.all_decoded
+  claim layout.is_in_order(@taken())
+  claim @last_distance == (@taken().last()?.distance else Int.min_value())
+
 // Every sample that it has taken. The audit has passed all but those that are waiting.
 pub spec fn Encoder.taken(self) -> [Sample] { @audit.all_measured + @waiting }
+
+// Every byte that it has returned.
+pub spec fn Encoder.written(self) -> [u8] { @writer.written }
+
+pub spec fn Encoder.profile(self) -> Profile { @audit.profile }
+
+// Whether these bytes are a finished run that keeps every promise for these measurements.
+pub spec fn is_record_of(run: [u8], profile: Profile, measured: [Sample]) -> Bool {
+  layout.is_finished(run)
+    and layout.is_in_order(layout.contents(run))
+    and meaning.stands_in(profile, measured, layout.contents(run))
+}
 
 pub fn Encoder.new(take profile: Profile, block_size: BlockSize = blocks.max_samples) -> Encoder {
   claim result.audit.profile == old profile
     and result.block_size == block_size
     and result.taken() == []
+    and result.written() == []
 
   Encoder { audit: Audit.new(profile), block_size }
 }
@@ -49,7 +69,9 @@ pub fn Encoder.push(edit self, samples: [Sample]) -> List<u8> fails OutOfOrder {
     samples[i].distance >= if i == 0 { old @last_distance } else { samples[i - 1].distance }
   }
 
+  claim succeeds == layout.is_in_order((old self).taken() + samples)
   claim if succeeds { @taken() == (old self).taken() + samples } else { identical(self, old self) }
+  claim if succeeds { @written() == (old self).written() + result }
   claim @audit.profile == old @audit.profile and @block_size == old @block_size
 
   var previous = @last_distance
@@ -61,15 +83,18 @@ pub fn Encoder.push(edit self, samples: [Sample]) -> List<u8> fails OutOfOrder {
     previous = sample.distance
   }
 
-  @last_distance = previous
+  prove layout.is_in_order(@taken() + samples)
   var out = List<u8>(), taken = 0
   while taken < samples.size {
     decreases (samples.size - taken, @waiting.size)
     invariant @taken() == (old self).taken() + samples[..taken]
+    invariant @written() == (old self).written() + out
 
     more = samples[taken..].first_items(@block_size + @audit.span - @waiting.size)
     @waiting.extend(more)
+    @last_distance = more.last()?.distance else @last_distance
     taken += more.size
+    prove @taken() == ((old self).taken() + samples)[..(old self).taken().size + taken]
     if @waiting.size == @block_size + @audit.span { @write_block(edit out) }
   }
 
@@ -78,14 +103,20 @@ pub fn Encoder.push(edit self, samples: [Sample]) -> List<u8> fails OutOfOrder {
 
 // Returns the last bytes of the run.
 pub fn Encoder.finish(take self) -> List<u8> {
+  claim is_record_of(@written() + result, @profile(), @taken())
+
   var out = List<u8>()
   while not @waiting.is_empty() {
     decreases @waiting.size
+    invariant @written() == (old self).written() + out
+      and @taken() == (old self).taken()
+      and @profile() == (old self).profile()
 
     @write_block(edit out)
   }
 
-  @writer.end(edit out)
+  var writer = take @writer
+  writer.end(edit out)
   out
 }
 
@@ -93,6 +124,7 @@ fn Encoder.write_block(edit self, edit out: List<u8>) {
   require not @waiting.is_empty()
   claim @waiting.size < old @waiting.size
   claim @taken() == (old self).taken()
+  claim out.starts_with(old out) and @written() == (old self).written() + out[old out.size..]
   claim @audit.profile == old @audit.profile and @block_size == old @block_size
 
   count = min(@block_size, @waiting.size)

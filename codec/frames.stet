@@ -17,6 +17,8 @@ import ../geometry/formulas { Sample }
 import ./blocks
 import ./layout
 
+part proofs/frames
+
 pub const signature = "TRK1"
 pub const header_size = 32
 
@@ -42,39 +44,128 @@ pub type Writer {
   count: Size = 0,
   previous_size: u32 = 0,
 
-  // The offset of the latest frame whose number has this many one bits. Frame n & (n - 1) is always
-  // the latest with one fewer than n has.
-  latest: [Size; 65] = [0; 65],
+  // The offset of the latest frame whose number has this many one bits, or else of the first. Frame
+  // n & (n - 1) is always the latest with one fewer than n has.
+  latest: [Size; 65] = [signature.size; 65],
+
+  // All the bytes that it has written, and the samples in them.
+  pub readonly written: ProofOnly<List<u8>> = proof_only([]),
+  pub readonly samples: ProofOnly<List<Sample>> = proof_only([]),
 }
+  claim @written.size == @offset <= max_run_size
+  claim if @count == 0 {
+    @offset == 0 and @samples == [] and every at in @latest { at == layout.start }
+  } else {
+    ends_with_frame(@written, @offset - @previous_size, @samples) and every at in @latest {
+      at <= @offset - @previous_size and layout.is_linked(@written, at)
+    }
+  }
+
+// Whether the frame at `at` is the last thing in these bytes, and they hold just these samples.
+spec fn ends_with_frame(run: [u8], at: Int, samples: [Sample]) -> Bool {
+  layout.is_signed(run)
+    and layout.is_linked(run, at)
+    and layout.frame_at(run, at) is some(frame)
+    and frame.end == run.size
+    and layout.samples_before(run, at) + frame.samples == samples
+}
+
+// Whether more frames may follow.
+pub spec fn Writer.is_open(self) -> Bool { @count == 0 or @previous_size > header_size }
 
 pub fn Writer.new() -> Writer { Writer {} }
 
+// Writes a frame. One with an empty block ends the run.
 pub fn Writer.add(edit self, first_distance: Int, block: [u8], edit out: List<u8>) {
   require block.size <= blocks.max_bytes
-
-  if @offset == 0 {
-    out.extend(signature)
-    @offset = signature.size
+  spec added = samples_of(block, first_distance)
+  proved require @is_open(), block.is_empty() == added.is_empty()
+  claim out.starts_with(old out) and @written == old @written + out[old out.size..]
+  claim @samples == old @samples + added
+  claim if block.is_empty() {
+    layout.is_finished(@written) and layout.contents(@written) == @samples
+  } else {
+    @is_open()
   }
 
+  opening = if @count == 0 { signature } else { "" }
+  at = @offset + opening.size
+  size = header_size + block.size
+  if at + size > max_run_size { run_is_too_long() }
+
   ones = u64(@count).count_ones()
-  start = out.size
-  out.put_le_i64(first_distance)
-  out.put_le32(u32(block.size))
-  out.put_le32(crc.crc32c(0, block))
-  out.put_le32(@previous_size)
-  out.put_le_i64(if ones == 0 { 0 } else { @latest[ones - 1] })
-  out.put_le32(header_checksum(@offset, out[start..]))
+  far = if ones == 0 { 0 } else { @latest[ones - 1] }
+  header = header_for(at, first_distance, block, @previous_size, far)
+  out.extend(opening)
+  out.extend(header)
   out.extend(block)
 
-  @latest[ones] = @offset
-  @previous_size = u32(header_size + block.size)
-  if @offset + @previous_size > max_run_size { run_is_too_long() }
-  @offset += @previous_size
+  spec more = opening.bytes + header + block
+  spec run = @written + more
+  proof {
+    prove (ones == 0) == (@count == 0)
+    prove layout.is_header(header, at)
+    prove run[at..at + header_size] == header and run[at + header_size..] == block
+    frame_reads_back(run, at, header, block)
+    if @count > 0 {
+      layout.links_stay(@written, more, @offset - @previous_size)
+      prove every earlier in @latest { layout.is_linked(run, earlier) } by {
+        layout.links_stay(@written, more, earlier)
+      }
+    }
+
+    prove layout.is_linked(run, at)
+    prove ends_with_frame(run, at, @samples + added)
+    layout.is_reached(run, at)
+  }
+
+  @written = proof_only(run)
+  @samples = proof_only(@samples + added)
+  @latest[ones] = at
+  @previous_size = u32(size)
+  @offset = at + size
   @count += 1
 }
 
-pub fn Writer.end(edit self, edit out: List<u8>) { @add(0, [], edit out) }
+pub fn Writer.end(edit self, edit out: List<u8>) {
+  proved require @is_open()
+
+  @add(0, [], edit out)
+}
+
+pub spec fn samples_of(block: [u8], first_distance: Int) -> List<Sample> {
+  if 1 <= block.size <= blocks.max_bytes {
+    blocks.decode(block, first_distance) else []
+  } else {
+    []
+  }
+}
+
+fn header_for(
+  offset: Size,
+  first_distance: Int,
+  block: [u8],
+  previous_size: u32,
+  far: Size,
+) -> List<u8> {
+  require block.size <= blocks.max_bytes
+  claim result.size == header_size
+    and Int.wrap(result.load_le64(0)) == first_distance
+    and result.load_le32(8) == block.size
+    and result.load_le32(12) == crc.crc32c(0, block)
+    and result.load_le32(16) == previous_size
+    and Int.wrap(result.load_le64(20)) == far
+    and result.load_le32(28) == header_checksum(offset, result[..28])
+
+  var header = List<u8>()
+  header.put_le_i64(first_distance)
+  header.put_le32(u32(block.size))
+  header.put_le32(crc.crc32c(0, block))
+  header.put_le32(previous_size)
+  header.put_le_i64(far)
+  header.put_le32(header_checksum(offset, header))
+  header
+}
 
 pub fn run_is_too_long() -> never { panic("a run is longer than 2^48 bytes") }
 

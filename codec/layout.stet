@@ -5,6 +5,8 @@ import crc
 import ../geometry/formulas { Sample }
 import ./blocks
 
+part proofs/layout
+
 // Where the first frame is.
 pub const start = 4
 
@@ -85,3 +87,36 @@ pub spec fn contents(run: [u8]) -> List<Sample> {
 }
 
 pub spec fn is_whole(run: [u8]) -> Bool { is_signed(run) and is_whole_from(run, start) }
+
+// Whether a search can go back from the frame at `at`: its near link leads to the frame just before
+// it, and its far link to any earlier one.
+pub spec fn is_linked(run: [u8], at: Int) -> Bool {
+  decreases at
+
+  frame = frame_at(run, at) else return false
+  if at == start { return true }
+  frame_at(run, frame.near) is some(previous)
+    and previous.end == at
+    and not previous.samples.is_empty()
+    and is_linked(run, frame.near)
+    and is_linked(run, frame.far)
+}
+
+// The samples before the frame at `at`, going by the near links.
+pub spec fn samples_before(run: [u8], at: Int) -> List<Sample> {
+  decreases at
+
+  frame = frame_at(run, at) else return []
+  if at == start { return [] }
+  previous = frame_at(run, frame.near) else return []
+  samples_before(run, frame.near) + previous.samples
+}
+
+pub spec fn is_in_order(samples: [Sample]) -> Bool {
+  every i in 0..samples.size {
+    every j in 0..i { samples[j].distance <= samples[i].distance }
+  }
+}
+
+// Whether a run is whole, and can be searched from its last frame.
+pub spec fn is_finished(run: [u8]) -> Bool { is_whole(run) and is_linked(run, run.size - 32) }
