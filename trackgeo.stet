@@ -61,15 +61,33 @@ pub fn decode(bytes: [u8]) -> List<Sample> fails Unreadable {
 pub fn decode_between(bytes: [u8], from: Int, to: Int) -> List<Sample> fails Unreadable {
   claim never panics
   claim terminates
+  claim if layout.is_searchable(bytes) {
+    succeeds and result == lookup.between(layout.contents(bytes), from, to)
+  }
 
-  var samples = List<Sample>()
-  read_between(
+  var samples = List<Sample>(), witness = lookup.Witness { run: proof_only(bytes) }
+  lookup.read_between(
     bytes.size,
     from,
     to,
-    (offset, size) => copy bytes[offset..offset + size],
-    found => samples.extend(found),
-  )
+    (offset, size) => {
+      invariant witness.is_served and witness.run == bytes
+
+      copy bytes[offset..offset + size]
+    },
+    found => {
+      invariant samples == witness.given
+
+      samples.extend(found)
+    },
+    edit witness,
+  ) catch fault {
+    prove witness.is_served
+    fail fault
+  }
+
+  prove witness.is_served
+  prove samples == witness.given
   samples
 }
 
@@ -82,7 +100,8 @@ pub fn read_between<E>(
   read_at: fn(Size, Size) -> List<u8> fails E,
   visit: fn([Sample]) fails E,
 ) fails E | Unreadable {
-  lookup.read_between(run_size, from, to, read_at, visit)
+  var witness = lookup.Witness {}
+  lookup.read_between(run_size, from, to, read_at, visit, edit witness)
 }
 
 // A number of samples between two terms of a formula.

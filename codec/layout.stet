@@ -120,3 +120,6 @@ pub spec fn is_in_order(samples: [Sample]) -> Bool {
 
 // Whether a run is whole, and can be searched from its last frame.
 pub spec fn is_finished(run: [u8]) -> Bool { is_whole(run) and is_linked(run, run.size - 32) }
+
+// Whether a stretch of it can be found by distance.
+pub spec fn is_searchable(run: [u8]) -> Bool { is_finished(run) and is_in_order(contents(run)) }

@@ -2,6 +2,24 @@
 
 import ../geometry/formulas { Sample }
 import ./frames { Header, Unreadable, header_size, signature }
+import ./layout { contents, frame_at, is_linked, samples_from }
+
+part proofs/lookup
+
+// What only the proofs know of a lookup: the run that it's meant to be reading, whether every read
+// so far has matched that, and the samples that have been passed on.
+pub data Witness {
+  run: ProofOnly<List<u8>> = proof_only([]),
+  is_served: ProofOnly<Bool> = proof_only(true),
+  given: ProofOnly<List<Sample>> = proof_only([]),
+}
+
+// Whether the run is one that an encoder could have written, and it's what has been read.
+pub spec fn Witness.is_good(self) -> Bool { @is_served and layout.is_searchable(@run) }
+
+pub spec fn between(samples: [Sample], from: Int, to: Int) -> List<Sample> {
+  samples.filter(sample => from <= sample.distance <= to)
+}
 
 pub fn read_between<E>(
   run_size: Size,
@@ -9,39 +27,109 @@ pub fn read_between<E>(
   to: Int,
   read_at: fn(Size, Size) -> List<u8> fails E,
   visit: fn([Sample]) fails E,
+  edit witness: Witness,
 ) fails E | Unreadable {
-  if not signature.bytes.starts_with(read_at(0, min(run_size, signature.size))) { fail :not_a_run }
+  spec run = old witness.run
+  claim witness.run == run
+  claim if witness.is_good() {
+    not fails Unreadable(_)
+      and if succeeds {
+        witness.given == old witness.given + between(contents(run), from, to)
+      }
+  }
+
+  witness.is_served = proof_only(witness.is_served and run.size == run_size)
+  if not signature.bytes.starts_with(
+    read(0, min(run_size, signature.size), read_at, edit witness)
+  ) {
+    fail :not_a_run
+  }
+
   if run_size < signature.size + header_size { fail :unfinished }
-  last = header_at(run_size - header_size, read_at) catch Unreadable(_) { fail :unfinished }
+  last = header_at(run_size - header_size, read_at, edit witness) catch Unreadable(_) {
+    fail :unfinished
+  }
+
   if not last.is_last() { fail :unfinished }
   if from > to { return }
 
-  var header = find_start(last, from, read_at)
+  var header = find_start(last, from, read_at, edit witness)
+  proof if witness.is_good() {
+    prove run.size == run_size
+    prove describes(last, run) and is_linked(run, last.offset)
+    prove describes(header, run)
+    prove witness.given == old witness.given
+    nothing_before(run, header.offset, from, to)
+  }
+
   while header.offset < last.offset and header.first_distance <= to {
     decreases last.offset - header.offset
+    invariant witness.run == run and header.offset >= signature.size
+    invariant if witness.is_good() {
+      run.size == run_size
+        and describes(header, run)
+        and layout.is_whole_from(run, header.offset)
+        and layout.is_in_order(samples_from(run, header.offset))
+        and old witness.given + between(contents(run), from, to)
+          == witness.given + between(samples_from(run, header.offset), from, to)
+    }
 
+    proof if witness.is_good() { has_next(run, header.offset) }
     if header.end() > last.offset { fail :damaged(header.offset) }
-    var samples = header.samples(read_at(header.offset + header_size, header.block_size))
+    var samples = samples_of(header, read_at, edit witness)
     samples.retain(sample => from <= sample.distance <= to)
+    prove if witness.is_good() {
+      between(samples_from(run, header.offset), from, to)
+        == samples + between(samples_from(run, header.end()), from, to)
+    }
+
     if not samples.is_empty() { visit(samples) }
-    header = header_at(header.end(), read_at)
+    witness.given = proof_only(witness.given + samples)
+    header = header_at(header.end(), read_at, edit witness)
   }
+
+  proof if witness.is_good() { nothing_after(run, header.offset, from, to) }
 }
 
 // Returns the last frame that begins before `from`, or else the first frame. One that begins at
 // `from` won't do, since the block before it may end with the same marker. In a run of n blocks,
 // this reads at most about log2(n)^2 headers.
-fn find_start<E>(last: Header, from: Int, read_at: fn(Size, Size) -> List<u8> fails E) -> Header
-    fails E | Unreadable {
+fn find_start<E>(
+  last: Header,
+  from: Int,
+  read_at: fn(Size, Size) -> List<u8> fails E,
+  edit witness: Witness,
+) -> Header fails E | Unreadable {
+  spec run = old witness.run
+  claim witness.follows(old witness)
+  claim if witness.is_served and describes(last, run) and is_linked(run, last.offset) {
+    not fails Unreadable(_)
+      and if succeeds {
+        describes(result, run)
+          and is_linked(run, result.offset)
+          and (result.offset == layout.start
+            or (result.offset < last.offset and result.first_distance < from))
+      }
+  }
+
   var header = last
   while header.links is some(links) {
     decreases header.offset
+    invariant witness.follows(old witness) and header.offset <= last.offset
+    invariant if witness.is_served and describes(last, run) and is_linked(run, last.offset) {
+      describes(header, run) and is_linked(run, header.offset)
+    }
 
-    far = header_at(links.far, read_at)
+    proof links_lead_on(header, links, run)
+    far = header_at(links.far, read_at, edit witness)
     header = if far.first_distance >= from or links.near == links.far {
       far
     } else {
-      header_at(links.near, read_at)
+      header_at(links.near, read_at, edit witness)
+    }
+
+    prove if witness.is_served and describes(last, run) and is_linked(run, last.offset) {
+      describes(header, run) and is_linked(run, header.offset)
     }
 
     if header.first_distance < from { break }
@@ -50,12 +138,57 @@ fn find_start<E>(last: Header, from: Int, read_at: fn(Size, Size) -> List<u8> fa
   header
 }
 
-fn header_at<E>(offset: Size, read_at: fn(Size, Size) -> List<u8> fails E) -> Header
-    fails E | Unreadable {
+fn header_at<E>(
+  offset: Size,
+  read_at: fn(Size, Size) -> List<u8> fails E,
+  edit witness: Witness,
+) -> Header fails E | Unreadable {
   proved require offset >= signature.size
+  claim witness.follows(old witness)
   claim if succeeds { result.offset == offset }
+  claim if witness.is_served and frame_at(witness.run, offset) is not none {
+    not fails Unreadable(_) and if succeeds { describes(result, witness.run) }
+  }
 
-  bytes = read_at(offset, header_size)
+  bytes = read(offset, header_size, read_at, edit witness)
   if bytes.size != header_size { fail :unfinished }
-  frames.read_header(bytes, offset)
+  header = frames.read_header(bytes, offset)
+  prove if witness.is_served and frame_at(witness.run, offset) is not none {
+    describes(header, witness.run)
+  } by {
+    unfold describes(header, witness.run)
+  }
+
+  header
+}
+
+fn samples_of<E>(
+  header: Header,
+  read_at: fn(Size, Size) -> List<u8> fails E,
+  edit witness: Witness,
+) -> List<Sample> fails E | Unreadable {
+  require header.end() <= 1 << 56
+  claim witness.follows(old witness)
+  claim if witness.is_served and describes(header, witness.run) and not header.is_last() {
+    not fails Unreadable(_)
+      and if succeeds {
+        frame_at(witness.run, header.offset) is some(frame) and result == frame.samples
+      }
+  }
+
+  header.samples(read(header.offset + header_size, header.block_size, read_at, edit witness))
+}
+
+fn read<E>(
+  offset: Size,
+  size: Size,
+  read_at: fn(Size, Size) -> List<u8> fails E,
+  edit witness: Witness,
+) -> List<u8> fails E {
+  bytes = read_at(offset, size)
+  witness.is_served = proof_only(
+    witness.is_served
+      and (offset + size > witness.run.size or bytes == witness.run[offset..offset + size])
+  )
+  bytes
 }
