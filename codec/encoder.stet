@@ -48,7 +48,9 @@ pub spec fn Encoder.profile(self) -> Profile { @audit.profile }
 
 // Whether these bytes are a finished run that keeps every promise for these measurements.
 pub spec fn is_record_of(run: [u8], profile: Profile, measured: [Sample]) -> Bool {
-  layout.is_searchable(run) and meaning.stands_in(profile, measured, layout.contents(run))
+  run.size <= frames.max_run_size
+    and layout.is_searchable(run)
+    and meaning.stands_in(profile, measured, layout.contents(run))
 }
 
 pub fn Encoder.new(take profile: Profile, block_size: BlockSize = blocks.max_samples) -> Encoder {

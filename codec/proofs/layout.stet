@@ -30,3 +30,15 @@ pub proof fn is_reached(run: [u8], at: Int) {
 
   if at > start and frame_at(run, at) is some(frame) { is_reached(run, frame.near) }
 }
+
+// Nothing can be added to a whole run.
+pub proof fn whole_ends_there(run: [u8], more: [u8], at: Int) {
+  require more.size > 0
+  decreases run.size - at
+  claim not (is_whole_from(run, at) and is_whole_from(run + more, at))
+
+  if frame_at(run, at) is some(frame) {
+    frame_stays(run, more, at)
+    whole_ends_there(run, more, frame.end)
+  }
+}

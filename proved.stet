@@ -1,0 +1,78 @@
+// The package's promises from end to end, in terms of the calls that a user makes.
+
+import ./codec/frames
+import ./codec/layout
+import ./geometry/meaning { stands_in }
+import ./trackgeo {
+  BlockSize, Decoder, Encoder, OutOfOrder, Profile, Sample, Unreadable, decode, decode_between,
+  encode,
+}
+
+// Whatever is encoded can be decoded, and comes back with every promise kept.
+pub proof fn round_trip(profile: Profile, measured: List<Sample>, block_size: BlockSize) {
+  claim if encode(profile, measured, block_size) returns bytes {
+    stands_in(profile, measured, decode(bytes))
+  }
+}
+
+// Asking for a stretch gives just what decoding the whole run has there.
+pub proof fn stretch_matches(
+  profile: Profile,
+  measured: List<Sample>,
+  block_size: BlockSize,
+  from: Int,
+  to: Int,
+) {
+  claim if encode(profile, measured, block_size) returns bytes {
+    decode_between(bytes, from, to) == decode(bytes).filter(sample => from <= sample.distance <= to)
+  }
+}
+
+// A run that's been cut short anywhere, or has anything after it, isn't decoded.
+pub proof fn only_one_length_decodes(shorter: List<u8>, longer: List<u8>) {
+  require longer.starts_with(shorter), shorter.size < longer.size
+  claim decode(shorter) fails or decode(longer) fails
+
+  prove longer == shorter + longer[shorter.size..]
+
+  layout.whole_ends_there(shorter, longer[shorter.size..], layout.start)
+}
+
+// Streaming keeps the promises too, however the samples are split up.
+pub fn stream(profile: Profile, batches: [List<Sample>], block_size: BlockSize) -> List<Sample>
+    fails OutOfOrder | Unreadable {
+  claim never fails Unreadable(_)
+  claim if succeeds { stands_in(profile, batches.flat_map(batch => batch), result) }
+
+  var encoder = Encoder.new(profile, block_size), pieces = List<List<u8>>()
+  for done, batch in batches {
+    invariant encoder.profile() == profile
+      and encoder.taken() == batches[..done].flat_map(each => each)
+    invariant encoder.written() == pieces.flat_map(piece => piece)
+
+    pieces.push(encoder.push(batch))
+  }
+
+  pieces.push(encoder.finish())
+  decode_pieces(pieces)
+}
+
+// However the bytes are split up, a Decoder accepts the same runs and gives the same samples.
+pub fn decode_pieces(pieces: [List<u8>]) -> List<Sample> fails Unreadable {
+  spec run = pieces.flat_map(piece => piece)
+  claim if run.size <= frames.max_run_size { succeeds == layout.is_whole(run) }
+  claim if succeeds { result == layout.contents(run) }
+
+  var decoder = Decoder.new(), samples = List<Sample>()
+  for done, piece in pieces {
+    invariant decoder.taken == pieces[..done].flat_map(each => each)
+      and decoder.is_caught_up()
+      and samples == decoder.given
+
+    prove run == decoder.taken + piece + pieces[done + 1..].flat_map(each => each)
+    decoder.push(piece, block => samples.extend(block))
+  }
+
+  decoder.finish()
+  samples
+}
