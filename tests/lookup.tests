@@ -16,8 +16,18 @@ test "a stretch is just what the whole run has there" (gaps: List<Gap>, block_si
   whole = trackgeo.decode(bytes)
   for from in -4..gaps.sum() {
     for to in [from - 1, from, from + 3] {
-      expect trackgeo.decode_between(bytes, from, to)
-        == whole.filter(sample => from <= sample.distance <= to)
+      expected = whole.filter(sample => from <= sample.distance <= to)
+      expect trackgeo.decode_between(bytes, from, to) == expected
+
+      var found = List<Sample>()
+      trackgeo.read_between(
+        bytes.size,
+        from,
+        to,
+        (offset, size) => copy bytes[offset..offset + size],
+        samples => found.extend(samples),
+      )
+      expect found == expected
     }
   }
 }
