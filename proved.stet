@@ -32,10 +32,6 @@ pub proof fn stretch_matches(
 pub proof fn only_one_length_decodes(shorter: List<u8>, longer: List<u8>) {
   require longer.starts_with(shorter), shorter.size < longer.size
   claim decode(shorter) fails or decode(longer) fails
-
-  prove longer == shorter + longer[shorter.size..]
-
-  layout.whole_ends_there(shorter, longer[shorter.size..], layout.start)
 }
 
 // Streaming keeps the promises too, however the samples are split up.

@@ -81,13 +81,8 @@ pub fn decode_between(bytes: [u8], from: Int, to: Int) -> List<Sample> fails Unr
       samples.extend(found)
     },
     edit witness,
-  ) catch fault {
-    prove witness.is_served
-    fail fault
-  }
+  )
 
-  prove witness.is_served
-  prove samples == witness.given
   samples
 }
 

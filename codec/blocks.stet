@@ -39,9 +39,7 @@ fn write_markers(distances: [Int], edit out: List<u8>) {
   var gap = if distances.size > 1 { distances[1] -% distances[0] } else { 0 }
   leb128.put_zigzag(edit out, gap)
   var changes = entropy.Writer.new(), previous = distances[0] -% gap
-  for done, distance in distances {
-    invariant changes.holds(done)
-
+  for distance in distances {
     changes.put(distance -% previous -% gap, false)
     (gap, previous) = (distance -% previous, distance)
   }

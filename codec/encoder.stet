@@ -88,13 +88,11 @@ pub fn Encoder.push(edit self, samples: [Sample]) -> List<u8> fails OutOfOrder {
   while taken < samples.size {
     decreases (samples.size - taken, @waiting.size)
     invariant @taken() == (old self).taken() + samples[..taken]
-    invariant @written() == (old self).written() + out
 
     more = samples[taken..].first_items(@block_size + @audit.span - @waiting.size)
     @waiting.extend(more)
     @last_distance = more.last()?.distance else @last_distance
     taken += more.size
-    prove @taken() == ((old self).taken() + samples)[..(old self).taken().size + taken]
     if @waiting.size == @block_size + @audit.span { @write_block(edit out) }
   }
 

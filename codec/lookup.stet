@@ -77,6 +77,10 @@ pub fn read_between<E>(
     proof if witness.is_good() { has_next(run, header.offset) }
     if header.end() > last.offset { fail :damaged(header.offset) }
     var samples = samples_of(header, read_at, edit witness)
+    prove if witness.is_good() {
+      samples_from(run, header.offset) == samples + samples_from(run, header.end())
+    }
+
     samples.retain(sample => from <= sample.distance <= to)
     prove if witness.is_good() {
       between(samples_from(run, header.offset), from, to)

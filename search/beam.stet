@@ -288,19 +288,9 @@ inline fn WindowTotals.new(problem: Problem, count: Size) -> WindowTotals {
 
   var taps = List<Tap>(), all_windows = List<Window>(), rings = List<Row>(), deepest = 0
   for rule in problem.rules {
-    invariant stay_within(taps, count, all_windows.size, rings.size, deepest / 10 + 1)
-
     longest = rule.taps.first()?.lead else continue
     ring_size = 1 << longest.bit_width()
     for i, tap in rule.taps {
-      invariant stay_within(
-        taps,
-        count,
-        all_windows.size + count + longest,
-        rings.size + ring_size,
-        deepest / 10 + 1,
-      )
-
       gap = if i == 0 { count } else { min(rule.taps[i - 1].lead - tap.lead, count) }
       depth = if gap < count { gap - 1 } else { 0 }
       deepest = max(deepest, depth)

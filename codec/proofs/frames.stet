@@ -16,6 +16,4 @@ proof fn frame_reads_back(run: [u8], at: Int, header: [u8], block: [u8]) {
     and frame.samples == samples
     and frame.near == at - header.load_le32(16)
     and frame.far == Int.wrap(header.load_le64(20))
-
-  unfold layout.block_samples(block, header.load_le32(12), Int.wrap(header.load_le64(0)))
 }

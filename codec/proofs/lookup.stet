@@ -57,10 +57,6 @@ proof fn has_next(run: [u8], at: Int) {
     and frame_at(run, frame.end) is not none
     and layout.is_whole_from(run, frame.end)
     and layout.is_in_order(samples_from(run, frame.end))
-
-  if frame_at(run, at) is some(frame) {
-    halves_are_in_order(frame.samples, samples_from(run, frame.end))
-  }
 }
 
 proof fn nothing_after(run: [u8], at: Int, from: Int, to: Int) {
