@@ -30,12 +30,10 @@ pub fn read_between<E>(
   edit witness: Witness,
 ) fails E | Unreadable {
   spec run = old witness.run
+  proved require witness.given == []
   claim witness.run == run
   claim if witness.is_good() {
-    not fails Unreadable(_)
-      and if succeeds {
-        witness.given == old witness.given + between(contents(run), from, to)
-      }
+    not fails Unreadable(_) and if succeeds { witness.given == between(contents(run), from, to) }
   }
 
   witness.is_served = proof_only(witness.is_served and run.size == run_size)
@@ -54,45 +52,28 @@ pub fn read_between<E>(
   if from > to { return }
 
   var header = find_start(last, from, read_at, edit witness)
-  proof if witness.is_good() {
-    prove run.size == run_size
-    prove describes(last, run) and is_linked(run, last.offset)
-    prove describes(header, run)
-    prove witness.given == old witness.given
-    nothing_before(run, header.offset, from, to)
-  }
-
+  proof if witness.is_good() { nothing_before(run, header, from, to) }
   while header.offset < last.offset and header.first_distance <= to {
     decreases last.offset - header.offset
     invariant witness.run == run and header.offset >= signature.size
     invariant if witness.is_good() {
       run.size == run_size
         and describes(header, run)
-        and layout.is_whole_from(run, header.offset)
-        and layout.is_in_order(samples_from(run, header.offset))
-        and old witness.given + between(contents(run), from, to)
-          == witness.given + between(samples_from(run, header.offset), from, to)
+        and has_reached(run, header.offset, from, to, witness.given)
     }
 
-    proof if witness.is_good() { has_next(run, header.offset) }
+    proof if witness.is_good() { moves_on(run, header, from, to, witness.given) }
     if header.end() > last.offset { fail :damaged(header.offset) }
     var samples = samples_of(header, read_at, edit witness)
-    prove if witness.is_good() {
-      samples_from(run, header.offset) == samples + samples_from(run, header.end())
-    }
-
     samples.retain(sample => from <= sample.distance <= to)
-    prove if witness.is_good() {
-      between(samples_from(run, header.offset), from, to)
-        == samples + between(samples_from(run, header.end()), from, to)
-    }
-
+    prove if witness.is_good() { samples == between(samples_at(run, header.offset), from, to) }
     if not samples.is_empty() { visit(samples) }
     witness.given = proof_only(witness.given + samples)
+    prove if witness.is_good() { has_reached(run, header.end(), from, to, witness.given) }
     header = header_at(header.end(), read_at, edit witness)
   }
 
-  proof if witness.is_good() { nothing_after(run, header.offset, from, to) }
+  proof if witness.is_good() { nothing_after(run, header, from, to, witness.given) }
 }
 
 // Returns the last frame that begins before `from`, or else the first frame. One that begins at
@@ -174,10 +155,7 @@ fn samples_of<E>(
   require header.end() <= 1 << 56
   claim witness.follows(old witness)
   claim if witness.is_served and describes(header, witness.run) and not header.is_last() {
-    not fails Unreadable(_)
-      and if succeeds {
-        frame_at(witness.run, header.offset) is some(frame) and result == frame.samples
-      }
+    not fails Unreadable(_) and if succeeds { result == samples_at(witness.run, header.offset) }
   }
 
   header.samples(read(header.offset + header_size, header.block_size, read_at, edit witness))

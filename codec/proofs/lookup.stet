@@ -32,40 +32,58 @@ proof fn links_lead_on(header: Header, links: frames.Links, run: [u8]) {
   }
 }
 
-proof fn nothing_before(run: [u8], at: Int, from: Int, to: Int) {
-  require layout.is_searchable(run), is_linked(run, at)
-  require at == layout.start
-    or (at < run.size - header_size
-      and frame_at(run, at) is some(frame)
-      and frame.first_distance < from)
-  claim layout.is_whole_from(run, at) and layout.is_in_order(samples_from(run, at))
-  claim between(contents(run), from, to) == between(samples_from(run, at), from, to)
+spec fn samples_at(run: [u8], at: Int) -> List<Sample> {
+  frame = frame_at(run, at) else return []
+  frame.samples
+}
 
-  layout.is_reached(run, at)
-  spec before = layout.samples_before(run, at)
-  halves_are_in_order(before, samples_from(run, at))
+// Whether `given` is all of the stretch that lies before the frame at `at`.
+spec fn has_reached(run: [u8], at: Int, from: Int, to: Int, given: [Sample]) -> Bool {
+  opaque
+
+  layout.is_whole_from(run, at)
+    and layout.is_in_order(samples_from(run, at))
+    and between(contents(run), from, to) == given + between(samples_from(run, at), from, to)
+}
+
+proof fn nothing_before(run: [u8], header: Header, from: Int, to: Int) {
+  require layout.is_searchable(run), is_linked(run, header.offset), describes(header, run)
+  require header.offset == layout.start
+    or (header.offset < run.size - header_size and header.first_distance < from)
+  claim has_reached(run, header.offset, from, to, [])
+
+  unfold describes(header, run)
+  layout.is_reached(run, header.offset)
+  spec before = layout.samples_before(run, header.offset)
+  halves_are_in_order(before, samples_from(run, header.offset))
   prove every sample in before { sample.distance < from }
+  prove between(before, from, to) == []
+  unfold has_reached(run, header.offset, from, to, [])
 }
 
-proof fn has_next(run: [u8], at: Int) {
-  require layout.is_whole_from(run, at),
-    layout.is_in_order(samples_from(run, at)),
-    at < run.size - header_size
-  claim frame_at(run, at) is some(frame)
-    and not frame.samples.is_empty()
-    and frame.end <= run.size - header_size
-    and frame_at(run, frame.end) is not none
-    and layout.is_whole_from(run, frame.end)
-    and layout.is_in_order(samples_from(run, frame.end))
+proof fn moves_on(run: [u8], header: Header, from: Int, to: Int, given: [Sample]) {
+  require describes(header, run), has_reached(run, header.offset, from, to, given)
+  require header.offset < run.size - header_size
+
+  spec end = header.offset + header_size + header.block_size
+  claim not header.is_last() and end <= run.size - header_size and frame_at(run, end) is not none
+  claim has_reached(run, end, from, to, given + between(samples_at(run, header.offset), from, to))
+
+  unfold describes(header, run)
+  unfold has_reached(run, header.offset, from, to, given)
+  prove samples_from(run, header.offset) == samples_at(run, header.offset) + samples_from(run, end)
+  halves_are_in_order(samples_at(run, header.offset), samples_from(run, end))
+  unfold has_reached(run, end, from, to, given + between(samples_at(run, header.offset), from, to))
 }
 
-proof fn nothing_after(run: [u8], at: Int, from: Int, to: Int) {
-  require layout.is_in_order(samples_from(run, at))
-  require at >= run.size - header_size
-    or (frame_at(run, at) is some(frame) and frame.first_distance > to)
-  claim between(samples_from(run, at), from, to) == []
+proof fn nothing_after(run: [u8], header: Header, from: Int, to: Int, given: [Sample]) {
+  require describes(header, run), has_reached(run, header.offset, from, to, given)
+  require header.offset >= run.size - header_size or header.first_distance > to
+  claim given == between(contents(run), from, to)
 
-  prove every sample in samples_from(run, at) { sample.distance > to }
+  unfold describes(header, run)
+  unfold has_reached(run, header.offset, from, to, given)
+  prove every sample in samples_from(run, header.offset) { sample.distance > to }
 }
 
 proof fn halves_are_in_order(first: [Sample], second: [Sample]) {
