@@ -26,6 +26,10 @@
 - An encoder holds back up to a block (4,096 samples unless it's told fewer) and the longest
   formula's span. Those samples are lost if it's never finished.
 - Decoding by distance needs a finished run, and only notices damage in the parts that it reads.
-- A `Decoder` gives all the whole blocks before a cut or damage, and none after it.
+- A `Decoder` gives all the whole blocks before a cut or damage, and none after it. Once it has
+  reported a fault, every later `push` reports the same one, and its bytes are dropped.
+- If the caller's own `visit` fails, the `Decoder` keeps its place, and the next `push` goes on from
+  the block after that one.
+- A run may be at most 2^48 bytes (256 TiB). An `Encoder` or a `Decoder` panics past that.
 - Both ends of a stretch are included. A stretch with no samples in it is empty, and isn't an error.
 - A file that any version wrote has to stay readable, so a new layout needs a new signature.

@@ -71,27 +71,56 @@ to nearly 1 ms a sample at the most, which is 65,535.
 
 ## What's proved, and what isn't
 
-**Checked on every block.** Before the encoder hands over a block, it decodes it and audits the
-result against your measurements. If that ever failed, it would panic and not write the block.
+The claims are in the terms of [geometry/meaning.stet](geometry/meaning.stet), which says what the
+promises mean, and [codec/layout.stet](codec/layout.stet), which says what a file's bytes mean.
+[proved.stet](proved.stet) joins them from end to end.
 
-**Proved,** for calls that return, in the terms of [geometry/meaning.stet](geometry/meaning.stet):
-- The audit passes a block exactly when the whole run so far, across all its block boundaries, has
-  the same markers, has every height and formula within tolerance, and exceeds the same limits at the
-  same places.
-- `exceedances` lists every place where a limit is exceeded, and no other. So it finds the same
-  faults in a run that passed the audit as in the original.
-- Every sample that `push` accepts has either passed the audit or is waiting for it, in order. A
-  `push` that's refused changes nothing.
+**Checked on every block.** Before the encoder hands over a block, it decodes it and audits the
+result against your measurements. If that ever failed, it would panic and not write the block. So
+the proofs show that what it writes is right, and not that it always gets to the end.
+
+**Proved of encoding,** for calls that return:
+- What `encode` or an `Encoder` writes can be decoded. The decoded run has the same markers, has
+  every height and formula within tolerance, and exceeds the same limits at the same places, across
+  all its block boundaries. That holds however the samples and the bytes are split up.
+- Samples are refused exactly when a marker would go back. A `push` that's refused changes nothing.
 - Between calls, an encoder holds at most one block of samples and three times the span of your
-  longest formula. After a `push` that succeeds, a decoder has less than the largest frame left to
-  decode.
+  longest formula.
+- `twist`, `dip` and `cross_level` build the measures that their names say, with your tolerance and
+  limits. `either_way` gives both limits for each size, and no others.
+- `exceedances` lists every place where a limit is exceeded, and no other. So it finds the same
+  faults in the decoded run as in the original.
+
+**Proved of decoding:**
+- `decode`, or a `Decoder` that's then finished, succeeds exactly when every frame is whole and
+  passes its checksums, and the run ends with its last frame. So a run that's cut short anywhere, or
+  has anything after it, is refused.
+- For any file that an encoder wrote, `decode_between` gives just what `decode` has in that stretch.
+- No bytes, even forged ones, can make `decode` or `decode_between` panic or loop forever.
+- A `Decoder` holds only the latest piece and what was left to decode before it. That's less than
+  the largest frame, unless your own `visit` failed. After a fault, it takes no more bytes.
+
+**Proved of the whole package:** every loop ends, no index is out of range, and no arithmetic
+overflows unless it's meant to wrap. Only the count of frames is left to a check at run time.
+
+**Checked at run time.** These are all the reasons for which it calls `panic`. The first three
+would be bugs in the encoder, and a reader can only meet the last:
+- A new block doesn't decode, or fails the audit.
+- The search leaves a formula out of bounds, or rounds a height out of 32 bits.
+- A division that's done in floats is further off than it can be. That's checked in two places.
+- A run passes 2^48 bytes, which is 256 TiB.
 
 **Only tested:**
-- That the search always finds a block that passes the audit, and that the result is small. It's
-  compared with a plain version, and whole runs are judged by separate code.
-- That the audited blocks all reach the output, and come back in order from a `Decoder`.
-- That decoding by distance gives what decoding the whole run does.
-- That a damaged or unfinished file is reported. The checksums catch accidents, and not forgery.
-- That `twist`, `dip` and `cross_level` build the formulas that their names say.
+- That the encoder never meets the first three of those panics, and that its result is small. The
+  search is compared with a plain version, and whole runs are judged by separate code.
+  [test/extremes.stet](test/extremes.stet) does that with numbers of every size.
+- That a block which an older version wrote still decodes to the same samples. The proofs take the
+  inside of a block to mean whatever today's decoder makes of it.
+- That the checksums notice a changed byte or a dropped frame, and which fault is then reported.
+  They catch accidents, and not forgery.
+- That `visit` has had all the whole blocks before a fault, and none after it. That's proved of the
+  decoder's own record of what it gave, but only tied to `visit` for runs that are whole.
+- That decoding by distance reports a damaged or unfinished file, and needs only a few reads.
+- That `read_between` passes your arguments on to the lookup, which it shares with `decode_between`.
 
 The total memory was measured by hand. [NOTES.md](NOTES.md) has the open questions.
