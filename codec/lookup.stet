@@ -69,6 +69,8 @@ pub fn read_between<E>(
     prove if witness.is_good() { samples == between(samples_at(run, header.offset), from, to) }
     if not samples.is_empty() { visit(samples) }
     witness.given = proof_only(witness.given + samples)
+
+    // All of the stretch before the next frame has now been given.
     prove if witness.is_good() { has_reached(run, header.end(), from, to, witness.given) }
     header = header_at(header.end(), read_at, edit witness)
   }
@@ -113,6 +115,7 @@ fn find_start<E>(
       header_at(links.near, read_at, edit witness)
     }
 
+    // Either link leads to a good frame, so the choice only affects how soon the search ends.
     prove if witness.is_served and describes(last, run) and is_linked(run, last.offset) {
       describes(header, run) and is_linked(run, header.offset)
     }
@@ -140,8 +143,6 @@ fn header_at<E>(
   header = frames.read_header(bytes, offset)
   prove if witness.is_served and frame_at(witness.run, offset) is not none {
     describes(header, witness.run)
-  } by {
-    unfold describes(header, witness.run)
   }
 
   header

@@ -52,13 +52,10 @@ proof fn nothing_before(run: [u8], header: Header, from: Int, to: Int) {
     or (header.offset < run.size - header_size and header.first_distance < from)
   claim has_reached(run, header.offset, from, to, [])
 
-  unfold describes(header, run)
   layout.is_reached(run, header.offset)
   spec before = layout.samples_before(run, header.offset)
-  halves_are_in_order(before, samples_from(run, header.offset))
   prove every sample in before { sample.distance < from }
   prove between(before, from, to) == []
-  unfold has_reached(run, header.offset, from, to, [])
 }
 
 proof fn moves_on(run: [u8], header: Header, from: Int, to: Int, given: [Sample]) {
@@ -69,11 +66,7 @@ proof fn moves_on(run: [u8], header: Header, from: Int, to: Int, given: [Sample]
   claim not header.is_last() and end <= run.size - header_size and frame_at(run, end) is not none
   claim has_reached(run, end, from, to, given + between(samples_at(run, header.offset), from, to))
 
-  unfold describes(header, run)
   unfold has_reached(run, header.offset, from, to, given)
-  prove samples_from(run, header.offset) == samples_at(run, header.offset) + samples_from(run, end)
-  halves_are_in_order(samples_at(run, header.offset), samples_from(run, end))
-  unfold has_reached(run, end, from, to, given + between(samples_at(run, header.offset), from, to))
 }
 
 proof fn nothing_after(run: [u8], header: Header, from: Int, to: Int, given: [Sample]) {
@@ -81,15 +74,5 @@ proof fn nothing_after(run: [u8], header: Header, from: Int, to: Int, given: [Sa
   require header.offset >= run.size - header_size or header.first_distance > to
   claim given == between(contents(run), from, to)
 
-  unfold describes(header, run)
-  unfold has_reached(run, header.offset, from, to, given)
   prove every sample in samples_from(run, header.offset) { sample.distance > to }
-}
-
-proof fn halves_are_in_order(first: [Sample], second: [Sample]) {
-  require layout.is_in_order(first + second)
-  claim layout.is_in_order(second)
-  claim if second.size > 0 {
-    every sample in first { sample.distance <= second[0].distance }
-  }
 }
