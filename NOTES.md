@@ -17,7 +17,8 @@
 4. Every distance marker comes back exactly, and no sample is lost, added or moved.
 5. Asking for a stretch of track gives me just what decoding the whole run gives for that stretch.
 6. A long run takes no more memory to encode or decode than a short one.
-7. A damaged or unfinished file is reported, and is never passed off as good track.
+7. A damaged or unfinished file is reported, and is never passed off as good track. That includes
+   one that holds parts of two runs.
 
 ## Other rules
 - The file doesn't hold the profile or the units. Decoding needs neither, so the team keeps them.
@@ -25,7 +26,10 @@
   tolerance, and less if a formula's weights are huge.
 - An encoder holds back up to a block (4,096 samples unless it's told fewer) and the longest
   formula's span. Those samples are lost if it's never finished.
-- Decoding by distance needs a finished run, and only notices damage in the parts that it reads.
+- Decoding by distance needs a finished run, and only notices damage in the parts that it uses.
+  Its answer is all from one run, which has the same first block as the file. If it fails, `visit`
+  may have had the start of the stretch.
+- Files are written as "TRK2". In an older "TRK1" file, parts of two runs can go unnoticed.
 - A `Decoder` gives all the whole blocks before a cut or damage, and none after it. Once it has
   reported a fault, every later `push` reports the same one, and its bytes are dropped.
 - If the caller's own `visit` fails, the `Decoder` keeps its place, and the next `push` goes on from

@@ -60,9 +60,9 @@ raw. No real track has been tried.
 
 | Profile | Bits a sample | To encode one | To decode one |
 |-|-|-|-|
-| Heights to 0.25 mm, two twists, two dips and cross level | 2.40 | 310 ns | 26 ns |
-| Heights to 0.25 mm, and no formulas | 1.95 | 160 ns | 26 ns |
-| No rounding | 16.98 | 70 ns | 24 ns |
+| Heights to 0.25 mm, two twists, two dips and cross level | 2.41 | 310 ns | 26 ns |
+| Heights to 0.25 mm, and no formulas | 1.96 | 160 ns | 26 ns |
+| No rounding | 16.99 | 70 ns | 24 ns |
 
 The process peaked at 1.4 MB for both 50 km and 10,000 km. Encoding slows as formulas get more terms,
 to nearly 1 ms a sample at the most, which is 65,535.
@@ -116,8 +116,8 @@ would be bugs in the encoder, and a reader can only meet the last:
   [test/extremes.stet](test/extremes.stet) does that with numbers of every size.
 - That a block which an older version wrote still decodes to the same samples. The proofs take the
   inside of a block to mean whatever today's decoder makes of it.
-- That the checksums notice a changed byte or a dropped frame, and which fault is then reported.
-  They catch accidents, and not forgery.
+- That the checksums notice a changed byte, a dropped frame or a part of another run, and which
+  fault is then reported. They catch accidents, and not forgery.
 - That `visit` has had all the whole blocks before a fault, and none after it. That's proved of the
   decoder's own record of what it gave, but only tied to `visit` for runs that are whole.
 - That decoding by distance reports a damaged or unfinished file, and needs only a few reads.

@@ -17,12 +17,13 @@ import ./rails { Grid }
 pub const max_samples = 4096
 pub type BlockSize = Int where 1 <= it <= max_samples
 
-// A sample takes at most 30 bytes, and the tables take less than 3 KB.
+// A sample takes at most 30 bytes, and the tables take less than 3 KB. That leaves room within
+// this limit for the 4 bytes that a frame puts after its block.
 pub const max_bytes = 32 * max_samples
 
 pub fn encode(distances: [Int], heights: Heights, left: Grid, right: Grid) -> List<u8> {
   require 1 <= distances.size <= max_samples, heights.count() == distances.size
-  claim 1 <= result.size <= max_bytes
+  claim 1 <= result.size <= max_bytes - 4
 
   var out = List<u8>()
   leb128.put(edit out, u64(distances.size))

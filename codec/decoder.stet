@@ -2,13 +2,14 @@
 
 import ../geometry/formulas { Sample }
 import ./blocks
-import ./frames { Unreadable, header_size, signature }
+import ./frames { Tie, Unreadable, header_size, signature }
 import ./layout { contents, frame_at, is_whole }
 
 pub type Decoder {
   pending: List<u8> = [],
   dropped: Size = 0,  // How much of the run came before `pending`.
   used: Size = 0,     // How much of `pending` has been decoded.
+  tie: Tie? = none,   // The next frame's, once the signature has been read.
   has_ended: Bool = false,
   fault: Unreadable? = none,
 
@@ -17,24 +18,25 @@ pub type Decoder {
   pub readonly given: ProofOnly<List<Sample>> = proof_only([]),
 } where used <= pending.size and dropped + pending.size <= frames.max_run_size
   claim @dropped <= @taken.size and @pending == @taken[@dropped..]
-  claim has_reached(@taken, @dropped + @used, @has_ended, @given)
+  claim has_reached(@taken, @dropped + @used, @tie, @has_ended, @given)
   claim if @fault is not none { is_hopeless(@taken, @given) }
 
 // Whether `given` is just what lies before `offset`, in any run that begins with these bytes.
-spec fn has_reached(taken: [u8], offset: Int, has_ended: Bool, given: [Sample]) -> Bool {
+spec fn has_reached(taken: [u8], offset: Int, tie: Tie?, has_ended: Bool, given: [Sample]) -> Bool {
   if offset == 0 { return given == [] and not has_ended }
   offset >= layout.start and every run: List<u8> {
-    if run.starts_with(taken) { splits_at(run, offset, has_ended, given) }
+    if run.starts_with(taken) { splits_at(run, offset, tie, has_ended, given) }
   }
 }
 
-spec fn splits_at(run: [u8], offset: Int, has_ended: Bool, given: [Sample]) -> Bool {
+spec fn splits_at(run: [u8], offset: Int, tie: Tie?, has_ended: Bool, given: [Sample]) -> Bool {
   if has_ended {
     return contents(run) == given and is_whole(run) == (run.size == offset)
   }
 
   contents(run) == given + layout.samples_from(run, offset)
     and is_whole(run) == layout.is_whole_from(run, offset)
+    and layout.tie_at(run, offset) == tie
 }
 
 // Whether no more bytes could make these a whole run, or add to its samples.
@@ -121,16 +123,17 @@ fn Decoder.next_block(edit self) -> List<Sample>? fails Unreadable {
   }
 
   if @dropped + @used == 0 {
-    if not signature.bytes.starts_with(@pending.first_items(signature.size)) { fail :not_a_run }
+    @tie = frames.read_signature(@pending.first_items(signature.size))
     if @pending.size < signature.size { return none }
     @used = signature.size
-    prove has_reached(@taken, @dropped + @used, @has_ended, @given)
+    prove has_reached(@taken, @dropped + @used, @tie, @has_ended, @given)
   }
 
   if not @has_ended {
     prove appears_at(@taken, @pending[@used..], @dropped + @used)
-    (size, samples) = try read_frame(@pending[@used..], @dropped + @used)
+    (size, samples, next_tie) = try read_frame(@pending[@used..], @dropped + @used, @tie)
     @used += size
+    @tie = next_tie
     if not samples.is_empty() {
       @given = proof_only(@given + samples)
       return samples
@@ -143,12 +146,13 @@ fn Decoder.next_block(edit self) -> List<Sample>? fails Unreadable {
   none
 }
 
-// Returns the size and the samples of the frame that's at `offset` in its run, or none if `bytes`
-// is only the start of it.
-fn read_frame(bytes: [u8], offset: Size) -> (Size, List<Sample>)? fails Unreadable {
+// Returns the size and the samples of the frame that's at `offset` in its run, and the next frame's
+// tie, or none if `bytes` is only the start of it.
+fn read_frame(bytes: [u8], offset: Size, tie: Tie?) -> (Size, List<Sample>, Tie?)?
+    fails Unreadable {
   proved require offset >= layout.start
   claim if succeeds {
-    if result is some((size, _)) {
+    if result is some((size, _, _)) {
       0 < size <= bytes.size
     } else {
       bytes.size < header_size + blocks.max_bytes
@@ -156,21 +160,22 @@ fn read_frame(bytes: [u8], offset: Size) -> (Size, List<Sample>)? fails Unreadab
   }
 
   claim every run: List<u8> {
-    if appears_at(run, bytes, offset) {
+    if appears_at(run, bytes, offset) and layout.tie_at(run, offset) == tie {
       if fails {
         frame_at(run, offset) is none
-      } else if result is some((size, samples)) {
+      } else if result is some((size, samples, next_tie)) {
         frame_at(run, offset) is some(frame)
           and frame.end == offset + size
           and frame.samples == samples
+          and (samples.is_empty() or layout.tie_at(run, frame.end) == next_tie)
       } else {
         run.size > offset + bytes.size or frame_at(run, offset) is none
       }
     }
   }
 
-  header = frames.read_header(try bytes.slice(0, header_size), offset)
-  size = header_size + header.block_size
-  if header.is_last() { return (size, []) }
-  (size, header.samples(try bytes.slice(header_size, size)))
+  header = frames.read_header(try bytes.slice(0, header_size), offset, tie)
+  size = header_size + header.body_size
+  if header.is_last() { return (size, [], header.next_tie) }
+  (size, header.samples(try bytes.slice(header_size, size)), header.next_tie)
 }

@@ -1,16 +1,20 @@
-// A run is the four bytes "TRK1", a frame for each block, and a last frame that has no block. A
-// frame is a header and then its block. The header's numbers are little-endian:
+// A run is the four bytes "TRK2", a frame for each block, and a last frame that's only a header.
+// Any other frame is a header and a body. The body is the block and then its echo, which is a copy
+// of the header's last 4 bytes. The header's numbers are little-endian:
 //
 //   8 bytes   the block's first distance marker
-//   4 bytes   the block's size, or 0 in the last frame
+//   4 bytes   the body's size, or 0 in the last frame
 //   4 bytes   the block's CRC-32C
 //   4 bytes   the size of the frame before, or 0 in the first
 //   8 bytes   in frame n, counting from 0, the offset of frame n & (n - 1), or 0 in the first
-//   4 bytes   the CRC-32C of the frame's own offset in the run (8 bytes), and then of the above
+//   4 bytes   the CRC-32C of the frame's Tie (8 bytes), its offset in the run (8), and the above
 //
-// Since the offset is in the checksum, a frame that's been dropped, repeated or moved is noticed.
-// The two links let a reader search back from the last frame. They stand in for an index, which the
-// writer would have to hold in memory until the run ended.
+// Since the tie and the offset are in the checksum, a frame that's from another run, or has been
+// dropped, repeated or moved, is noticed. The two links let a reader search back from the last
+// frame. They stand in for an index, which the writer would have to hold in memory until the run
+// ended.
+//
+// A run that begins with "TRK1" has no ties and no echoes. It's still read, but never written.
 
 import crc
 import ../geometry/formulas { Sample }
@@ -19,8 +23,10 @@ import ./layout
 
 part proofs/frames
 
-pub const signature = "TRK1"
+pub const signature = "TRK2"
+const untied_signature = "TRK1"
 pub const header_size = 32
+pub const echo_size = 4
 
 // The most that a list can hold, and so the longest run that the proofs can speak of. It's 256 TiB.
 pub const max_run_size = 1 << 48
@@ -39,10 +45,29 @@ Unreadable is Shown {
   }
 }
 
+// What binds a frame to its own run: the checksums of the run's first header and of the header just
+// before, or zeros in the first frame. A reader that jumps to a frame finds `previous` in the echo
+// that it follows.
+pub data Tie { first: u32 = 0, previous: u32 = 0 }
+
+// Returns the next frame's tie, given this frame's offset and its header's checksum.
+fn Tie.next(self, offset: Size, checksum: u32) -> Tie {
+  Tie { first: if offset == signature.size { checksum } else { @first }, previous: checksum }
+}
+
+// Checks as much of a run's signature as there is. Returns the first frame's tie, or none if the
+// run has no ties.
+pub fn read_signature(bytes: [u8]) -> Tie? fails Unreadable {
+  if signature.bytes.starts_with(bytes) { return Tie {} }
+  if untied_signature.bytes.starts_with(bytes) { return none }
+  fail :not_a_run
+}
+
 pub type Writer {
   offset: Size = 0,
   count: Size = 0,
   previous_size: u32 = 0,
+  tie: Tie = Tie {},
 
   // The offset of the latest frame whose number has this many one bits, or else of the first. Frame
   // n & (n - 1) is always the latest with one fewer than n has.
@@ -53,6 +78,8 @@ pub type Writer {
   pub readonly samples: ProofOnly<List<Sample>> = proof_only([]),
 }
   claim @written.size == @offset <= max_run_size
+  claim if @count == 0 { @tie == Tie {} }
+  claim if @count > 0 and @previous_size > header_size { layout.tie_at(@written, @offset) == @tie }
   claim if @count == 0 {
     @offset == 0 and @samples == [] and every at in @latest { at == layout.start }
   } else {
@@ -77,7 +104,7 @@ pub fn Writer.new() -> Writer { Writer {} }
 
 // Writes a frame. One with an empty block ends the run.
 pub fn Writer.add(edit self, first_distance: Int, block: [u8], edit out: List<u8>) {
-  require block.size <= blocks.max_bytes
+  require block.size <= blocks.max_bytes - echo_size
   spec added = samples_of(block, first_distance)
   proved require @is_open(), block.is_empty() == added.is_empty()
   claim out.starts_with(old out) and @written == old @written + out[old out.size..]
@@ -90,23 +117,26 @@ pub fn Writer.add(edit self, first_distance: Int, block: [u8], edit out: List<u8
 
   opening = if @count == 0 { signature } else { "" }
   at = @offset + opening.size
-  size = header_size + block.size
+  size = header_size + body_size(block)
   if at + size > max_run_size { run_is_too_long() }
 
   ones = u64(@count).count_ones()
   far = if ones == 0 { 0 } else { @latest[ones - 1] }
-  header = header_for(at, first_distance, block, @previous_size, far)
+  header = header_for(@tie, at, first_distance, block, @previous_size, far)
+  echo = header.last_items(body_size(block) - block.size)
   out.extend(opening)
   out.extend(header)
   out.extend(block)
+  out.extend(echo)
 
-  spec more = opening.bytes + header + block
+  spec more = opening.bytes + header + block + echo
   spec run = @written + more
   proof {
     prove (ones == 0) == (@count == 0)
-    prove layout.is_header(header, at)
-    prove run[at..at + header_size] == header and run[at + header_size..] == block
-    frame_reads_back(run, at, header, block)
+    prove layout.tie_at(run, at) == @tie
+    prove layout.is_header(header, at, @tie)
+    prove run[at..at + header_size] == header and run[at + header_size..] == block + echo
+    frame_reads_back(run, at, @tie, header, block, echo)
     if @count > 0 {
       layout.links_stay(@written, more, @offset - @previous_size)
       prove every earlier in @latest { layout.is_linked(run, earlier) } by {
@@ -123,6 +153,7 @@ pub fn Writer.add(edit self, first_distance: Int, block: [u8], edit out: List<u8
   @samples = proof_only(@samples + added)
   @latest[ones] = at
   @previous_size = u32(size)
+  @tie = @tie.next(at, header.load_le32(28))
   @offset = at + size
   @count += 1
 }
@@ -141,7 +172,12 @@ pub spec fn samples_of(block: [u8], first_distance: Int) -> List<Sample> {
   }
 }
 
+fn body_size(block: [u8]) -> Int {
+  if block.is_empty() { 0 } else { block.size + echo_size }
+}
+
 fn header_for(
+  tie: Tie,
   offset: Size,
   first_distance: Int,
   block: [u8],
@@ -151,26 +187,31 @@ fn header_for(
   require block.size <= blocks.max_bytes
   claim result.size == header_size
     and Int.wrap(result.load_le64(0)) == first_distance
-    and result.load_le32(8) == block.size
+    and result.load_le32(8) == body_size(block)
     and result.load_le32(12) == crc.crc32c(0, block)
     and result.load_le32(16) == previous_size
     and Int.wrap(result.load_le64(20)) == far
-    and result.load_le32(28) == header_checksum(offset, result[..28])
+    and result.load_le32(28) == header_checksum(tie, offset, result[..28])
 
   var header = List<u8>()
   header.put_le_i64(first_distance)
-  header.put_le32(u32(block.size))
+  header.put_le32(u32(body_size(block)))
   header.put_le32(crc.crc32c(0, block))
   header.put_le32(previous_size)
   header.put_le_i64(far)
-  header.put_le32(header_checksum(offset, header))
+  header.put_le32(header_checksum(tie, offset, header))
   header
 }
 
 pub fn run_is_too_long() -> never { panic("a run is longer than 2^48 bytes") }
 
-fn header_checksum(offset: Size, fields: [u8]) -> u32 {
-  crc.crc32c(crc.crc32c(0, u64(offset).le_bytes()), fields)
+fn header_checksum(tie: Tie?, offset: Size, fields: [u8]) -> u32 {
+  var sum = u32(0)
+  if tie is some(checksums) {
+    sum = crc.crc32c(crc.crc32c(0, checksums.first.le_bytes()), checksums.previous.le_bytes())
+  }
+
+  crc.crc32c(crc.crc32c(sum, u64(offset).le_bytes()), fields)
 }
 
 // The offsets of the frame just before, and of one that's usually much further back.
@@ -179,21 +220,22 @@ pub data Links { near: Size, far: Size }
 pub data Header {
   offset: Size,
   first_distance: Int,
-  block_size: Size,
+  body_size: Size,
   block_checksum: u32,
   links: Links?,
+  next_tie: Tie?,
 } where if links is some(back) { signature.size <= back.far <= back.near < offset } else { true }
 
 // Reads the header of the frame that's at `offset` in its run.
-pub fn read_header(bytes: [u8], offset: Size) -> Header fails Unreadable {
+pub fn read_header(bytes: [u8], offset: Size, tie: Tie?) -> Header fails Unreadable {
   require bytes.size == header_size
   proved require offset >= signature.size
-  claim succeeds == layout.is_header(bytes, offset)
+  claim succeeds == layout.is_header(bytes, offset, tie)
   claim if succeeds { result.offset == offset }
 
-  if bytes.load_le32(28) != header_checksum(offset, bytes[..28]) { fail :damaged(offset) }
-  block_size = bytes.load_le32(8)
-  if block_size > blocks.max_bytes { fail :damaged(offset) }
+  if bytes.load_le32(28) != header_checksum(tie, offset, bytes[..28]) { fail :damaged(offset) }
+  size = bytes.load_le32(8)
+  if size > blocks.max_bytes { fail :damaged(offset) }
 
   var links: Links? = none
   if offset > signature.size {
@@ -207,22 +249,29 @@ pub fn read_header(bytes: [u8], offset: Size) -> Header fails Unreadable {
   Header {
     offset,
     first_distance: Int.wrap(bytes.load_le64(0)),
-    block_size,
+    body_size: size,
     block_checksum: bytes.load_le32(12),
     links,
+    next_tie: tie?.next(offset, bytes.load_le32(28)),
   }
 }
 
-pub fn Header.is_last(self) -> Bool { @block_size == 0 }
+pub fn Header.is_last(self) -> Bool { @body_size == 0 }
 
-pub fn Header.end(self) -> Int { @offset + header_size + @block_size }
+pub fn Header.end(self) -> Int { @offset + header_size + @body_size }
 
-pub fn Header.samples(self, block: [u8]) -> List<Sample> fails Unreadable {
-  claim if block.size <= blocks.max_bytes {
-    match layout.block_samples(block, @block_checksum, @first_distance) {
+pub fn Header.samples(self, body: [u8]) -> List<Sample> fails Unreadable {
+  claim if body.size <= blocks.max_bytes {
+    match layout.body_samples(body, @next_tie?.previous, @block_checksum, @first_distance) {
       some(samples) => succeeds and result == samples
       none => fails
     }
+  }
+
+  var block = body
+  if @next_tie is some(tie) {
+    if body.le32(body.size - echo_size) != tie.previous { fail :damaged(@offset) }
+    block = body[..body.size - echo_size]
   }
 
   if crc.crc32c(0, block) != @block_checksum { fail :damaged(@offset) }

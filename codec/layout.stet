@@ -4,6 +4,7 @@
 import crc
 import ../geometry/formulas { Sample }
 import ./blocks
+import ./frames { Tie }
 
 part proofs/layout
 
@@ -13,24 +14,46 @@ pub const start = 4
 // Only the last frame has no samples. The links mean nothing in the first.
 pub spec data Frame { first_distance: Int, near: Int, far: Int, end: Int, samples: List<Sample> }
 
-pub spec fn is_signed(run: [u8]) -> Bool { run.starts_with("TRK1") }
+pub spec fn is_signed(run: [u8]) -> Bool { run.starts_with("TRK1") or run.starts_with("TRK2") }
+
+// What the bytes before `at` tie a frame there to, or none if the run has no ties.
+pub spec fn tie_at(run: [u8], at: Int) -> Tie? {
+  if not run.starts_with("TRK2") { return none }
+  if at == start { return Tie { first: 0, previous: 0 } }
+  Tie { first: run.le32(start + 28) else 0, previous: run.le32(at - 4) else 0 }
+}
+
+spec fn checksum_of(tie: Tie?) -> u32 {
+  checksums = tie else return 0
+  crc.crc32c(crc.crc32c(0, checksums.first.le_bytes()), checksums.previous.le_bytes())
+}
 
 // Whether these bytes can be the header of a frame at `at`.
-pub spec fn is_header(header: [u8], at: Int) -> Bool {
+pub spec fn is_header(header: [u8], at: Int, tie: Tie?) -> Bool {
   header.size == 32
     and start <= at <= 1 << 56
-    and header.load_le32(28) == crc.crc32c(crc.crc32c(0, u64(at).le_bytes()), header[..28])
+    and header.load_le32(28)
+      == crc.crc32c(crc.crc32c(checksum_of(tie), u64(at).le_bytes()), header[..28])
     and header.load_le32(8) <= blocks.max_bytes
     and (at == start or start <= Int.wrap(header.load_le64(20)) <= at - header.load_le32(16) < at)
 }
 
-// A block's samples, or none if it's damaged.
-pub spec fn block_samples(block: [u8], checksum: u32, first_distance: Int) -> List<Sample>? {
+// The samples in a frame's body, or none if it's damaged. It has to end with the echo, if there is
+// one.
+pub spec fn body_samples(
+  body: [u8],
+  echo: u32?,
+  checksum: u32,
+  first_distance: Int,
+) -> List<Sample>? {
   opaque
 
   claim if result is some(samples) { samples.size > 0 and samples[0].distance == first_distance }
 
-  if block.size > blocks.max_bytes or crc.crc32c(0, block) != checksum { return none }
+  if body.size > blocks.max_bytes { return none }
+  if echo is not none and body.le32(body.size - 4) != echo { return none }
+  block = if echo is none { body } else { body[..body.size - 4] }
+  if crc.crc32c(0, block) != checksum { return none }
   blocks.decode(block, first_distance)
 }
 
@@ -49,7 +72,9 @@ pub spec fn frame_at(run: [u8], at: Int) -> Frame? {
 
   if at < start or at + 32 > run.size { return none }
   header = run[at..at + 32]
-  if not is_header(header, at) { return none }
+  tie = tie_at(run, at)
+  if not is_header(header, at, tie) { return none }
+  echo: u32? = if tie is none { none } else { header.load_le32(28) }
   end = at + 32 + header.load_le32(8)
   if end > run.size { return none }
   first_distance = Int.wrap(header.load_le64(0))
@@ -61,7 +86,7 @@ pub spec fn frame_at(run: [u8], at: Int) -> Frame? {
     samples: if end == at + 32 {
       []
     } else {
-      try block_samples(run[at + 32..end], header.load_le32(12), first_distance)
+      try body_samples(run[at + 32..end], echo, header.load_le32(12), first_distance)
     },
   }
 }

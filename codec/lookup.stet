@@ -1,10 +1,13 @@
 // Finds and decodes a stretch of a finished run by its distance markers.
 
 import ../geometry/formulas { Sample }
-import ./frames { Header, Unreadable, header_size, signature }
+import ./frames { Header, Tie, Unreadable, echo_size, header_size, signature }
 import ./layout { contents, frame_at, is_linked, samples_from }
 
 part proofs/lookup
+
+// The first frame's header and tie, which say what run every other frame has to be from.
+data Head { header: List<u8>, tie: Tie? } where header.size == header_size
 
 // What only the proofs know of a lookup: the run that it's meant to be reading, whether every read
 // so far has matched that, and the samples that have been passed on.
@@ -37,21 +40,15 @@ pub fn read_between<E>(
   }
 
   witness.is_served = proof_only(witness.is_served and run.size == run_size)
-  if not signature.bytes.starts_with(
-    read(0, min(run_size, signature.size), read_at, edit witness)
-  ) {
-    fail :not_a_run
-  }
-
-  if run_size < signature.size + header_size { fail :unfinished }
-  last = header_at(run_size - header_size, read_at, edit witness) catch Unreadable(_) {
+  head = read_head(run_size, read_at, edit witness)
+  last = header_at(run_size - header_size, head, read_at, edit witness) catch Unreadable(_) {
     fail :unfinished
   }
 
   if not last.is_last() { fail :unfinished }
   if from > to { return }
 
-  var header = find_start(last, from, read_at, edit witness)
+  var header = find_start(last, from, head, read_at, edit witness)
   proof if witness.is_good() { nothing_before(run, header, from, to) }
   while header.offset < last.offset and header.first_distance <= to {
     decreases last.offset - header.offset
@@ -72,10 +69,29 @@ pub fn read_between<E>(
 
     // All of the stretch before the next frame has now been given.
     prove if witness.is_good() { has_reached(run, header.end(), from, to, witness.given) }
-    header = header_at(header.end(), read_at, edit witness)
+    header = header_after(header, read_at, edit witness)
   }
 
   proof if witness.is_good() { nothing_after(run, header, from, to, witness.given) }
+}
+
+fn read_head<E>(
+  run_size: Size,
+  read_at: fn(Size, Size) -> List<u8> fails E,
+  edit witness: Witness,
+) -> Head fails E | Unreadable {
+  claim witness.follows(old witness)
+  claim if succeeds {
+    run_size >= signature.size + header_size and witness.begins_with(result)
+  }
+
+  claim if witness.is_good() and witness.run.size == run_size { never fails Unreadable(_) }
+
+  size = signature.size + header_size
+  bytes = read(0, min(run_size, size), read_at, edit witness)
+  tie = frames.read_signature(bytes.first_items(signature.size))
+  if run_size < size or bytes.size != size { fail :unfinished }
+  Head { header: copy bytes[signature.size..], tie }
 }
 
 // Returns the last frame that begins before `from`, or else the first frame. One that begins at
@@ -84,10 +100,12 @@ pub fn read_between<E>(
 fn find_start<E>(
   last: Header,
   from: Int,
+  head: Head,
   read_at: fn(Size, Size) -> List<u8> fails E,
   edit witness: Witness,
 ) -> Header fails E | Unreadable {
   spec run = old witness.run
+  proved require witness.begins_with(head)
   claim witness.follows(old witness)
   claim if witness.is_served and describes(last, run) and is_linked(run, last.offset) {
     not fails Unreadable(_)
@@ -108,11 +126,11 @@ fn find_start<E>(
     }
 
     proof links_lead_on(header, links, run)
-    far = header_at(links.far, read_at, edit witness)
+    far = header_at(links.far, head, read_at, edit witness)
     header = if far.first_distance >= from or links.near == links.far {
       far
     } else {
-      header_at(links.near, read_at, edit witness)
+      header_at(links.near, head, read_at, edit witness)
     }
 
     // Either link leads to a good frame, so the choice only affects how soon the search ends.
@@ -126,26 +144,58 @@ fn find_start<E>(
   header
 }
 
+// Jumps to a frame, and takes its tie from the run's head and the echo before it.
 fn header_at<E>(
   offset: Size,
+  head: Head,
   read_at: fn(Size, Size) -> List<u8> fails E,
   edit witness: Witness,
 ) -> Header fails E | Unreadable {
-  proved require offset >= signature.size
+  proved require offset >= signature.size, witness.begins_with(head)
   claim witness.follows(old witness)
   claim if succeeds { result.offset == offset }
   claim if witness.is_served and frame_at(witness.run, offset) is not none {
     not fails Unreadable(_) and if succeeds { describes(result, witness.run) }
   }
 
-  bytes = read(offset, header_size, read_at, edit witness)
-  if bytes.size != header_size { fail :unfinished }
-  header = frames.read_header(bytes, offset)
-  prove if witness.is_served and frame_at(witness.run, offset) is not none {
-    describes(header, witness.run)
+  if offset == signature.size { return parse_header(head.header, offset, head.tie, witness) }
+  bytes = read(offset - echo_size, echo_size + header_size, read_at, edit witness)
+  if bytes.size < echo_size { fail :unfinished }
+  tie = head.tie.map(_ => Tie { first: head.header.load_le32(28), previous: bytes.load_le32(0) })
+  parse_header(bytes[echo_size..], offset, tie, witness)
+}
+
+// Steps to the next frame. Its tie isn't read again, since the file might have been replaced.
+fn header_after<E>(
+  header: Header,
+  read_at: fn(Size, Size) -> List<u8> fails E,
+  edit witness: Witness,
+) -> Header fails E | Unreadable {
+  require header.end() <= 1 << 56
+  claim witness.follows(old witness)
+  claim if succeeds { result.offset == header.end() }
+  claim if witness.is_served
+      and header.next_tie == layout.tie_at(witness.run, header.end())
+      and frame_at(witness.run, header.end()) is not none {
+    not fails Unreadable(_) and if succeeds { describes(result, witness.run) }
   }
 
-  header
+  bytes = read(header.end(), header_size, read_at, edit witness)
+  parse_header(bytes, header.end(), header.next_tie, witness)
+}
+
+fn parse_header(bytes: [u8], offset: Size, tie: Tie?, witness: Witness) -> Header fails Unreadable {
+  spec run = witness.run
+  proved require offset >= signature.size
+  claim if succeeds { result.offset == offset }
+  claim if frame_at(run, offset) is not none
+      and bytes == run[offset..offset + header_size]
+      and tie == layout.tie_at(run, offset) {
+    succeeds and describes(result, run)
+  }
+
+  if bytes.size != header_size { fail :unfinished }
+  frames.read_header(bytes, offset, tie)
 }
 
 fn samples_of<E>(
@@ -159,7 +209,7 @@ fn samples_of<E>(
     not fails Unreadable(_) and if succeeds { result == samples_at(witness.run, header.offset) }
   }
 
-  header.samples(read(header.offset + header_size, header.block_size, read_at, edit witness))
+  header.samples(read(header.offset + header_size, header.body_size, read_at, edit witness))
 }
 
 fn read<E>(

@@ -87,14 +87,23 @@ test "damage gives a failure or the right samples, and spares other blocks" {
 
 // Gives the header at `offset` the right checksum for whatever it now holds.
 fn reseal(edit bytes: [u8], offset: Size) {
-  checksum = crc.crc32c(crc.crc32c(0, u64(offset).le_bytes()), bytes[offset..offset + 28])
+  tie = if offset == 4 { List.filled(8, u8(0)) } else { bytes[32..36] + bytes[offset - 4..offset] }
+  checksum = crc.crc32c(0, tie + u64(offset).le_bytes() + bytes[offset..offset + 28])
   bytes.store_le32(offset + 28, checksum)
+}
+
+test "a header that's resealed has the checksum that the encoder gives it" {
+  bytes = trackgeo.encode(profile, at_markers([0, 1]), 1)
+  var resealed = copy bytes
+  reseal(edit resealed, each(4, bytes.size - 32))
+  expect resealed == bytes
 }
 
 test "a block that runs into the last frame, or past it, is refused before it's read" {
   var bytes = trackgeo.encode(profile, at_markers([0, 1]))
   bytes.store_le32(4 + 8, bytes.load_le32(4 + 8) + each(1, 32, 33, 100_000))
   reseal(edit bytes, 4)
+  reseal(edit bytes, bytes.size - 32)
   expect trackgeo.decode_between(bytes, 0, 1) fails :damaged(4)
 
   var largest_read = 0
@@ -108,7 +117,7 @@ test "a block that runs into the last frame, or past it, is refused before it's 
     },
     _ => {},
   ) fails :damaged(4)
-  expect largest_read == 32
+  expect largest_read == 4 + 32
 }
 
 test "forged links that don't lead back are refused" {

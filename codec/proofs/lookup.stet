@@ -7,13 +7,23 @@ spec fn Witness.follows(self, earlier: Witness) -> Bool {
   @run == earlier.run and @given == earlier.given and (earlier.is_served or not @is_served)
 }
 
+spec fn Witness.begins_with(self, head: Head) -> Bool {
+  if @is_served and @run.size >= layout.start + header_size {
+    head.header == @run[layout.start..layout.start + header_size]
+      and head.tie == layout.tie_at(@run, layout.start)
+  }
+}
+
 // Whether this is the header of a good frame of the run.
 spec fn describes(header: Header, run: [u8]) -> Bool {
   opaque
 
   frame = frame_at(run, header.offset) else return false
   frame.first_distance == header.first_distance
-    and frame.end == header.offset + header_size + header.block_size
+    and frame.end == header.offset + header_size + header.body_size
+    and header.next_tie?.previous == layout.tie_at(run, header.offset)
+      .map(_ => run[header.offset..header.offset + header_size].load_le32(28))
+    and (header.is_last() or header.next_tie == layout.tie_at(run, frame.end))
     and header.block_checksum == run[header.offset..header.offset + header_size].load_le32(12)
     and match header.links {
       some(links) =>
@@ -62,7 +72,8 @@ proof fn moves_on(run: [u8], header: Header, from: Int, to: Int, given: [Sample]
   require describes(header, run), has_reached(run, header.offset, from, to, given)
   require header.offset < run.size - header_size
 
-  spec end = header.offset + header_size + header.block_size
+  spec end = header.offset + header_size + header.body_size
+  claim header.next_tie == layout.tie_at(run, end)
   claim not header.is_last() and end <= run.size - header_size and frame_at(run, end) is not none
   claim has_reached(run, end, from, to, given + between(samples_at(run, header.offset), from, to))
 
