@@ -77,3 +77,10 @@ test "a block that's dropped or repeated is reported, and can't be pushed past" 
   expect decoder.push(frames[0] + frames[2], _ => {}) fails :damaged(_)
   expect decoder.push(end, _ => {}) fails :damaged(_)
 }
+
+test "damage in the middle of a run isn't reported as a cut when the decoder is finished" {
+  var bytes = trackgeo.encode(profile, ramp(8), 4), decoder = Decoder.new()
+  bytes[40] ^= 1
+  expect decoder.push(bytes, _ => {}) fails :damaged(4)
+  expect decoder.finish() fails :damaged(4)
+}
