@@ -68,8 +68,10 @@ pub fn Decoder.push<E>(edit self, bytes: [u8], visit: fn([Sample]) fails E) fail
   // less than one frame. Once it has met a fault, it takes no more.
   claim @pending.size <= old @pending.size - old @used + bytes.size or identical(self, old self)
   claim if succeeds { @pending.size - @used < header_size + blocks.max_bytes }
-  claim if fails Unreadable { @fault is not none }
-  claim if old @fault is not none { fails and identical(self, old self) }
+  claim if old @fault is not none { fails Unreadable(_) and identical(self, old self) }
+
+  // It keeps the fault that it reports, so every later call reports the same one.
+  claim if fails Unreadable(reported) { @fault == reported }
 
   if @fault is some(fault) { fail fault }
   @add(bytes)
@@ -90,6 +92,7 @@ pub fn Decoder.push<E>(edit self, bytes: [u8], visit: fn([Sample]) fails E) fail
 pub fn Decoder.finish(take self) fails Unreadable {
   claim if succeeds { is_whole(@taken) and @given == contents(@taken) }
   claim if @is_caught_up() and is_whole(@taken) { succeeds }
+  claim if @fault is not none { fails Unreadable(reported) and @fault == reported }
 
   if not @has_ended { fail :unfinished }
   if @used < @pending.size { fail :trailing_bytes }
