@@ -31,7 +31,7 @@
   may have had the start of the stretch.
 - Files are written as "TRK2". In an older "TRK1" file, parts of two runs can go unnoticed.
 - A `Decoder` gives all the whole blocks before a cut or damage, and none after it. Once it has
-  reported a fault, every later `push` reports the same one, and its bytes are dropped.
+  reported a fault, every later `push` or `finish` reports the same one, and it takes no more bytes.
 - If the caller's own `visit` fails, the `Decoder` keeps its place, and the next `push` goes on from
   the block after that one.
 - A run may be at most 2^48 bytes (256 TiB). An `Encoder` or a `Decoder` panics past that.

@@ -94,6 +94,7 @@ pub fn Decoder.finish(take self) fails Unreadable {
   claim if @is_caught_up() and is_whole(@taken) { succeeds }
   claim if @fault is not none { fails Unreadable(reported) and @fault == reported }
 
+  if @fault is some(fault) { fail fault }
   if not @has_ended { fail :unfinished }
   if @used < @pending.size { fail :trailing_bytes }
 }
