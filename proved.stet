@@ -65,6 +65,7 @@ pub fn decode_pieces(pieces: [List<u8>]) -> List<Sample> fails Unreadable {
       and decoder.is_caught_up()
       and samples == decoder.given
 
+    // The run begins with what's been pushed, so a fault in that is a fault in the run.
     prove run == decoder.taken + piece + pieces[done + 1..].flat_map(each => each)
     decoder.push(piece, block => samples.extend(block))
   }

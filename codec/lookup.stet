@@ -63,6 +63,8 @@ pub fn read_between<E>(
     if header.end() > last.offset { fail :damaged(header.offset) }
     var samples = samples_of(header, read_at, edit witness)
     samples.retain(sample => from <= sample.distance <= to)
+
+    // These are this frame's share of the stretch.
     prove if witness.is_good() { samples == between(samples_at(run, header.offset), from, to) }
     if not samples.is_empty() { visit(samples) }
     witness.given = proof_only(witness.given + samples)
