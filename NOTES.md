@@ -6,9 +6,17 @@
   up to 19 m" has to be declared as one formula for each base.
 - **Is "a short distance apart" counted in samples or in metres?** I chose samples, since inspection
   trains sample by distance. So a formula also spans a gap in the markers, and doesn't interpolate.
+  A change of cross level over a 500 m gap is then listed as a twist fault.
 - **Is a value that equals a limit over it?** I chose no. It has to be strictly above or below.
 - **May a run go backward?** I chose no, so that a distance can be looked up. Markers may repeat. A
   train that runs toward lower markers can negate them.
+- **If the caller's `visit` fails, should a `Decoder` give that block again?** It doesn't. A caller
+  who retries after a full disk is then a block short, and `finish` succeeds. Giving it again would
+  repeat samples for a caller who had used some of them.
+- **Should a run that was never finished be readable by distance?** It isn't, so after a power cut
+  only a `Decoder` can read it. A lookup could search for the last good frame, if it's asked to.
+- **Will files come from people who aren't trusted?** I assumed not, so `decode` and
+  `decode_between` have no limit on their results. 85 KB of level track becomes 66 MB.
 
 ## Rules that must always hold
 1. No decoded height is further from my measurement than the height tolerance.
@@ -33,7 +41,7 @@
 - A `Decoder` gives all the whole blocks before a cut or damage, and none after it. Once it has
   reported a fault, every later `push` or `finish` reports the same one, and it takes no more bytes.
 - If the caller's own `visit` fails, the `Decoder` keeps its place, and the next `push` goes on from
-  the block after that one.
+  the block after that one. Until then, `finish` says that the run is unfinished.
 - A run may be at most 2^48 bytes (256 TiB). An `Encoder` or a `Decoder` panics past that.
 - Both ends of a stretch are included. A stretch with no samples in it is empty, and isn't an error.
 - A file that any version wrote has to stay readable, so a new layout needs a new signature.

@@ -42,7 +42,8 @@ It prints:
 - **Your own formula** is a `Formula`: a weighted sum of heights at offsets from a place, over a
   divisor, with a tolerance and limits. `twist`, `dip` and `cross_level` just build one.
 - **To stream a long run,** push samples into an `Encoder` and write the bytes that it returns. A
-  `Decoder` takes bytes in pieces of any size. Call `finish` on each at the end.
+  `Decoder` takes bytes in pieces of any size. Call `finish` on each at the end. If your `visit` fails, the
+  `Decoder` doesn't give that block again.
 - **To decode by distance from a file,** give `read_between` a function that reads part of it. It
   reads a few headers and the blocks that hold your stretch. A formula isn't judged where it would
   read past an end of the samples, so ask for its length more than you need on each side.
@@ -92,11 +93,13 @@ the proofs show that what it writes is right, and not that it always gets to the
   faults in the decoded run as in the original.
 
 **Proved of decoding:**
-- `decode`, or a `Decoder` that's then finished, succeeds exactly when every frame is whole and
-  passes its checksums, and the run ends with its last frame. So a run that's cut short anywhere, or
-  has anything after it, is refused.
+- `decode`, or a `Decoder` that's then finished, succeeds exactly when every frame is whole, is
+  well formed and passes its checksums, and the run ends with its last frame. So a run that's cut
+  short anywhere, or has anything after it, is refused.
 - For any file that an encoder wrote, `decode_between` gives just what `decode` has in that stretch.
-- No bytes, even forged ones, can make `decode` or `decode_between` panic or loop forever.
+- No bytes, even forged ones, can make `decode` or `decode_between` panic or loop forever. They can
+  still run out of memory, since samples can take hundreds of times the size of their file. Use a
+  `Decoder` or `read_between` for a file that you don't trust.
 - A `Decoder` holds only the latest piece and what was left to decode before it. That's less than
   the largest frame, unless your own `visit` failed. After a fault, it takes no more bytes.
 
@@ -121,6 +124,7 @@ would be bugs in the encoder, and a reader can only meet the last:
 - That `visit` has had all the whole blocks before a fault, and none after it. That's proved of the
   decoder's own record of what it gave, but only tied to `visit` for runs that are whole.
 - That decoding by distance reports a damaged or unfinished file, and needs only a few reads.
+- That `exceedances` gives its places in order, and lists each just once for each limit.
 - That `read_between` passes your arguments on to the lookup, which it shares with `decode_between`.
 
 The total memory was measured by hand. [NOTES.md](NOTES.md) has the open questions.
