@@ -31,6 +31,21 @@ test "a lookup in an unfinished run isn't answered from the older one" {
   expect trackgeo.decode_between(newer[..cut] + older[cut..], 13, 13) fails :unfinished
 }
 
+test "a lookup isn't cut short when its file is replaced by a longer one that begins alike" {
+  files = [recorded([1, 1, 2, 2]), recorded([1, 1, 9, 9, 9, 9])]
+  var reads = 0
+  expect trackgeo.read_between(
+    files[0].size,
+    0,
+    5,
+    (offset, size) => {
+      reads += 1
+      copy files[Int(reads > 2)][offset..offset + size]  // The first two reads are of its ends.
+    },
+    _ => {},
+  ) fails :unfinished
+}
+
 // Two recordings of one track. A few heights and markers differ, by so little that most frames keep
 // their sizes, and either run may be the shorter.
 fn two_runs(edit rng: random.Rng) -> List<List<u8>> {
