@@ -74,6 +74,8 @@ pub fn read_between<E>(
     header = header_after(header, read_at, edit witness)
   }
 
+  // A run that no longer ends there has been replaced, and may have more of the stretch.
+  if header.offset == last.offset and not header.is_last() { fail :unfinished }
   proof if witness.is_good() { nothing_after(run, header, from, to, witness.given) }
 }
 
