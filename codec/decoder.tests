@@ -37,5 +37,5 @@ test "it loses no block after the caller's own failure" {
   expect decoder.push(long_run(), _ => fail Busy {}) fails Busy {}
   decoder.push([], block => count += block.size)
   decoder.finish()
-  expect count == 99
+  expect count == 100
 }
