@@ -73,3 +73,32 @@ pub fn decode_pieces(pieces: [List<u8>]) -> List<Sample> fails Unreadable {
   decoder.finish()
   samples
 }
+
+data VisitFailed {}
+
+// Whichever calls of `visit` fail, a Decoder only finishes once the others have had the whole run,
+// in order, with each sample just once. A last push whose visits succeed is enough for that.
+pub fn decode_despite_failures(
+  pieces: [List<u8>],
+  take will_fail: List<Bool>,
+  retries_at_end: Bool,
+) -> List<Sample> fails Unreadable {
+  spec run = pieces.flat_map(piece => piece)
+  claim if succeeds { layout.is_whole(run) and result == layout.contents(run) }
+  claim if retries_at_end and run.size <= frames.max_run_size and layout.is_whole(run) { succeeds }
+
+  var decoder = Decoder.new(), samples = List<Sample>()
+  for done, piece in pieces {
+    invariant decoder.taken == pieces[..done].flat_map(each => each) and samples == decoder.given
+
+    prove run == decoder.taken + piece + pieces[done + 1..].flat_map(each => each)
+    decoder.push(piece, block => {
+      if will_fail.pop() == true { fail VisitFailed {} }
+      samples.extend(block)
+    }) catch VisitFailed(_) {}
+  }
+
+  if retries_at_end { decoder.push([], block => samples.extend(block)) }
+  decoder.finish()
+  samples
+}

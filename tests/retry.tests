@@ -1,6 +1,7 @@
 // The caller's own `visit` can fail, as it would on a full disk, and the caller then pushes again.
 
-import trackgeo { Decoder, Profile, Sample }
+import random
+import trackgeo { Decoder, Profile, Sample, Unreadable }
 
 data DiskFull {}
 
@@ -71,4 +72,84 @@ test "a visit that fails on some other run doesn't condemn this one" {
   decoder.push([], block => caller.visit(block))
   expect caller.calls == [block_a, block_b]
   decoder.finish()
+}
+
+type Outcome = done | disk_full | unreadable(Unreadable)
+
+fn Caller.push(edit self, edit decoder: Decoder, bytes: [u8]) -> Outcome {
+  decoder.push(bytes, block => @visit(block)) catch failure {
+    return match failure {
+      DiskFull(_) => :disk_full
+      Unreadable(fault) => :unreadable(fault)
+    }
+  }
+
+  :done
+}
+
+// What a Decoder owes its caller once it has had the file's first `end` bytes.
+data Due { end: Size, event: Event }
+type Event = block(List<Sample>) | fault(Unreadable)
+
+// Draws a file that may be damaged or have a byte after it, and lists what's due from it, in order.
+fn any_file(edit rng: random.Rng) -> (List<u8>, List<Due>) {
+  (samples, block_size) = (ramp(rng.below(10)), rng.between(1, 3))
+  var bytes = trackgeo.encode(lossless, samples, block_size), dues = List<Due>(), start = 4
+  for block in samples.chunks(block_size) {
+    end = start + 32 + bytes.load_le32(start + 8)
+    if rng.chance(0.1) {
+      at = rng.between(start, end - 1)
+      bytes[at] ^= 1
+      noticed = if at < start + 32 { start + 32 } else { end }
+      dues.push(Due { end: noticed, event: :fault(:damaged(start)) })
+    }
+
+    dues.push(Due { end, event: :block(block) })
+    start = end
+  }
+
+  if rng.chance(0.1) {
+    bytes.push(0)
+    dues.push(Due { end: bytes.size, event: :fault(:trailing_bytes) })
+  }
+
+  (bytes, dues)
+}
+
+// A model of `push`. Nothing but a visit that succeeds takes anything off the list.
+fn Caller.collect(edit self, edit dues: List<Due>, pushed: Size) -> Outcome {
+  while not dues.is_empty() and dues[0].end <= pushed {
+    match dues[0].event {
+      :block(block) => @visit(block) catch _ { return :disk_full }
+      :fault(fault) => return :unreadable(fault)
+    }
+
+    _ = dues.remove(0)
+  }
+
+  :done
+}
+
+test "whichever visits fail, each block is owed until one succeeds" (seed: Int) {
+  var rng = random.new(seed)
+  (bytes, all_dues) = any_file(edit rng)
+  failing_calls = List.filled_by(rng.below(12), _ => rng.between(1, 12))
+  var decoder = Decoder.new(), caller = Caller { failing_calls }
+  var dues = all_dues, model = Caller { failing_calls }, pushed = 0
+  for _ in 0..30 {
+    piece = bytes[pushed..].first_items(rng.below([1, 3, 100, 1000][rng.below(4)]))
+    pushed += piece.size
+    outcome = caller.push(edit decoder, piece)
+    expect outcome == model.collect(edit dues, pushed)
+    expect caller.calls == model.calls
+
+    stopped = copy decoder
+    if outcome is :unreadable(fault) {
+      expect stopped.finish() fails Unreadable(reported) and reported == fault
+    } else if pushed < bytes.size or not dues.is_empty() {
+      expect stopped.finish() fails :unfinished
+    } else {
+      stopped.finish()
+    }
+  }
 }
