@@ -10,9 +10,6 @@
 - **Is a value that equals a limit over it?** I chose no. It has to be strictly above or below.
 - **May a run go backward?** I chose no, so that a distance can be looked up. Markers may repeat. A
   train that runs toward lower markers can negate them.
-- **If the caller's `visit` fails, should a `Decoder` give that block again?** It doesn't. A caller
-  who retries after a full disk is then a block short, and `finish` succeeds. Giving it again would
-  repeat samples for a caller who had used some of them.
 - **Should a run that was never finished be readable by distance?** It isn't, so after a power cut
   only a `Decoder` can read it. A lookup could search for the last good frame, if it's asked to.
 - **Will files come from people who aren't trusted?** I assumed not, so `decode` and
@@ -27,6 +24,8 @@
 6. A long run takes no more memory to encode or decode than a short one.
 7. A damaged or unfinished file is reported, and is never passed off as good track. That includes
    one that holds parts of two runs.
+8. If a `Decoder`'s `finish` succeeds, then the calls of my `visit` that succeeded had the whole
+   run, in order, with each sample just once, whichever other calls failed.
 
 ## Other rules
 - The file doesn't hold the profile or the units. Decoding needs neither, so the team keeps them.
@@ -38,10 +37,12 @@
   Its answer is all from one run, which has the same first block as the file. If it fails, `visit`
   may have had the start of the stretch.
 - Files are written as "TRK2". In an older "TRK1" file, parts of two runs can go unnoticed.
-- A `Decoder` gives all the whole blocks before a cut or damage, and none after it. Once it has
-  reported a fault, every later `push` or `finish` reports the same one, and it takes no more bytes.
-- If the caller's own `visit` fails, the `Decoder` keeps its place, and the next `push` goes on from
-  the block after that one. Until then, `finish` says that the run is unfinished.
+- A `Decoder` gives all the whole blocks before a cut or damage, and none after it. It only reports
+  a fault once they've been given. Every later `push` or `finish` then reports the same one, and it
+  takes no more bytes.
+- A block counts as given only once `visit` has returned from it without failing. Until then, each
+  `push` starts with that block, and keeps all its bytes, with no limit. So rule 6 needs a caller
+  whose `visit` keeps failing to retry without new bytes.
 - A run may be at most 2^48 bytes (256 TiB). An `Encoder` or a `Decoder` panics past that.
 - Both ends of a stretch are included. A stretch with no samples in it is empty, and isn't an error.
 - A file that any version wrote has to stay readable, so a new layout needs a new signature.

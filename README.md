@@ -42,8 +42,12 @@ It prints:
 - **Your own formula** is a `Formula`: a weighted sum of heights at offsets from a place, over a
   divisor, with a tolerance and limits. `twist`, `dip` and `cross_level` just build one.
 - **To stream a long run,** push samples into an `Encoder` and write the bytes that it returns. A
-  `Decoder` takes bytes in pieces of any size. Call `finish` on each at the end. If your `visit` fails, the
-  `Decoder` doesn't give that block again.
+  `Decoder` takes bytes in pieces of any size. Call `finish` on each at the end.
+- **To retry when your `visit` fails,** as on a full disk, call `decoder.push([], visit)`. The `push`
+  that failed with your error has taken all its bytes, so don't push them again. The next one starts
+  with the same block, whole, so if you used part of it before failing, you'll see that part again.
+  While a block is owed, `finish` says that the run is unfinished. You can also retry by pushing the
+  next bytes, but they pile up in memory for as long as `visit` fails.
 - **To decode by distance from a file,** give `read_between` a function that reads part of it. It
   reads a few headers and the blocks that hold your stretch. A formula isn't judged where it would
   read past an end of the samples, so ask for its length more than you need on each side.
@@ -93,10 +97,13 @@ the proofs show that what it writes is right, and not that it always gets to the
   faults in the decoded run as in the original.
 
 **Proved of decoding:**
-- `decode`, or a `Decoder` that's then finished, succeeds exactly when every frame is whole, is
-  well formed and passes its checksums, and the run ends with its last frame. So a run that's cut
-  short anywhere, or has anything after it, is refused.
-- For any file that an encoder wrote, `decode_between` gives just what `decode` has in that stretch.
+- `decode`, or a `Decoder` that's finished with no block owed, succeeds exactly when every frame is
+  whole, is well formed and passes its checksums, and the run ends with its last frame. So a run
+  that's cut short anywhere, or has anything after it, is refused.
+- If a `Decoder`'s `finish` succeeds, the calls of your `visit` that succeeded had the whole run, in
+  order, with each sample just once, whichever other calls failed. Once a whole run has been pushed,
+  one retry in which `visit` doesn't fail is enough for `finish` to succeed.
+ that an encoder wrote, `decode_between` gives just what `decode` has in that stretch.
 - No bytes, even forged ones, can make `decode` or `decode_between` panic or loop forever. They can
   still run out of memory, since samples can take hundreds of times the size of their file. Use a
   `Decoder` or `read_between` for a file that you don't trust.
@@ -123,6 +130,8 @@ would be bugs in the encoder, and a reader can only meet the last:
   fault is then reported. They catch accidents, and not forgery.
 - That `visit` has had all the whole blocks before a fault, and none after it. That's proved of the
   decoder's own record of what it gave, but only tied to `visit` for runs that are whole.
+- That `push` fails with your `visit`'s own error, and that the calls which fail are offered just
+  the block that's owed.
 - That decoding by distance reports a damaged or unfinished file, and needs only a few reads.
 - That `exceedances` gives its places in order, and lists each just once for each limit.
 - That `read_between` passes your arguments on to the lookup, which it shares with `decode_between`.

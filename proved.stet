@@ -98,7 +98,14 @@ pub fn decode_despite_failures(
     }) catch VisitFailed(_) {}
   }
 
-  if retries_at_end { decoder.push([], block => samples.extend(block)) }
+  if retries_at_end {
+    decoder.push([], block => {
+      invariant samples == decoder.given
+
+      samples.extend(block)
+    })
+  }
+
   decoder.finish()
   samples
 }

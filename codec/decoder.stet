@@ -13,7 +13,7 @@ pub type Decoder {
   has_ended: Bool = false,
   fault: Unreadable? = none,
 
-  // All the bytes that it has taken, and all the samples that it has passed on.
+  // All the bytes that it has taken, and all the samples that `visit` has accepted.
   pub readonly taken: ProofOnly<List<u8>> = proof_only([]),
   pub readonly given: ProofOnly<List<Sample>> = proof_only([]),
 } where used <= pending.size and dropped + pending.size <= frames.max_run_size
@@ -59,13 +59,19 @@ pub fn Decoder.new() -> Decoder {
 
 // Takes the next bytes of the run, in pieces of any size, and calls `visit` with the samples of
 // each block that they complete. A block is only passed on once its checksum has been verified.
+//
+// If `visit` fails, the bytes have still been taken, so don't push them again. The next `push`, of
+// more bytes or of none, starts with the whole of that same block.
 pub fn Decoder.push<E>(edit self, bytes: [u8], visit: fn([Sample]) fails E) fails E | Unreadable {
   // It gives every block before a cut or damage, and none after, and it refuses no good run.
-  claim if succeeds { @taken == old @taken + bytes and @is_caught_up() }
+  claim if succeeds { @is_caught_up() }
   claim if fails Unreadable(_) { is_hopeless(old @taken + bytes, @given) }
 
+  // Even if `visit` fails, it takes all the bytes, and can go on.
+  claim if not fails Unreadable(_) { @taken == old @taken + bytes and @fault is none }
+
   // However long the run, it holds only these bytes and those that were left to decode, which are
-  // less than one frame. Once it has met a fault, it takes no more.
+  // less than one frame after a push that succeeds. Once it has met a fault, it takes no more.
   claim @pending.size <= old @pending.size - old @used + bytes.size or identical(self, old self)
   claim if succeeds { @pending.size - @used < header_size + blocks.max_bytes }
   claim if old @fault is not none { fails Unreadable(_) and identical(self, old self) }
@@ -78,21 +84,27 @@ pub fn Decoder.push<E>(edit self, bytes: [u8], visit: fn([Sample]) fails E) fail
   loop {
     decreases @pending.size - @used
 
-    next = @next_block() catch fault {
+    next = @peek_block() catch fault {
       @fault = fault
       fail fault
     }
 
-    samples = next else break
+    (size, samples, next_tie) = next else break
     visit(samples)
+
+    // Only now does the block count as given.
+    @used += size
+    @tie = next_tie
+    @given = proof_only(@given + samples)
   }
 }
 
-// Fails unless the bytes that were pushed were one whole run.
+// Fails unless the bytes that were pushed were one whole run, and all its blocks have been given.
 pub fn Decoder.finish(take self) fails Unreadable {
   claim if succeeds { is_whole(@taken) and @given == contents(@taken) }
   claim if @is_caught_up() and is_whole(@taken) { succeeds }
   claim if @fault is not none { fails Unreadable(reported) and @fault == reported }
+  claim if @fault is none and @given != contents(@taken) { fails :unfinished }
 
   if @fault is some(fault) { fail fault }
   if not @has_ended { fail :unfinished }
@@ -111,18 +123,19 @@ fn Decoder.add(edit self, bytes: [u8]) {
   @taken = proof_only(@taken + bytes)
 }
 
-// This doesn't move past a frame that it fails on, so a caller can't skip damage by accident.
-fn Decoder.next_block(edit self) -> List<Sample>? fails Unreadable {
+// Reads the next block's frame, as `read_frame` does. It moves past the signature and the last
+// frame, but never past a block or damage, so neither can be skipped by accident.
+fn Decoder.peek_block(edit self) -> (Size, List<Sample>, Tie?)? fails Unreadable {
   proved require @fault is none
   claim never panics
   claim @pending.size == old @pending.size and @taken == old @taken and @fault is none
-  claim if fails { @given == old @given and is_hopeless(@taken, @given) }
+  claim @given == old @given and @used >= old @used
+  claim if fails { is_hopeless(@taken, @given) }
   claim if succeeds {
     match result {
-      some(samples) => @given == old @given + samples and @used > old @used
-      none => @given == old @given
-        and @is_caught_up()
-        and @pending.size - @used < header_size + blocks.max_bytes
+      some((size, samples, next_tie)) => 0 < size <= @pending.size - @used
+        and has_reached(@taken, @dropped + @used + size, next_tie, @has_ended, @given + samples)
+      none => @is_caught_up() and @pending.size - @used < header_size + blocks.max_bytes
     }
   }
 
@@ -136,13 +149,8 @@ fn Decoder.next_block(edit self) -> List<Sample>? fails Unreadable {
   if not @has_ended {
     prove appears_at(@taken, @pending[@used..], @dropped + @used)
     (size, samples, next_tie) = try read_frame(@pending[@used..], @dropped + @used, @tie)
+    if not samples.is_empty() { return (size, samples, next_tie) }
     @used += size
-    @tie = next_tie
-    if not samples.is_empty() {
-      @given = proof_only(@given + samples)
-      return samples
-    }
-
     @has_ended = true
   }
 
