@@ -48,7 +48,7 @@ test "a run isn't read as another version's" {
   (first, second) = (saved_run(first_version), saved_run(second_version))
   bytes = each(first[..4] + second[4..], second[..4] + first[4..])
   expect trackgeo.decode(bytes) fails :damaged(4)
-  expect trackgeo.decode_between(bytes, 0, 0) fails :unfinished
+  expect trackgeo.decode_between(bytes, 0, 0) fails :damaged(4)
 }
 
 test "a block that's nonsense is reported, even with the right checksums" {

@@ -85,6 +85,34 @@ test "damage gives a failure or the right samples, and spares other blocks" {
   expect spared > 0
 }
 
+// It has 242 bytes, with frames at 4, 107 and 210.
+fn two_blocks() -> List<u8> {
+  trackgeo.encode(Profile { height_tolerance: 0 }, at_markers(List.filled_by(8, i => 250 * i)), 4)
+}
+
+test "damage to the first header's checksum isn't blamed on the run's end" {
+  var bytes = two_blocks()
+  bytes[each(32..36)] ^= 1
+  expect trackgeo.decode_between(bytes, 1250, 1750) fails :damaged(4)
+  expect trackgeo.read_between(
+    bytes.size,
+    1250,
+    1750,
+    (offset, size) => copy bytes[offset..offset + size],
+    _ => {},
+  ) fails :damaged(4)
+}
+
+test "a cut in or after the first header isn't taken for damage to it" {
+  expect trackgeo.decode_between(two_blocks()[..each(20, 36, 241)], 1250, 1750) fails :unfinished
+}
+
+test "damage to the first block spares a lookup that doesn't need it" {
+  var bytes = two_blocks()
+  bytes[40] ^= 1
+  expect trackgeo.decode_between(bytes, 1250, 1750) == trackgeo.decode(two_blocks())[5..]
+}
+
 // Gives the header at `offset` the right checksum for whatever it now holds.
 fn reseal(edit bytes: [u8], offset: Size) {
   tie = if offset == 4 { List.filled(8, u8(0)) } else { bytes[32..36] + bytes[offset - 4..offset] }
