@@ -65,6 +65,9 @@ pub fn decode_between(bytes: [u8], from: Int, to: Int) -> List<Sample> fails Unr
     succeeds and result == lookup.between(layout.contents(bytes), from, to)
   }
 
+  // Damage at the start is never blamed on the end.
+  claim if layout.has_damaged_start(bytes) { never fails Unreadable(:unfinished) }
+
   var samples = List<Sample>(), witness = lookup.Witness { run: proof_only(bytes) }
   lookup.read_between(
     bytes.size,

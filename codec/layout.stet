@@ -28,12 +28,21 @@ spec fn checksum_of(tie: Tie?) -> u32 {
   crc.crc32c(crc.crc32c(0, checksums.first.le_bytes()), checksums.previous.le_bytes())
 }
 
-// Whether these bytes can be the header of a frame at `at`.
-pub spec fn is_header(header: [u8], at: Int, tie: Tie?) -> Bool {
+pub spec fn passes_checksum(header: [u8], at: Int, tie: Tie?) -> Bool {
   header.size == 32
     and start <= at <= 1 << 56
     and header.load_le32(28)
       == crc.crc32c(crc.crc32c(checksum_of(tie), u64(at).le_bytes()), header[..28])
+}
+
+// Whether the first header is all there, but fails its checksum.
+pub spec fn has_damaged_start(run: [u8]) -> Bool {
+  run.size >= start + 32 and not passes_checksum(run[start..start + 32], start, tie_at(run, start))
+}
+
+// Whether these bytes can be the header of a frame at `at`.
+pub spec fn is_header(header: [u8], at: Int, tie: Tie?) -> Bool {
+  passes_checksum(header, at, tie)
     and header.load_le32(8) <= blocks.max_bytes
     and (at == start or start <= Int.wrap(header.load_le64(20)) <= at - header.load_le32(16) < at)
 }

@@ -51,6 +51,21 @@ test "a run isn't read as another version's" {
   expect trackgeo.decode_between(bytes, 0, 0) fails :damaged(4)
 }
 
+test "a lookup in a cut run of any version names damage to its first header, and no other" {
+  bytes = saved_run(each(first_version, second_version))
+  for size in [36, 100, bytes.size - 1] {
+    for at in 4..size {
+      var cut = copy bytes[..size]
+      cut[at] ^= 1
+      if at < 36 {
+        expect trackgeo.decode_between(cut, 0, 0) fails :damaged(4)
+      } else {
+        expect trackgeo.decode_between(cut, 0, 0) fails :unfinished
+      }
+    }
+  }
+}
+
 test "a block that's nonsense is reported, even with the right checksums" {
   var writer = frames.Writer.new(), bytes = List<u8>()
   writer.add(

@@ -1,5 +1,6 @@
 import crc
-import trackgeo { Profile, Sample }
+import random
+import trackgeo { Profile, Sample, Unreadable }
 
 type Gap = Int where 0 <= it <= 2
 type Small = Int where 1 <= it <= 4
@@ -113,6 +114,49 @@ test "damage to the first block spares a lookup that doesn't need it" {
   expect trackgeo.decode_between(bytes, 1250, 1750) == trackgeo.decode(two_blocks())[5..]
 }
 
+test "damage to the first header's fields spares a lookup that doesn't need them" {
+  var bytes = trackgeo.encode(profile, at_markers([0, 1, 2, 3, 4, 5]), 2)
+  expected = trackgeo.decode_between(bytes, 5, 5)
+  bytes[each(4..32)] ^= 1
+  expect trackgeo.decode_between(bytes, 5, 5) == expected
+}
+
+test "whenever a file is cut, its start is blamed just if that's damaged too" (seed: Int) {
+  var rng = random.new(seed)
+  var bytes = trackgeo.encode(profile, at_markers(List.filled_by(rng.below(16), i => i)), 2)
+  is_damaged = rng.chance(0.7)
+  if is_damaged { bytes[rng.between(4, 35)] ^= u8(rng.between(1, 255)) }
+  from = rng.below(16)
+  for reads_before_cut in 0..10 {
+    cut = rng.below(if rng.chance(0.3) { min(40, bytes.size) } else { bytes.size })
+    is_cut_already = reads_before_cut == 0 and rng.chance(0.5)
+    var reads = 0, cut_body: Size? = none
+    trackgeo.read_between(
+      if is_cut_already { cut } else { bytes.size },
+      from,
+      from + 3,
+      (offset, size) => {
+        reads += 1
+        end = if reads > reads_before_cut { cut } else { bytes.size }
+        if size > 36 and offset + size > end { cut_body = offset }
+        copy bytes[min(offset, end)..end].first_items(size)
+      },
+      _ => {},
+    ) catch fault {
+      has_header = reads_before_cut > 0 or cut >= 36
+      blamed: Unreadable = match cut_body {
+        some(body) => :damaged(body - 32)  // A short body is damage to its own frame.
+        none => if is_damaged and has_header { :damaged(4) } else { :unfinished }
+      }
+
+      expect fault == blamed
+      continue
+    }
+
+    expect reads_before_cut > 1  // The first two reads are of the file's ends.
+  }
+}
+
 // Gives the header at `offset` the right checksum for whatever it now holds.
 fn reseal(edit bytes: [u8], offset: Size) {
   tie = if offset == 4 { List.filled(8, u8(0)) } else { bytes[32..36] + bytes[offset - 4..offset] }
@@ -146,6 +190,13 @@ test "a block that runs into the last frame, or past it, is refused before it's 
     _ => {},
   ) fails :damaged(4)
   expect largest_read == 4 + 32
+}
+
+test "a first header that's forged with the right checksum isn't blamed for the run's end" {
+  var bytes = two_blocks()
+  bytes.store_le32(4 + 8, 1 << 30)
+  reseal(edit bytes, 4)
+  expect trackgeo.decode_between(bytes, 1250, 1750) fails :unfinished
 }
 
 test "forged links that don't lead back are refused" {
