@@ -36,6 +36,8 @@
 - Decoding by distance needs a finished run, and only notices damage in the parts that it uses.
   Its answer is all from one run, which has the same first block as the file. If it fails, `visit`
   may have had the start of the stretch.
+- Where a lookup would say that the run is unfinished, but the first header is all there and fails
+  its checksum, it reports damage at byte 4.
 - Files are written as "TRK2". In an older "TRK1" file, parts of two runs can go unnoticed.
 - A `Decoder` gives all the whole blocks before a cut or damage, and none after it. It only reports
   a fault once they've been given. Every later `push` or `finish` then reports the same one, and it

@@ -103,7 +103,9 @@ the proofs show that what it writes is right, and not that it always gets to the
 - If a `Decoder`'s `finish` succeeds, the calls of your `visit` that succeeded had the whole run, in
   order, with each sample just once, whichever other calls failed. Once a whole run has been pushed,
   one retry in which `visit` doesn't fail is enough for `finish` to succeed.
- that an encoder wrote, `decode_between` gives just what `decode` has in that stretch.
+- For any file that an encoder wrote, `decode_between` gives just what `decode` has in that stretch.
+- `decode_between` never calls a run unfinished if its first header is all there and fails its
+  checksum.
 - No bytes, even forged ones, can make `decode` or `decode_between` panic or loop forever. They can
   still run out of memory, since samples can take hundreds of times the size of their file. Use a
   `Decoder` or `read_between` for a file that you don't trust.
@@ -132,7 +134,8 @@ would be bugs in the encoder, and a reader can only meet the last:
   decoder's own record of what it gave, but only tied to `visit` for runs that are whole.
 - That `push` fails with your `visit`'s own error, and that the calls which fail are offered just
   the block that's owed.
-- That decoding by distance reports a damaged or unfinished file, and needs only a few reads.
+- That decoding by distance reports a damaged or unfinished file, names byte 4 for a damaged first
+  header, and needs only a few reads.
 - That `exceedances` gives its places in order, and lists each just once for each limit.
 - That `read_between` passes your arguments on to the lookup, which it shares with `decode_between`.
 

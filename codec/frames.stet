@@ -214,6 +214,14 @@ fn header_checksum(tie: Tie?, offset: Size, fields: [u8]) -> u32 {
   crc.crc32c(crc.crc32c(sum, u64(offset).le_bytes()), fields)
 }
 
+pub fn passes_checksum(header: [u8], offset: Size, tie: Tie?) -> Bool {
+  require header.size == header_size
+  proved require offset >= signature.size
+  claim result == layout.passes_checksum(header, offset, tie)
+
+  header.load_le32(28) == header_checksum(tie, offset, header[..28])
+}
+
 // The offsets of the frame just before, and of one that's usually much further back.
 pub data Links { near: Size, far: Size }
 
@@ -233,7 +241,7 @@ pub fn read_header(bytes: [u8], offset: Size, tie: Tie?) -> Header fails Unreada
   claim succeeds == layout.is_header(bytes, offset, tie)
   claim if succeeds { result.offset == offset }
 
-  if bytes.load_le32(28) != header_checksum(tie, offset, bytes[..28]) { fail :damaged(offset) }
+  if not passes_checksum(bytes, offset, tie) { fail :damaged(offset) }
   size = bytes.load_le32(8)
   if size > blocks.max_bytes { fail :damaged(offset) }
 

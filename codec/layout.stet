@@ -37,6 +37,8 @@ pub spec fn passes_checksum(header: [u8], at: Int, tie: Tie?) -> Bool {
 
 // Whether the first header is all there, but fails its checksum.
 pub spec fn has_damaged_start(run: [u8]) -> Bool {
+  opaque
+
   run.size >= start + 32 and not passes_checksum(run[start..start + 32], start, tie_at(run, start))
 }
 

@@ -9,6 +9,13 @@ part proofs/lookup
 // The first frame's header and tie, which say what run every other frame has to be from.
 data Head { header: List<u8>, tie: Tie? } where header.size == header_size
 
+// What to report when a frame isn't where it should be. A Decoder can read most of an unfinished
+// run, so that would mislead if the first header is damaged.
+fn Head.fault_for_missing_frame(self) -> Unreadable {
+  is_sound = frames.passes_checksum(@header, signature.size, @tie)
+  if is_sound { :unfinished } else { :damaged(signature.size) }
+}
+
 // What only the proofs know of a lookup: the run that it's meant to be reading, whether every read
 // so far has matched that, and the samples that have been passed on.
 pub data Witness {
@@ -39,13 +46,17 @@ pub fn read_between<E>(
     not fails Unreadable(_) and if succeeds { witness.given == between(contents(run), from, to) }
   }
 
+  claim if witness.is_served and layout.has_damaged_start(run) {
+    never fails Unreadable(:unfinished)
+  }
+
   witness.is_served = proof_only(witness.is_served and run.size == run_size)
   head = read_head(run_size, read_at, edit witness)
   last = header_at(run_size - header_size, head, read_at, edit witness) catch Unreadable(_) {
-    fail :unfinished
+    fail head.fault_for_missing_frame()
   }
 
-  if not last.is_last() { fail :unfinished }
+  if not last.is_last() { fail head.fault_for_missing_frame() }
   if from > to { return }
 
   var header = find_start(last, from, head, read_at, edit witness)
@@ -53,6 +64,7 @@ pub fn read_between<E>(
   while header.offset < last.offset and header.first_distance <= to {
     decreases last.offset - header.offset
     invariant witness.run == run and header.offset >= signature.size
+    invariant if witness.is_served and layout.has_damaged_start(run) { head.is_damaged() }
     invariant if witness.is_good() {
       run.size == run_size
         and describes(header, run)
@@ -71,11 +83,11 @@ pub fn read_between<E>(
 
     // All of the stretch before the next frame has now been given.
     prove if witness.is_good() { has_reached(run, header.end(), from, to, witness.given) }
-    header = header_after(header, read_at, edit witness)
+    header = header_after(header, head, read_at, edit witness)
   }
 
   // A run that no longer ends there has been replaced, and may have more of the stretch.
-  if header.offset == last.offset and not header.is_last() { fail :unfinished }
+  if header.offset == last.offset and not header.is_last() { fail head.fault_for_missing_frame() }
   proof if witness.is_good() { nothing_after(run, header, from, to, witness.given) }
 }
 
@@ -90,6 +102,11 @@ fn read_head<E>(
   }
 
   claim if witness.is_good() and witness.run.size == run_size { never fails Unreadable(_) }
+  claim if witness.is_served
+      and witness.run.size == run_size
+      and layout.has_damaged_start(witness.run) {
+    not fails Unreadable(:unfinished) and if succeeds { result.is_damaged() }
+  }
 
   size = signature.size + header_size
   bytes = read(0, min(run_size, size), read_at, edit witness)
@@ -111,6 +128,7 @@ fn find_start<E>(
   spec run = old witness.run
   proved require witness.begins_with(head)
   claim witness.follows(old witness)
+  claim if head.is_damaged() { never fails Unreadable(:unfinished) }
   claim if witness.is_served and describes(last, run) and is_linked(run, last.offset) {
     not fails Unreadable(_)
       and if succeeds {
@@ -158,26 +176,32 @@ fn header_at<E>(
   proved require offset >= signature.size, witness.begins_with(head)
   claim witness.follows(old witness)
   claim if succeeds { result.offset == offset }
+  claim if head.is_damaged() { never fails Unreadable(:unfinished) }
   claim if witness.is_served and frame_at(witness.run, offset) is not none {
     not fails Unreadable(_) and if succeeds { describes(result, witness.run) }
   }
 
-  if offset == signature.size { return parse_header(head.header, offset, head.tie, witness) }
+  if offset == signature.size {
+    return parse_header(head.header, offset, head.tie, head, witness)
+  }
+
   bytes = read(offset - echo_size, echo_size + header_size, read_at, edit witness)
-  if bytes.size < echo_size { fail :unfinished }
+  if bytes.size < echo_size { fail head.fault_for_missing_frame() }
   tie = head.tie.map(_ => Tie { first: head.header.load_le32(28), previous: bytes.load_le32(0) })
-  parse_header(bytes[echo_size..], offset, tie, witness)
+  parse_header(bytes[echo_size..], offset, tie, head, witness)
 }
 
 // Steps to the next frame. Its tie isn't read again, since the file might have been replaced.
 fn header_after<E>(
   header: Header,
+  head: Head,
   read_at: fn(Size, Size) -> List<u8> fails E,
   edit witness: Witness,
 ) -> Header fails E | Unreadable {
   require header.end() <= 1 << 56
   claim witness.follows(old witness)
   claim if succeeds { result.offset == header.end() }
+  claim if head.is_damaged() { never fails Unreadable(:unfinished) }
   claim if witness.is_served
       and header.next_tie == layout.tie_at(witness.run, header.end())
       and frame_at(witness.run, header.end()) is not none {
@@ -185,20 +209,22 @@ fn header_after<E>(
   }
 
   bytes = read(header.end(), header_size, read_at, edit witness)
-  parse_header(bytes, header.end(), header.next_tie, witness)
+  parse_header(bytes, header.end(), header.next_tie, head, witness)
 }
 
-fn parse_header(bytes: [u8], offset: Size, tie: Tie?, witness: Witness) -> Header fails Unreadable {
+fn parse_header(bytes: [u8], offset: Size, tie: Tie?, head: Head, witness: Witness) -> Header
+    fails Unreadable {
   spec run = witness.run
   proved require offset >= signature.size
   claim if succeeds { result.offset == offset }
+  claim if head.is_damaged() { never fails Unreadable(:unfinished) }
   claim if frame_at(run, offset) is not none
       and bytes == run[offset..offset + header_size]
       and tie == layout.tie_at(run, offset) {
     succeeds and describes(result, run)
   }
 
-  if bytes.size != header_size { fail :unfinished }
+  if bytes.size != header_size { fail head.fault_for_missing_frame() }
   frames.read_header(bytes, offset, tie)
 }
 

@@ -130,7 +130,7 @@ test "whenever a file is cut, its start is blamed just if that's damaged too" (s
   for reads_before_cut in 0..10 {
     cut = rng.below(if rng.chance(0.3) { min(40, bytes.size) } else { bytes.size })
     is_cut_already = reads_before_cut == 0 and rng.chance(0.5)
-    var reads = 0, cut_body: Size? = none
+    var reads = 0, has_met_cut = false, cut_body: Size? = none
     trackgeo.read_between(
       if is_cut_already { cut } else { bytes.size },
       from,
@@ -138,7 +138,11 @@ test "whenever a file is cut, its start is blamed just if that's damaged too" (s
       (offset, size) => {
         reads += 1
         end = if reads > reads_before_cut { cut } else { bytes.size }
-        if size > 36 and offset + size > end { cut_body = offset }
+        if offset + size > end {
+          has_met_cut = true
+          if size > 36 { cut_body = offset }
+        }
+
         copy bytes[min(offset, end)..end].first_items(size)
       },
       _ => {},
@@ -153,7 +157,7 @@ test "whenever a file is cut, its start is blamed just if that's damaged too" (s
       continue
     }
 
-    expect reads_before_cut > 1  // The first two reads are of the file's ends.
+    expect not is_cut_already and not has_met_cut
   }
 }
 

@@ -14,6 +14,12 @@ spec fn Witness.begins_with(self, head: Head) -> Bool {
   }
 }
 
+spec fn Head.is_damaged(self) -> Bool {
+  opaque
+
+  not layout.passes_checksum(@header, layout.start, @tie)
+}
+
 // Whether this is the header of a good frame of the run.
 spec fn describes(header: Header, run: [u8]) -> Bool {
   opaque
