@@ -1,20 +1,5 @@
 # Notes
 
-## Open questions about the spec
-- **What may a formula be?** I took it to be a weighted sum of heights over a divisor, which covers
-  twist, cross level, chord dips and linear filters. A measure such as "the worst twist over any base
-  up to 19 m" has to be declared as one formula for each base.
-- **Is "a short distance apart" counted in samples or in metres?** I chose samples, since inspection
-  trains sample by distance. So a formula also spans a gap in the markers, and doesn't interpolate.
-  A change of cross level over a 500 m gap is then listed as a twist fault.
-- **Is a value that equals a limit over it?** I chose no. It has to be strictly above or below.
-- **May a run go backward?** I chose no, so that a distance can be looked up. Markers may repeat. A
-  train that runs toward lower markers can negate them.
-- **Should a run that was never finished be readable by distance?** It isn't, so after a power cut
-  only a `Decoder` can read it. A lookup could search for the last good frame, if it's asked to.
-- **Will files come from people who aren't trusted?** I assumed not, so `decode` and
-  `decode_between` have no limit on their results. 85 KB of level track becomes 66 MB.
-
 ## Rules that must always hold
 1. No decoded height is further from my measurement than the height tolerance.
 2. None of my formulas is off by more than its tolerance, anywhere, even where two blocks meet.
@@ -28,14 +13,20 @@
    run, in order, with each sample just once, whichever other calls failed.
 
 ## Other rules
+- A formula is a weighted sum of heights over a divisor. A measure such as "the worst twist over any
+  base up to 19 m" has to be declared as one formula for each base.
+- A formula's offsets count samples, so it spans a gap in the markers, and doesn't interpolate.
+- A value that equals a limit doesn't exceed it. It has to be strictly above or below.
+- Markers may repeat, and never go back. A train that runs toward lower markers can negate them.
+- A lookup needs a finished run, so after a power cut only a `Decoder` can read the file.
+- `decode` and `decode_between` have no limit on their results. 85 KB of level track becomes 66 MB.
 - The file doesn't hold the profile or the units. Decoding needs neither, so the team keeps them.
 - A tolerance is a limit and not a target. No height moves by more than 32,767 units, whatever its
   tolerance, and less if a formula's weights are huge.
 - An encoder holds back up to a block (4,096 samples unless it's told fewer) and the longest
   formula's span. Those samples are lost if it's never finished.
-- Decoding by distance needs a finished run, and only notices damage in the parts that it uses.
-  Its answer is all from one run, which has the same first block as the file. If it fails, `visit`
-  may have had the start of the stretch.
+- A lookup only notices damage in the parts that it uses. Its answer is all from one run, which has
+  the same first block as the file. If it fails, `visit` may have had the start of the stretch.
 - Where a lookup would say that the run is unfinished, but the first header is all there and fails
   its checksum, it reports damage at byte 4.
 - Files are written as "TRK2". In an older "TRK1" file, parts of two runs can go unnoticed.

@@ -40,7 +40,9 @@ It prints:
     twist is above(6000) at 103000 mm
 
 - **Your own formula** is a `Formula`: a weighted sum of heights at offsets from a place, over a
-  divisor, with a tolerance and limits. `twist`, `dip` and `cross_level` just build one.
+  divisor, with a tolerance and limits. `twist`, `dip` and `cross_level` just build one. Offsets
+  count samples and not distance, so a formula spans a gap in the markers. A change of cross level
+  over a 500 m gap can therefore be listed as a twist fault.
 - **To stream a long run,** push samples into an `Encoder` and write the bytes that it returns. A
   `Decoder` takes bytes in pieces of any size. Call `finish` on each at the end.
 - **To retry when your `visit` fails,** as on a full disk, call `decoder.push([], visit)`. The `push`
@@ -139,4 +141,4 @@ would be bugs in the encoder, and a reader can only meet the last:
 - That `exceedances` gives its places in order, and lists each just once for each limit.
 - That `read_between` passes your arguments on to the lookup, which it shares with `decode_between`.
 
-The total memory was measured by hand. [NOTES.md](NOTES.md) has the open questions.
+The total memory was measured by hand. [NOTES.md](NOTES.md) has the rules in full.

@@ -22,3 +22,10 @@ test "a dip is positive, and is placed at the middle of its chord" {
   expect exceedances(dip(:left, 1, 0, [:above(4)]), samples).is_empty()
   expect exceedances(dip(:right, 3, 0, [:above(0)]), samples).is_empty()
 }
+
+test "a formula counts samples, so it spans a gap in the markers" {
+  var samples = track([(0, 0), (0, 0), (9, 0)])
+  samples[2].distance = 500_000
+  expect exceedances(twist(1, 0, [:above(8), :above(9)]), samples)
+    == [Exceedance { index: 2, distance: 500_000, limit: :above(8) }]
+}
