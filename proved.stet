@@ -91,7 +91,6 @@ pub fn decode_despite_failures(
   for done, piece in pieces {
     invariant decoder.taken == pieces[..done].flat_map(each => each) and samples == decoder.given
 
-    prove run == decoder.taken + piece + pieces[done + 1..].flat_map(each => each)
     decoder.push(piece, block => {
       if will_fail.pop() == true { fail VisitFailed {} }
       samples.extend(block)
