@@ -74,6 +74,14 @@ test "a visit that fails on some other run doesn't condemn this one" {
   decoder.finish()
 }
 
+test "a byte after the end only spoils a run once it has been pushed" {
+  var decoder = Decoder.new()
+  decoder.push(trackgeo.encode(lossless, []), _ => {})
+  stopped = copy decoder
+  stopped.finish()
+  expect decoder.push([0], _ => {}) fails :trailing_bytes
+}
+
 type Outcome = done | disk_full | unreadable(Unreadable)
 
 fn Caller.push(edit self, edit decoder: Decoder, bytes: [u8]) -> Outcome {
@@ -91,8 +99,9 @@ fn Caller.push(edit self, edit decoder: Decoder, bytes: [u8]) -> Outcome {
 data Due { end: Size, event: Event }
 type Event = block(List<Sample>) | fault(Unreadable)
 
-// Draws a file that may be damaged or have a byte after it, and lists what's due from it, in order.
-fn any_file(edit rng: random.Rng) -> (List<u8>, List<Due>) {
+// Draws a run that may be damaged or have a byte after it. Returns the file, the run's own size,
+// and what's due from it, in order.
+fn any_file(edit rng: random.Rng) -> (List<u8>, Size, List<Due>) {
   (samples, block_size) = (ramp(rng.below(10)), rng.between(1, 3))
   var bytes = trackgeo.encode(lossless, samples, block_size), dues = List<Due>(), start = 4
   for block in samples.chunks(block_size) {
@@ -108,12 +117,13 @@ fn any_file(edit rng: random.Rng) -> (List<u8>, List<Due>) {
     start = end
   }
 
+  run_size = bytes.size
   if rng.chance(0.1) {
     bytes.push(0)
     dues.push(Due { end: bytes.size, event: :fault(:trailing_bytes) })
   }
 
-  (bytes, dues)
+  (bytes, run_size, dues)
 }
 
 // A model of `push`. Nothing but a visit that succeeds takes anything off the list.
@@ -132,7 +142,7 @@ fn Caller.collect(edit self, edit dues: List<Due>, pushed: Size) -> Outcome {
 
 test "whichever visits fail, each block is owed until one succeeds" (seed: Int) {
   var rng = random.new(seed)
-  (bytes, all_dues) = any_file(edit rng)
+  (bytes, run_size, all_dues) = any_file(edit rng)
   failing_calls = List.filled_by(rng.below(12), _ => rng.between(1, 12))
   var decoder = Decoder.new(), caller = Caller { failing_calls }
   var dues = all_dues, model = Caller { failing_calls }, pushed = 0
@@ -146,7 +156,7 @@ test "whichever visits fail, each block is owed until one succeeds" (seed: Int) 
     stopped = copy decoder
     if outcome is :unreadable(fault) {
       expect stopped.finish() fails Unreadable(reported) and reported == fault
-    } else if pushed < bytes.size or not dues.is_empty() {
+    } else if pushed < run_size or dues.any(due => due.event is :block(_)) {
       expect stopped.finish() fails :unfinished
     } else {
       stopped.finish()
