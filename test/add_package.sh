@@ -33,3 +33,8 @@ sed -n '/^```stet$/,/^```$/p' "$package/README.md" | grep -v '^```' >src/main.st
 stet build
 tmp/main >../printed 2>&1
 diff ../promised ../printed || fail "the example doesn't print what README.md says"
+
+# Retries have to work through the added copy too, with a failure that's the user's own.
+mkdir tests
+sed 's|^import trackgeo|import rail/trackgeo|' "$package/tests/retry.tests" >tests/retry.tests
+stet test tests/retry.tests

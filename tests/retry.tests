@@ -25,6 +25,7 @@ const block_b: List<Sample> = copy ramp(8)[4..]
 fn two_blocks() -> List<u8> { trackgeo.encode(lossless, block_a + block_b, 4) }
 
 test "a block whose visit failed is given again" {
+  expect two_blocks().size == 242
   var decoder = Decoder.new(), caller = Caller { failing_calls: [1] }
   expect decoder.push(two_blocks(), block => caller.visit(block)) fails DiskFull {}
   decoder.push([], block => caller.visit(block))
