@@ -11,6 +11,8 @@
    one that holds parts of two runs.
 8. If a `Decoder`'s `finish` succeeds, then the calls of my `visit` that succeeded had the whole
    run, in order, with each sample just once, whichever other calls failed.
+9. If I follow README.md, I can add the package, in a new project or over an older copy, and run its
+   example, with no error at any step.
 
 ## Other rules
 - A formula is a weighted sum of heights over a divisor. A measure such as "the worst twist over any

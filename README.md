@@ -140,5 +140,7 @@ would be bugs in the encoder, and a reader can only meet the last:
   header, and needs only a few reads.
 - That `exceedances` gives its places in order, and lists each just once for each limit.
 - That `read_between` passes your arguments on to the lookup, which it shares with `decode_between`.
+- That a new project can add the package with no error, and that the example above builds there and
+  prints what it says. [test/add_package.sh](test/add_package.sh) takes it from this page.
 
 The total memory was measured by hand. [NOTES.md](NOTES.md) has the rules in full.

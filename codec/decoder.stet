@@ -133,11 +133,15 @@ fn Decoder.peek_block(edit self) -> (Size, List<Sample>, Tie?)? fails Unreadable
   claim if fails { is_hopeless(@taken, @given) }
   claim if succeeds {
     match result {
-      some((size, samples, next_tie)) => 0 < size <= @pending.size - @used
-        and has_reached(@taken, @dropped + @used + size, next_tie, @has_ended, @given + samples)
+      some((size, samples, next_tie)) =>
+        has_reached(@taken, @dropped + @used + size, next_tie, @has_ended, @given + samples)
       none => @is_caught_up() and @pending.size - @used < header_size + blocks.max_bytes
     }
   }
+
+  // This removes the guards in `push`, but only while it's a short claim of its own. If they stay,
+  // `stet add` can't prove them in a user's project.
+  claim if succeeds and result is some((size, _, _)) { 0 < size <= @pending.size - @used }
 
   if @dropped + @used == 0 {
     @tie = frames.read_signature(@pending.first_items(signature.size))
