@@ -6,18 +6,25 @@
 3. The decoded run exceeds each of my limits at exactly the places where the original did.
 4. Every distance marker comes back exactly, and no sample is lost, added or moved.
 5. Asking for a stretch of track gives me just what decoding the whole run gives for that stretch.
-6. A long run takes no more memory to encode or decode than a short one.
+6. A long run takes no more memory to encode or decode than a short one. Nor does a report take more
+   for a longer run, stretch or defect, apart from entries that I keep.
 7. A damaged or unfinished file is reported, and is never passed off as good track. That includes
    one that holds parts of two runs.
 8. If a `Decoder`'s `finish` succeeds, then the calls of my `visit` that succeeded had the whole
    run, in order, with each sample just once, whichever other calls failed.
 9. If I follow README.md, I can add the package, in a new project or over an older copy, and run its
    example, with no error at any step.
+10. The report for a stretch has just those entries of the whole run's report that touch it,
+    unchanged and in order. Any entries that I got before a failure are whole and right.
+11. With the formulas that it was encoded with, the decoded run has the same gaps and defects as my
+    measurements. Only a peak's marker and value may differ, the value by at most the formula's
+    tolerance.
 
 ## Other rules
 - A formula is a weighted sum of heights over a divisor. A measure such as "the worst twist over any
   base up to 19 m" has to be declared as one formula for each base.
-- A formula's offsets count samples, so it spans a gap in the markers, and doesn't interpolate.
+- A formula's offsets count samples, and it doesn't interpolate. In encoding and in `exceedances`,
+  it spans a gap in the markers. In a report, it doesn't.
 - A value that equals a limit doesn't exceed it. It has to be strictly above or below.
 - Markers may repeat, and never go back. A train that runs toward lower markers can negate them.
 - A lookup needs a finished run, so after a power cut only a `Decoder` can read the file.
@@ -41,3 +48,24 @@
 - A run may be at most 2^48 bytes (256 TiB). An `Encoder` or a `Decoder` panics past that.
 - Both ends of a stretch are included. A stretch with no samples in it is empty, and isn't an error.
 - A file that any version wrote has to stay readable, so a new layout needs a new signature.
+
+## Other rules of a report
+- Neighbouring samples have a gap between them if their markers differ by more than the longest step.
+- A formula isn't judged at a place if a gap, or an end of the run, lies between that place and a
+  sample that it reads. A term reads its sample even if its weight is 0.
+- A defect is a group of judged places where one formula exceeds one limit. Each joins the one before
+  it if no gap lies between them, and they're neighbours or at most the joining distance apart.
+- A peak is the value furthest past the limit, and the earliest in a tie. It's the formula's sum over
+  its divisor, and it prints in lowest terms, as 11/2 or 6950.
+- A limit that a formula lists twice counts once, in its first position. A formula that's listed
+  twice is reported twice.
+- Entries are in the order of their last samples, and a gap's is the one after it. In a tie, a gap
+  is first, and then defects go by the order of the formulas, and then of their limits.
+- How the samples are split makes no difference. A piece whose markers go back changes nothing.
+- A `Reporter` gives a defect once no later place could join it. It judges a place only when it has
+  the samples that the furthest-reaching formula reads after it, so entries lag by that many.
+- An entry touches a stretch if its span shares a point with it, even if the stretch holds no sample.
+  A backward stretch has no entries, but still needs a finished run.
+- A stretch's report reads the stretch and its entries, and up to the joining distance, a formula's
+  span and a sample or two beyond them, in whole blocks. It notices damage in any of those.
+- If the markers go back in the blocks that it reads, which no encoder writes, it reports damage.
