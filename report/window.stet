@@ -1,0 +1,69 @@
+// Moves along a run, and holds just the samples that the formulas read at one place.
+
+import ../geometry/formulas { Formula, Sample, Sum, max_product }
+import ./criteria { Criteria, Length, is_within }
+
+// `index` counts from the first sample that the window was given. Two places have the same
+// `section` just if no gap lies between them.
+pub data Place { index: Int, section: Int, sample: Sample }
+
+pub type Window {
+  longest_step: Length,
+
+  // The most samples that any formula reads before its place, and after it.
+  behind: Size,
+  ahead: Size,
+  places: Deque<Place> = Deque(),
+  at: Size = 0,  // How many of those are before the current one.
+} where at <= places.size
+
+pub fn Window.new(criteria: Criteria) -> Window {
+  var behind: Size = 0, ahead: Size = 0
+  for formula in criteria.formulas {
+    behind = max(behind, formula.behind())
+    ahead = max(ahead, formula.ahead())
+  }
+
+  Window { longest_step: criteria.longest_step, behind, ahead }
+}
+
+// The current place, or none if the window has moved past all that it was given.
+pub fn Window.here(self) -> Place? { @places.get(@at) }
+
+pub fn Window.previous(self) -> Place? { @places.get(@at - 1) }
+
+// Whether the current place can't be judged yet, unless the run has ended.
+pub fn Window.needs_later(self) -> Bool { @places.size - @at <= @ahead }
+
+pub fn Window.add_later(edit self, sample: Sample) {
+  var place = Place { index: 0, section: 0, sample }
+  if @places.last() is some(last) {
+    is_joined = is_within(@longest_step, last.sample.distance, sample.distance)
+    place.index = last.index + 1
+    place.section = if is_joined { last.section } else { place.index }
+  }
+
+  @places.push_back(place)
+}
+
+pub fn Window.move_on(edit self) {
+  require @here() is not none
+
+  if @at > @behind { @places.pop_front() } else { @at += 1 }
+}
+
+// The sum of the formula's terms at the current place, or none if it isn't judged there.
+pub fn Window.sum(self, formula: Formula) -> Sum? {
+  section = (try @here()).section
+  var sum = 0
+  for done, term in formula.terms {
+    invariant -done * max_product <= sum <= done * max_product
+
+    place = try @places.get(@at + term.offset)
+    if place.section != section { return none }
+    height = if term.rail is :left { place.sample.left } else { place.sample.right }
+    sum += Int(term.weight) * Int(height)
+  }
+
+  sum
+}
