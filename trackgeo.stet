@@ -14,6 +14,11 @@ import ./codec/lookup
 import ./geometry/formulas { Heights }
 import ./geometry/meaning { height, is_judged, total }
 import ./geometry/promises
+import ./report/criteria
+import ./report/entries
+import ./report/reporter
+
+pub type Sum = formulas.Sum
 
 pub type Sample = formulas.Sample
 pub type Rail = formulas.Rail
@@ -29,6 +34,14 @@ pub type BlockSize = blocks.BlockSize
 pub type OutOfOrder = encoder.OutOfOrder
 pub type Decoder = decoder.Decoder
 pub type Unreadable = frames.Unreadable
+
+pub type Length = criteria.Length
+pub type Criteria = criteria.Criteria
+pub type Entry = entries.Entry
+pub type Gap = entries.Gap
+pub type Defect = entries.Defect
+pub type Value = entries.Value
+pub type Reporter = reporter.Reporter
 
 // Encodes a run that's all in memory. For a longer one, use an Encoder.
 pub fn encode(
@@ -225,4 +238,14 @@ pub proof fn faults_survive(
   require meaning.stands_in(profile, measured, decoded), profile.formulas.has(formula)
   claim every fault in exceedances(formula, measured) { exceedances(formula, decoded).has(fault) }
   claim every fault in exceedances(formula, decoded) { exceedances(formula, measured).has(fault) }
+}
+
+// Lists the gaps and defects of a run that's all in memory. For a longer one, use a Reporter.
+//
+// They're in the order of their last samples, and a gap's is the one after it. In a tie, a gap is
+// first, and then defects go by the order of the formulas, and then of their limits.
+pub fn report(criteria: Criteria, samples: [Sample]) -> List<Entry> fails OutOfOrder {
+  var run = Reporter.new(criteria)
+  found = run.push(samples)
+  found + run.finish()
 }

@@ -19,6 +19,18 @@ OutOfOrder is Shown {
   }
 }
 
+// Fails if a marker goes back from the one before it, which for the first is `last_distance`.
+pub fn check_order(last_distance: Int, samples: [Sample]) fails OutOfOrder {
+  var previous = last_distance
+  for index, sample in samples {
+    if sample.distance < previous {
+      fail OutOfOrder { index, distance: sample.distance, previous }
+    }
+
+    previous = sample.distance
+  }
+}
+
 pub unique type Encoder {
   audit: Audit,
   block_size: BlockSize,
@@ -74,15 +86,7 @@ pub fn Encoder.push(edit self, samples: [Sample]) -> List<u8> fails OutOfOrder {
   claim if succeeds { @written() == (old self).written() + result }
   claim @audit.profile == old @audit.profile and @block_size == old @block_size
 
-  var previous = @last_distance
-  for index, sample in samples {
-    if sample.distance < previous {
-      fail OutOfOrder { index, distance: sample.distance, previous }
-    }
-
-    previous = sample.distance
-  }
-
+  check_order(@last_distance, samples)
   prove layout.is_in_order(@taken() + samples)
   var out = List<u8>(), taken = 0
   while taken < samples.size {

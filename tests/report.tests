@@ -1,0 +1,64 @@
+import trackgeo { Criteria, Entry, OutOfOrder, Reporter, Sample, Value, cross_level, dip, report }
+import ./report_cases as cases { criteria, defect, gap, j, level, p, q, run_r, s, track }
+
+test "neighbouring exceedances are one defect, whose peak is the earliest of the worst" {
+  expect report(criteria([level]), run_r) == [p, q, s]
+  expect report(criteria([level]), []) == []
+}
+
+test "a defect is given as soon as nothing more could join it" {
+  var reporter = Reporter.new(criteria([level]))
+  given = run_r.map(sample => reporter.push([sample]))
+  expect given == [[], [], [], [], [p], [], [], [q], [], [], [], [s]]
+  expect reporter.finish() == []
+}
+
+test "a piece whose markers go back is refused, and changes nothing" {
+  var reporter = Reporter.new(criteria([level]))
+  expect reporter.push(run_r[..3]) == []
+  expect reporter.push([run_r[3], run_r[0]]) fails OutOfOrder {
+    index: 1,
+    distance: 0,
+    previous: 750,
+  }
+
+  expect reporter.push([run_r[1]]) fails OutOfOrder { index: 0, distance: 250, previous: 500 }
+  expect reporter.push(run_r[3..]) + reporter.finish() == [p, q, s]
+}
+
+test "places join if they're at most the joining distance apart" {
+  expect report(criteria([level], 749), run_r) == [p, q, s]
+  expect report(criteria([level], 750), run_r) == [j, s]
+}
+
+test "nothing is judged or joined across a gap" {
+  run = cases.run_with_dropout()
+  expect report(cases.dropout_criteria(each(250, 9249)), run) == cases.around_dropout
+  expect report(cases.dropout_criteria(9250), run)
+    == [defect(:above(5), (750, 10_500), places: 4, peak: (20, 10_000))]
+  expect report(criteria([]), run) == [gap(750, 10_000)]
+}
+
+test "defects that end together go by formula and limit, and a repeated limit counts once" {
+  left_dip = dip(:left, 1, 0, [:above(5), :above(3), :above(5)])
+  low_rail = cross_level(0, [:below(0), :below(-1)])
+  expect report(criteria([left_dip, low_rail]), track([0, -2, -7, -1, 0])) == [
+    defect(:above(5), (500, 500), places: 1, peak: (11, 500), divisor: 2),
+    defect(:above(3), (500, 500), places: 1, peak: (11, 500), divisor: 2),
+    defect(:below(-1), (250, 500), places: 2, peak: (-7, 500), formula: 1),
+    defect(:below(0), (250, 750), places: 3, peak: (-7, 500), formula: 1),
+  ]
+}
+
+test "a sag in one rail is a dip and two twists" {
+  expect report(criteria(cases.sag_formulas), cases.run_with_sag()) == [
+    defect(:below(-6000), (100_000, 100_000), places: 1, peak: (-7028, 100_000)),
+    defect(:above(5000), (100_000, 100_000), 1, peak: (2 * 6950, 100_000), formula: 1, divisor: 2),
+    defect(:above(6000), (103_000, 103_000), places: 1, peak: (7060, 103_000)),
+  ]
+}
+
+test "a peak prints exactly, in lowest terms" {
+  printed = [11, -6, 8, 0].map(sum => "{Value { sum, divisor: 4 }}")
+  expect printed == ["11/4", "-3/2", "2", "0"]
+}
