@@ -3,7 +3,7 @@
 import trackgeo { Formula, Profile, Sample }
 
 // The formula's value times its divisor, or none if it reads past an end of the run.
-fn scaled_value(formula: Formula, run: [Sample], place: Int) -> i128? {
+pub fn scaled_value(formula: Formula, run: [Sample], place: Int) -> i128? {
   var total: i128 = 0
   for term in formula.terms {
     sample = try run.get(place + term.offset)
@@ -13,7 +13,7 @@ fn scaled_value(formula: Formula, run: [Sample], place: Int) -> i128? {
   total
 }
 
-fn exceeded(formula: Formula, scaled: i128) -> List<Bool> {
+pub fn exceeded(formula: Formula, scaled: i128) -> List<Bool> {
   formula.limits.map(limit => match limit {
     :above(level) => scaled > i128(level) * formula.divisor
     :below(level) => scaled < i128(level) * formula.divisor

@@ -1,4 +1,8 @@
-import trackgeo { Criteria, Entry, OutOfOrder, Reporter, Sample, Value, cross_level, dip, report }
+import random
+import trackgeo {
+  Criteria, Defect, Entry, OutOfOrder, Profile, Reporter, Sample, Value, cross_level, dip, report,
+}
+import ./plain_report as plain
 import ./report_cases as cases { criteria, defect, gap, j, level, p, q, run_r, s, track }
 
 test "neighbouring exceedances are one defect, whose peak is the earliest of the worst" {
@@ -61,4 +65,51 @@ test "a sag in one rail is a dip and two twists" {
 test "a peak prints exactly, in lowest terms" {
   printed = [11, -6, 8, 0].map(sum => "{Value { sum, divisor: 4 }}")
   expect printed == ["11/4", "-3/2", "2", "0"]
+}
+
+test "however a run is split, and whatever is refused, its report is the plain one" (seed: Int) {
+  var rng = random.new(seed)
+  asked = plain.random_criteria(edit rng)
+  run = plain.random_run(edit rng, rng.below(60))
+  var reporter = Reporter.new(asked), given = List<Entry>(), taken = 0
+  while taken < run.size {
+    piece = run[taken..].first_items(rng.below(7))
+    if rng.chance(0.3) {
+      back = Sample { distance: -10, left: 9, right: 0 }
+      expect reporter.push(run[taken..] + [back]) fails OutOfOrder { distance: -10, .. }
+    }
+
+    given += reporter.push(piece)
+    taken += piece.size
+  }
+
+  expect given + reporter.finish() == plain.report(asked, run)
+}
+
+test "the report is the plain one for numbers of any size" (
+  asked: Criteria,
+  samples: List<Sample>,
+) {
+  run = samples.sorted_by(sample => sample.distance)
+  expect report(asked, run) == plain.report(asked, run)
+}
+
+test "the decoded run has the same entries, and each peak is within tolerance" (seed: Int) {
+  var rng = random.new(seed)
+  asked = plain.random_criteria(edit rng)
+  run = plain.random_run(edit rng, rng.below(60))
+  profile = Profile { height_tolerance: 3, formulas: asked.formulas }
+  measured = report(asked, run)
+  decoded = report(asked, trackgeo.decode(trackgeo.encode(profile, run, rng.between(1, 40))))
+  expect decoded.size == measured.size
+  for i, entry in measured {
+    if entry is :defect(was) and decoded[i] is :defect(now) {
+      formula = asked.formulas[was.formula]
+      expect Defect { ..now, peak: was.peak, peak_at: was.peak_at } == was
+      expect (now.peak.sum - was.peak.sum).abs() <= Int(formula.tolerance) * formula.divisor
+      expect now.peak.divisor == formula.divisor and now.first <= now.peak_at <= now.last
+    } else {
+      expect decoded[i] == entry
+    }
+  }
 }
