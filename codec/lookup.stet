@@ -1,10 +1,11 @@
 // Finds and decodes a stretch of a finished run by its distance markers.
 
 import ../geometry/formulas { Sample }
+import ./encoder
 import ./frames { Header, Tie, Unreadable, echo_size, header_size, signature }
 import ./layout { contents, frame_at, is_linked, samples_from }
 
-part proofs/lookup
+part walker, proofs/lookup
 
 // The first frame's header and tie, which say what run every other frame has to be from.
 data Head { header: List<u8>, tie: Tie? } where header.size == header_size
@@ -52,11 +53,7 @@ pub fn read_between<E>(
 
   witness.is_served = proof_only(witness.is_served and run.size == run_size)
   head = read_head(run_size, read_at, edit witness)
-  last = header_at(run_size - header_size, head, read_at, edit witness) catch Unreadable(_) {
-    fail head.fault_for_missing_frame()
-  }
-
-  if not last.is_last() { fail head.fault_for_missing_frame() }
+  last = read_last(run_size, head, read_at, edit witness)
   if from > to { return }
 
   var header = find_start(last, from, head, read_at, edit witness)
@@ -113,6 +110,24 @@ fn read_head<E>(
   tie = frames.read_signature(bytes.first_items(signature.size))
   if run_size < size or bytes.size != size { fail :unfinished }
   Head { header: copy bytes[signature.size..], tie }
+}
+
+// Returns the header of the frame that ends a finished run.
+fn read_last<E>(
+  run_size: Size,
+  head: Head,
+  read_at: fn(Size, Size) -> List<u8> fails E,
+  edit witness: Witness,
+) -> Header fails E | Unreadable {
+  require run_size >= signature.size + header_size
+  proved require witness.begins_with(head)
+
+  last = header_at(run_size - header_size, head, read_at, edit witness) catch Unreadable(_) {
+    fail head.fault_for_missing_frame()
+  }
+
+  if not last.is_last() { fail head.fault_for_missing_frame() }
+  last
 }
 
 // Returns the last frame that begins before `from`, or else the first frame. One that begins at

@@ -1,0 +1,96 @@
+// Steps through a finished run in either direction, for a reader that can't tell beforehand how far
+// it has to go. Each frame is checked against the one that the walker came from, so all that it
+// gives is from one run. Nothing is claimed of what it reads, so its witnesses are blank.
+
+part of lookup
+
+// A position between two samples, and the block that it's in. The last frame's block is empty.
+pub type Walker {
+  head: Head,
+  last_offset: Size,
+  header: Header,
+  block: List<Sample> = [],
+  at: Size = 0,
+} where at <= block.size
+
+// Returns a walker that's just before the first sample at `from` or later, or none if the stretch
+// is backward.
+pub fn walk_from<E>(
+  run_size: Size,
+  from: Int,
+  to: Int,
+  read_at: fn(Size, Size) -> List<u8> fails E,
+) -> Walker? fails E | Unreadable {
+  var witness = Witness {}
+  head = read_head(run_size, read_at, edit witness)
+  last = read_last(run_size, head, read_at, edit witness)
+  if from > to { return none }
+
+  header = find_start(last, from, head, read_at, edit witness)
+  walker = Walker { head, last_offset: last.offset, header }
+  block = walker.read_block(header, read_at)
+  at = block.find_where(sample => sample.distance >= from) else block.size
+  Walker { ..walker, block, at }
+}
+
+// Steps over the next sample and returns it, or returns none at the end of the run.
+pub fn Walker.later<E>(edit self, read_at: fn(Size, Size) -> List<u8> fails E) -> Sample?
+    fails E | Unreadable {
+  if @at == @block.size and @header.end() <= @last_offset {
+    var witness = Witness {}
+    header = header_after(@header, @head, read_at, edit witness)
+    block = @read_block(header, read_at)
+    check_markers(@block.last_items(1) + block.first_items(1), header)
+    (@header, @block, @at) = (header, block, 0)
+  }
+
+  sample = try @block.get(@at)
+  @at += 1
+  sample
+}
+
+// Steps back over a sample and returns it, or returns none at the start of the run.
+pub fn Walker.earlier<E>(edit self, read_at: fn(Size, Size) -> List<u8> fails E) -> Sample?
+    fails E | Unreadable {
+  if @at == 0 and @header.links is some(links) {
+    var witness = Witness {}
+    header = header_at(links.near, @head, read_at, edit witness)
+    if header.end() != @header.offset { fail :damaged(@header.offset) }
+    block = @read_block(header, read_at)
+
+    // A jump takes its tie from the file, which might have been replaced since the last step.
+    if header_after(header, @head, read_at, edit witness) != @header {
+      fail :damaged(@header.offset)
+    }
+
+    check_markers(block.last_items(1) + @block.first_items(1), @header)
+    (@header, @at, @block) = (header, block.size, block)
+  }
+
+  sample = try @block.get(@at - 1)
+  @at -= 1
+  sample
+}
+
+fn Walker.read_block<E>(
+  self,
+  header: Header,
+  read_at: fn(Size, Size) -> List<u8> fails E,
+) -> List<Sample> fails E | Unreadable {
+  if header.offset == @last_offset {
+    // A run that no longer ends there has been replaced, and may have more samples.
+    if not header.is_last() { fail @head.fault_for_missing_frame() }
+    return []
+  }
+
+  if header.end() > @last_offset { fail :damaged(header.offset) }
+  var witness = Witness {}
+  block = samples_of(header, read_at, edit witness)
+  check_markers(block, header)
+  block
+}
+
+// No encoder writes markers that go back, and a gap or a defect would mean nothing among them.
+fn check_markers(samples: [Sample], header: Header) fails Unreadable {
+  encoder.check_order(Int.min_value(), samples) catch _ { fail :damaged(header.offset) }
+}
