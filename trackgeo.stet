@@ -17,6 +17,7 @@ import ./geometry/promises
 import ./report/criteria
 import ./report/entries
 import ./report/reporter
+import ./report/stretch
 
 pub type Sum = formulas.Sum
 
@@ -248,4 +249,34 @@ pub fn report(criteria: Criteria, samples: [Sample]) -> List<Entry> fails OutOfO
   var run = Reporter.new(criteria)
   found = run.push(samples)
   found + run.finish()
+}
+
+// Returns the entries of an encoded run's report that share a point with the stretch from `from` to
+// `to`, including both. Each is whole, however far it reaches outside the stretch.
+pub fn report_between(criteria: Criteria, bytes: [u8], from: Int, to: Int) -> List<Entry>
+    fails Unreadable {
+  var found = List<Entry>()
+  read_report_between(
+    criteria,
+    bytes.size,
+    from,
+    to,
+    (offset, size) => copy bytes[offset..offset + size],
+    entry => found.push(entry),
+  )
+
+  found
+}
+
+// The same for a run that's kept elsewhere, with `read_at` as in `read_between`. `visit` gets each
+// entry in turn. If this fails, those that `visit` has had are whole and right.
+pub fn read_report_between<E>(
+  criteria: Criteria,
+  run_size: Size,
+  from: Int,
+  to: Int,
+  read_at: fn(Size, Size) -> List<u8> fails E,
+  visit: fn(Entry) fails E,
+) fails E | Unreadable {
+  stretch.read_report(criteria, run_size, from, to, read_at, visit)
 }

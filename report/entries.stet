@@ -4,6 +4,16 @@ import ../geometry/formulas { Divisor, Limit, Sum }
 
 pub type Entry = gap(Gap) | defect(Defect)
 
+// Says whether its span shares a point with the stretch. Both ends of each count.
+pub fn Entry.touches(self, from: Int, to: Int) -> Bool {
+  (first, last) = match self {
+    :gap(gap) => (gap.first, gap.last)
+    :defect(defect) => (defect.first, defect.last)
+  }
+
+  max(first, from) <= min(last, to)
+}
+
 // Unmeasured track, between the neighbouring samples that have these markers.
 pub data Gap { first: Int, last: Int }
 

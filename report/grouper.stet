@@ -42,6 +42,25 @@ pub fn Grouper.add_later(edit self, window: Window, edit out: List<Entry>) {
   }
 }
 
+// Judges a place that's before all the others so far, for just the defects that are open. Returns
+// whether one that's earlier still could join any of them.
+pub fn Grouper.add_earlier(edit self, window: Window) -> Bool {
+  place = window.here() else return false
+  sums = @criteria.formulas.map(formula => window.sum(formula))
+  var could_grow = false
+  for edit tracker in @trackers {
+    if tracker.add_earlier(place, sums[tracker.formula], @criteria.joining_distance) {
+      could_grow = true
+    }
+  }
+
+  could_grow
+}
+
+pub fn Grouper.has_open_defect(self, begun_by: Int = Int.max_value()) -> Bool {
+  @trackers.any(tracker => tracker.open is some(open) and open.first.sample.distance <= begun_by)
+}
+
 // Adds the defects that are still open at the end of the run.
 pub fn Grouper.finish(edit self, edit out: List<Entry>) {
   var ended = List<Ended>()
@@ -87,6 +106,16 @@ fn Tracker.add_later(
   }
 
   @open = found
+}
+
+fn Tracker.add_earlier(edit self, place: Place, judged: Sum?, joining_distance: Length) -> Bool {
+  open = @open else return false
+  if @group_at(place, judged) is some(found) and joins(place, open.first, joining_distance) {
+    @open = @joined(found, open)
+    return true
+  }
+
+  is_near(place, open.first, joining_distance)
 }
 
 // A group of just this place, if the formula is judged there and exceeds the limit.

@@ -52,6 +52,28 @@ pub fn Window.move_on(edit self) {
   if @at > @behind { @places.pop_front() } else { @at += 1 }
 }
 
+// Whether the previous place couldn't be judged yet, unless the run has no earlier samples.
+pub fn Window.needs_earlier(self) -> Bool { @at <= @behind }
+
+pub fn Window.add_earlier(edit self, sample: Sample) {
+  var place = Place { index: 0, section: 0, sample }
+  if @places.first() is some(first) {
+    is_joined = is_within(@longest_step, sample.distance, first.sample.distance)
+    place.index = first.index - 1
+    place.section = if is_joined { first.section } else { place.index }
+  }
+
+  @places.push_front(place)
+  @at += 1
+}
+
+pub fn Window.move_back(edit self) {
+  require @previous() is not none
+
+  @at -= 1
+  if @places.size - @at > @ahead + 1 { @places.pop_back() }
+}
+
 // The sum of the formula's terms at the current place, or none if it isn't judged there.
 pub fn Window.sum(self, formula: Formula) -> Sum? {
   section = (try @here()).section

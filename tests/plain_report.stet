@@ -40,6 +40,18 @@ pub fn report(criteria: Criteria, run: [Sample]) -> List<Entry> {
   found.sorted_by(((key, _)) => key).map(((_, entry)) => entry)
 }
 
+pub fn touching(entries: [Entry], from: Int, to: Int) -> List<Entry> {
+  if from > to { return [] }
+  entries.filter(entry => span(entry).0 <= to and from <= span(entry).1)
+}
+
+pub fn span(entry: Entry) -> (Int, Int) {
+  match entry {
+    :gap(gap) => (gap.first, gap.last)
+    :defect(defect) => (defect.first, defect.last)
+  }
+}
+
 fn apart(run: [Sample], earlier: Int, later: Int) -> i128 {
   i128(run[later].distance) - run[earlier].distance
 }

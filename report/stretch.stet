@@ -1,0 +1,93 @@
+// Reports on a stretch of an encoded run. It starts at the stretch's first sample, and only goes as
+// far each way as an entry that touches the stretch could. No block is read twice.
+
+import ../codec/frames { Unreadable }
+import ../codec/lookup { Walker }
+import ./criteria { Criteria }
+import ./entries { Entry }
+import ./grouper { Grouper, joins }
+import ./window { Window }
+
+pub fn read_report<E>(
+  criteria: Criteria,
+  run_size: Size,
+  from: Int,
+  to: Int,
+  read_at: fn(Size, Size) -> List<u8> fails E,
+  visit: fn(Entry) fails E,
+) fails E | Unreadable {
+  walker = lookup.walk_from(run_size, from, to, read_at) else return
+  var onward = Scan { walker, window: Window.new(criteria) }
+  onward.read_ahead(read_at)
+  if onward.window.here() is none { return }
+  var backward = Scan { walker, window: onward.window }
+  backward.read_behind(read_at)
+  onward.window = backward.window
+
+  // A defect from before the stretch only touches it by joining a later place. So those places come
+  // first, and then only what's found there is followed back. No defect can end among them.
+  var grouper = Grouper.new(criteria), ready = List<Entry>()
+  if backward.window.previous() is some(before) {
+    while onward.window.here() is some(place) and joins(before, place, criteria.joining_distance) {
+      grouper.add_later(onward.window, edit ready)
+      onward.move_on(read_at)
+    }
+
+    follow_back(backward, edit grouper, read_at)
+  }
+
+  while onward.window.here() is some(place) {
+    grouper.add_later(onward.window, edit ready)
+    give(edit ready, from, to, visit)
+    if place.sample.distance > to and not grouper.has_open_defect(begun_by: to) { return }
+    onward.move_on(read_at)
+  }
+
+  grouper.finish(edit ready)
+  give(edit ready, from, to, visit)
+}
+
+// Extends each open defect to its true start.
+fn follow_back<E>(
+  take scan: Scan,
+  edit grouper: Grouper,
+  read_at: fn(Size, Size) -> List<u8> fails E,
+) fails E | Unreadable {
+  if not grouper.has_open_defect() { return }
+  while scan.window.previous() is not none {
+    scan.window.move_back()
+    if not grouper.add_earlier(scan.window) { return }
+    scan.read_behind(read_at)
+  }
+}
+
+fn give<E>(edit ready: List<Entry>, from: Int, to: Int, visit: fn(Entry) fails E) fails E {
+  for entry in ready {
+    if entry.touches(from, to) { visit(entry) }
+  }
+
+  ready.clear()
+}
+
+// A window, and a walker at the end of it that leads.
+data Scan { walker: Walker, window: Window }
+
+fn Scan.move_on<E>(edit self, read_at: fn(Size, Size) -> List<u8> fails E) fails E | Unreadable {
+  require @window.here() is not none
+
+  @window.move_on()
+  @read_ahead(read_at)
+}
+
+fn Scan.read_ahead<E>(edit self, read_at: fn(Size, Size) -> List<u8> fails E) fails E | Unreadable {
+  while @window.needs_later() and @walker.later(read_at) is some(sample) {
+    @window.add_later(sample)
+  }
+}
+
+fn Scan.read_behind<E>(edit self, read_at: fn(Size, Size) -> List<u8> fails E)
+    fails E | Unreadable {
+  while @window.needs_earlier() and @walker.earlier(read_at) is some(sample) {
+    @window.add_earlier(sample)
+  }
+}

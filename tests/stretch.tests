@@ -1,0 +1,254 @@
+import random
+import trackgeo { Criteria, Defect, Entry, Profile, Sample, Unreadable, report_between }
+import ./plain_report as plain
+import ./report_cases as cases { criteria, defect, gap, j, level, p, q, run_r, s, track }
+
+fn encoded(run: [Sample], block_size: Int = 2) -> List<u8> {
+  trackgeo.encode(Profile { height_tolerance: 0 }, run, block_size)
+}
+
+// What a report gave, how it failed, and where each of its reads began.
+data Outcome { given: List<Entry> = [], fault: Unreadable? = none, reads: List<Size> = [] }
+
+// `newer` replaces the file after that many reads.
+fn from_file(
+  asked: Criteria,
+  file: [u8],
+  from: Int,
+  to: Int,
+  newer: [u8] = [],
+  reads_before: Int = Int.max_value(),
+) -> Outcome {
+  var given = List<Entry>(), reads = List<Size>()
+  trackgeo.read_report_between(
+    asked,
+    file.size,
+    from,
+    to,
+    (offset, size) => {
+      reads.push(offset)
+      bytes = if reads.size > reads_before { newer } else { file }
+      copy bytes[min(offset, bytes.size)..].first_items(size)
+    },
+    entry => given.push(entry),
+  ) catch fault {
+    return Outcome { given, fault, reads }
+  }
+
+  Outcome { given, reads }
+}
+
+test "a stretch has each entry that it touches, whole" {
+  bytes = encoded(run_r)
+  expect report_between(criteria([level]), bytes, 750, 750) == [p]
+  expect report_between(criteria([level]), bytes, 1500, 2250) == [q, s]
+  expect from_file(criteria([level]), bytes, 1500, 2250).given == [q, s]
+  expect report_between(criteria([level]), encoded([]), 0, 9) == []
+}
+
+test "a stretch with no samples can be inside a defect, unless it's backward" {
+  bytes = encoded(run_r)
+  expect report_between(criteria([level]), bytes, 1100, 1200) == []
+  expect report_between(criteria([level], 750), bytes, 1100, 1200) == [j]
+  expect report_between(criteria([level], 750), bytes, 1200, 1100) == []
+}
+
+test "a stretch inside a gap has the gap alone" {
+  bytes = encoded(cases.run_with_dropout())
+  asked = cases.dropout_criteria(each(250, 9249))
+  expect report_between(asked, bytes, 5000, 6000) == [gap(750, 10_000)]
+  expect report_between(asked, bytes, 750, 10_500) == cases.around_dropout
+}
+
+test "a rounded run's stretch has the measured defects, with peaks that are within tolerance" {
+  (asked, run) = (criteria(cases.sag_formulas), cases.run_with_sag())
+  bytes = trackgeo.encode(Profile { height_tolerance: 250, formulas: asked.formulas }, run)
+  found = report_between(asked, bytes, 100_000, 100_000)
+  expect found.size == 2
+  for i, entry in trackgeo.report(asked, run)[..2] {
+    (:defect(was), :defect(now)) = (entry, found[i]) else panic("the run has no gaps")
+    expect Defect { ..now, peak: was.peak } == was and now.peak.divisor == was.peak.divisor
+    expect (now.peak.sum - was.peak.sum).abs() <= 200 * was.peak.divisor
+  }
+}
+
+test "a stretch has just the entries of the plain report that touch it" (seed: Int) {
+  var rng = random.new(seed)
+  run = plain.random_run(edit rng, rng.below(40))
+  bytes = encoded(run, rng.between(1, 6))
+  for _ in 0..4 {
+    asked = plain.random_criteria(edit rng)
+    whole = plain.report(asked, run)
+    for from in -10..(run.last()?.distance else 0) + 2 {
+      to = from + [-1, 0, 0, 1, rng.below(30)][rng.below(5)]
+      expect report_between(asked, bytes, from, to) == plain.touching(whole, from, to)
+    }
+  }
+}
+
+test "that holds for numbers of any size" (asked: Criteria, samples: List<Sample>, marker: Int) {
+  run = samples.sorted_by(sample => sample.distance)
+  (bytes, whole) = (encoded(run), plain.report(asked, run))
+  for from in [Int.min_value(), marker, Int.max_value()] {
+    for to in [Int.min_value(), marker, Int.max_value()] {
+      expect report_between(asked, bytes, from, to) == plain.touching(whole, from, to)
+    }
+  }
+}
+
+fn frame_offsets(bytes: [u8]) -> List<Size> {
+  var offsets = List<Size>(), at = 4
+  while at < bytes.size {
+    offsets.push(at)
+    at += 32 + bytes.load_le32(at + 8)
+  }
+
+  offsets
+}
+
+// Which samples a report reads, in a run that has one in each block. It lists one for each read.
+fn samples_read(asked: Criteria, bytes: [u8], from: Int, to: Int) -> List<Int> {
+  offsets = frame_offsets(bytes)
+  from_file(asked, bytes, from, to).reads
+    .filter_map(at => offsets.find_where(o => o == at - 32))
+    .sorted()
+}
+
+test "a long defect that's just beside the stretch isn't followed" {
+  bytes = encoded(track(List.filled_by(41, i => if i == 20 { i32(0) } else { i32(6) })), 1)
+  expect samples_read(criteria([level], each(0, 250)), bytes, 5000, 5000) == [19, 20, 21]
+}
+
+test "a defect that overlaps one in the stretch, and not the stretch, isn't followed" {
+  // The first limit is exceeded from sample 18 to 22, and the second everywhere but at 20.
+  bytes = encoded(track(List.filled_by(41, i => i32(8 - (i - 20).abs()))), 1)
+  asked = criteria([trackgeo.cross_level(0, [:above(5), :below(8)])])
+  expect report_between(asked, bytes, 5000, 5000)
+    == [defect(:above(5), (4500, 5500), places: 5, peak: (8, 5000))]
+  expect samples_read(asked, bytes, 5000, 5000) == [17, 18, 19, 20, 21, 22, 23]
+}
+
+test "a gap ends the reading, however long the joining distance is" {
+  var run = track(List.filled(41, i32(6)))
+  for edit sample in run[..20] { sample.distance -= 1 }
+  for edit sample in run[21..] { sample.distance += 1 }
+  asked = criteria([level], Int.max_value())
+  expect samples_read(asked, encoded(run, 1), 5000, 5000) == [19, 20, 21]
+}
+
+test "only what's near the stretch and its entries is read, and only once" (seed: Int) {
+  var rng = random.new(seed)
+  asked = Criteria { ..plain.random_criteria(edit rng), joining_distance: rng.below(6) }
+  run = plain.random_run(edit rng, 60)
+  bytes = encoded(run, 1)
+  reach = asked.formulas.map(formula => max(formula.behind(), formula.ahead())).max() else 0
+  for _ in 0..10 {
+    from = rng.between(-10, 80)
+    to = from + rng.below(5)
+    spans = report_between(asked, bytes, from, to).map(plain.span) + [(from, to)]
+    before =
+      run.count(sample => spans.all(span => sample.distance < span.0 - asked.joining_distance))
+    after =
+      run.count(sample => spans.all(span => sample.distance > span.1 + asked.joining_distance))
+    used = samples_read(asked, bytes, from, to)
+    expect used.all(i => before - reach - 1 <= i < run.size - after + reach + 2)
+    expect Set.of(used).size == used.size
+  }
+}
+
+test "a defect that runs into a damaged block isn't given" {
+  var bytes = encoded(run_r)
+  expect bytes.size == 600
+  bytes[150] ^= 1
+  outcome = from_file(criteria([level]), bytes, 250, 250)
+  expect outcome.given == [] and outcome.fault == :damaged(99)
+  expect report_between(criteria([level]), bytes, 250, 250) fails :damaged(99)
+  expect report_between(criteria([level], 750), bytes, 1500, 1500) fails :damaged(99)
+  expect report_between(criteria([level]), bytes, 1500, 2250) == [q, s]
+}
+
+test "an unfinished run has no report, even for a backward stretch" {
+  (bytes, to) = (encoded(run_r), each(250, 0))
+  for size in 0..600 {
+    expect report_between(criteria([level]), bytes[..size], 250, to) fails :unfinished
+  }
+
+  expect report_between(criteria([level]), "distance,left,right", 250, to) fails :not_a_run
+}
+
+test "whichever byte is damaged, a report of the whole run blames what a lookup does" {
+  bytes = encoded(run_r)
+  for at in 0..bytes.size {
+    var damaged = copy bytes
+    damaged[at] ^= 1
+    fault = from_file(criteria([level]), damaged, 0, 2750).fault else panic("{at} wasn't noticed")
+    _ = trackgeo.decode_between(damaged, 0, 2750) catch blamed {
+      expect fault == blamed
+      continue
+    }
+
+    panic("a lookup didn't notice {at}")
+  }
+}
+
+test "the entries before a failure are the first of the right ones" {
+  // With one more block, damage can come after j has ended and before s has.
+  bytes = encoded(track(run_r.map(sample => sample.left) + [0, 0]))
+  (asked, from) = (criteria([level], each(0, 750)), each(750, 1500))
+  expected = report_between(asked, bytes, from, 2250)
+  var cut_short = 0
+  for at in 0..bytes.size {
+    var damaged = copy bytes
+    damaged[at] ^= 1
+    outcome = from_file(asked, damaged, from, 2250)
+    expect outcome.given == expected.first_items(outcome.given.size)
+    expect outcome.fault is not none or outcome.given == expected
+    if 0 < outcome.given.size < expected.size { cut_short += 1 }
+  }
+
+  expect cut_short > 0
+}
+
+test "a file that's replaced during a report doesn't give a mixture" (seed: Int) {
+  // The two begin alike, and their frames have the same sizes.
+  var rng = random.new(seed)
+  heights = List.filled_by(24, _ => i32(rng.between(5, 8)))
+  alike = rng.below(10)
+  runs = [track(heights[..10]), track(heights[..alike] + heights[12 + alike..rng.between(22, 24)])]
+  files = runs.map(run => encoded(run, 1))
+  asked = criteria([level], rng.below(800))
+  from = rng.below(2500)
+  to = from + rng.below(1500)
+  answers = runs.map(run => plain.touching(plain.report(asked, run), from, to))
+  for reads_before in 1..45 {
+    outcome = from_file(asked, files[0], from, to, files[1], reads_before)
+    expect answers.any(answer => outcome.given == answer.first_items(outcome.given.size))
+    expect outcome.fault is not none or answers.has(outcome.given)
+  }
+}
+
+data Offline {}
+
+test "the caller's own failure comes through, from any read or visit, and is the last call" {
+  (asked, bytes) = (criteria([level], 750), encoded(run_r))
+  complete = from_file(asked, bytes, 1500, 2250)
+  for failing in 1..=complete.reads.size + complete.given.size {
+    var reads = 0, visits = 0
+    expect trackgeo.read_report_between(
+      asked,
+      bytes.size,
+      1500,
+      2250,
+      (offset, size) => {
+        reads += 1
+        if reads == failing { fail Offline {} }
+        copy bytes[offset..offset + size]
+      },
+      _ => {
+        visits += 1
+        if visits == failing - complete.reads.size { fail Offline {} }
+      },
+    ) fails Offline {}
+    expect reads == failing or visits == failing - complete.reads.size
+  }
+}
