@@ -18,6 +18,7 @@ import ./report/criteria
 import ./report/entries
 import ./report/reporter
 import ./report/stretch
+import ./report/window
 
 pub type Sum = formulas.Sum
 
@@ -255,13 +256,16 @@ pub fn report(criteria: Criteria, samples: [Sample]) -> List<Entry> fails OutOfO
 // `to`, including both. Each is whole, however far it reaches outside the stretch.
 pub fn report_between(criteria: Criteria, bytes: [u8], from: Int, to: Int) -> List<Entry>
     fails Unreadable {
+  claim never panics except [window.add_counts]
+  claim terminates
+
   var found = List<Entry>()
   read_report_between(
     criteria,
     bytes.size,
     from,
     to,
-    (offset, size) => copy bytes[offset..offset + size],
+    (offset, size) => copy (bytes.slice(offset, offset + size) else fail Unreadable.unfinished),
     entry => found.push(entry),
   )
 

@@ -1,6 +1,7 @@
 // Finds and decodes a stretch of a finished run by its distance markers.
 
 import ../geometry/formulas { Sample }
+import ./blocks { max_samples }
 import ./encoder
 import ./frames { Header, Tie, Unreadable, echo_size, header_size, signature }
 import ./layout { contents, frame_at, is_linked, samples_from }
@@ -121,6 +122,7 @@ fn read_last<E>(
 ) -> Header fails E | Unreadable {
   require run_size >= signature.size + header_size
   proved require witness.begins_with(head)
+  claim if succeeds { result.offset == run_size - header_size }
 
   last = header_at(run_size - header_size, head, read_at, edit witness) catch Unreadable(_) {
     fail head.fault_for_missing_frame()
@@ -143,6 +145,7 @@ fn find_start<E>(
   spec run = old witness.run
   proved require witness.begins_with(head)
   claim witness.follows(old witness)
+  claim if succeeds { result.offset <= last.offset }
   claim if head.is_damaged() { never fails Unreadable(:unfinished) }
   claim if witness.is_served and describes(last, run) and is_linked(run, last.offset) {
     not fails Unreadable(_)
@@ -257,7 +260,7 @@ fn samples_of<E>(
   header.samples(read(header.offset + header_size, header.body_size, read_at, edit witness))
 }
 
-fn read<E>(
+pub fn read<E>(
   offset: Size,
   size: Size,
   read_at: fn(Size, Size) -> List<u8> fails E,

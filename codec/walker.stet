@@ -7,11 +7,18 @@ part of lookup
 // A position between two samples, and the block that it's in. The last frame's block is empty.
 pub type Walker {
   head: Head,
-  last_offset: Size,
+  pub readonly last_offset: Size,
   header: Header,
   block: List<Sample> = [],
   at: Size = 0,
-} where at <= block.size
+} where at <= block.size <= max_samples and header.offset <= last_offset
+
+// Bounds on how many steps it can take each way, even in a forged file.
+pub spec fn Walker.room_ahead(self) -> Int {
+  (@last_offset - @header.offset) * max_samples + @block.size - @at
+}
+
+pub spec fn Walker.room_behind(self) -> Int { @header.offset * max_samples + @at }
 
 // Returns a walker that's just before the first sample at `from` or later, or none if the stretch
 // is backward.
@@ -21,6 +28,9 @@ pub fn walk_from<E>(
   to: Int,
   read_at: fn(Size, Size) -> List<u8> fails E,
 ) -> Walker? fails E | Unreadable {
+  claim before read(offset, size, _, _) { offset + size <= run_size }
+  claim if succeeds and result is some(found) { found.last_offset == run_size - header_size }
+
   var witness = Witness {}
   head = read_head(run_size, read_at, edit witness)
   last = read_last(run_size, head, read_at, edit witness)
@@ -36,6 +46,12 @@ pub fn walk_from<E>(
 // Steps over the next sample and returns it, or returns none at the end of the run.
 pub fn Walker.later<E>(edit self, read_at: fn(Size, Size) -> List<u8> fails E) -> Sample?
     fails E | Unreadable {
+  claim before read(offset, size, _, _) { offset + size <= old @last_offset + header_size }
+  claim @last_offset == old @last_offset
+  claim if succeeds {
+    @room_ahead() + Int(result is not none) <= (old self).room_ahead()
+  }
+
   if @at == @block.size and @header.end() <= @last_offset {
     var witness = Witness {}
     header = header_after(@header, @head, read_at, edit witness)
@@ -52,6 +68,12 @@ pub fn Walker.later<E>(edit self, read_at: fn(Size, Size) -> List<u8> fails E) -
 // Steps back over a sample and returns it, or returns none at the start of the run.
 pub fn Walker.earlier<E>(edit self, read_at: fn(Size, Size) -> List<u8> fails E) -> Sample?
     fails E | Unreadable {
+  claim before read(offset, size, _, _) { offset + size <= old @last_offset + header_size }
+  claim @last_offset == old @last_offset
+  claim if succeeds {
+    @room_behind() + Int(result is not none) <= (old self).room_behind()
+  }
+
   if @at == 0 and @header.links is some(links) {
     var witness = Witness {}
     header = header_at(links.near, @head, read_at, edit witness)
@@ -77,6 +99,8 @@ fn Walker.read_block<E>(
   header: Header,
   read_at: fn(Size, Size) -> List<u8> fails E,
 ) -> List<Sample> fails E | Unreadable {
+  claim if succeeds { result.size <= max_samples }
+
   if header.offset == @last_offset {
     // A run that no longer ends there has been replaced, and may have more samples.
     if not header.is_last() { fail @head.fault_for_missing_frame() }

@@ -6,7 +6,7 @@
 import ../geometry/formulas { Divisor, Limit, Sum }
 import ./criteria { Criteria, Length, is_within }
 import ./entries { Defect, Entry, Gap, Value }
-import ./window { Place, Window }
+import ./window { Place, Window, add_counts }
 
 // As much of a defect as has been seen.
 data Group { first: Place, last: Place, places: Int, peak: Sum, peak_at: Int }
@@ -15,6 +15,7 @@ data Group { first: Place, last: Place, places: Int, peak: Sum, peak_at: Int }
 data Tracker { formula: Size, divisor: Divisor, limit: Limit, open: Group? = none }
 
 pub type Grouper { criteria: Criteria, trackers: List<Tracker> }
+  claim every tracker in @trackers { tracker.formula < @criteria.formulas.size }
 
 pub fn Grouper.new(take criteria: Criteria) -> Grouper {
   var trackers = List<Tracker>()
@@ -132,7 +133,8 @@ fn Tracker.joined(self, earlier: Group, later: Group) -> Group {
   }
 
   worst = if is_later_worse { later } else { earlier }
-  Group { ..worst, first: earlier.first, last: later.last, places: earlier.places + later.places }
+  places = add_counts(earlier.places, later.places)
+  Group { ..worst, first: earlier.first, last: later.last, places }
 }
 
 fn Tracker.close(edit self, edit ended: List<Ended>) {

@@ -36,6 +36,8 @@ pub fn Reporter.finish(take self) -> List<Entry> {
 }
 
 fn Reporter.judge_place(edit self, edit out: List<Entry>) {
+  require @window.here() is not none
+
   @grouper.add_later(@window, edit out)
   @window.move_on()
 }

@@ -1,7 +1,7 @@
 // Reports on a stretch of an encoded run. It starts at the stretch's first sample, and only goes as
 // far each way as an entry that touches the stretch could. No block is read twice.
 
-import ../codec/frames { Unreadable }
+import ../codec/frames { Unreadable, header_size }
 import ../codec/lookup { Walker }
 import ./criteria { Criteria }
 import ./entries { Entry }
@@ -16,6 +16,9 @@ pub fn read_report<E>(
   read_at: fn(Size, Size) -> List<u8> fails E,
   visit: fn(Entry) fails E,
 ) fails E | Unreadable {
+  // Whatever the file holds, nothing past its end is asked for.
+  claim before lookup.read(offset, size, _, _) { offset + size <= run_size }
+
   walker = lookup.walk_from(run_size, from, to, read_at) else return
   var onward = Scan { walker, window: Window.new(criteria) }
   onward.read_ahead(read_at)
@@ -29,6 +32,9 @@ pub fn read_report<E>(
   var grouper = Grouper.new(criteria), ready = List<Entry>()
   if backward.window.previous() is some(before) {
     while onward.window.here() is some(place) and joins(before, place, criteria.joining_distance) {
+      decreases onward.room_ahead()
+      invariant onward.walker.last_offset == run_size - header_size
+
       grouper.add_later(onward.window, edit ready)
       onward.move_on(read_at)
     }
@@ -37,6 +43,9 @@ pub fn read_report<E>(
   }
 
   while onward.window.here() is some(place) {
+    decreases onward.room_ahead()
+    invariant onward.walker.last_offset == run_size - header_size
+
     grouper.add_later(onward.window, edit ready)
     give(edit ready, from, to, visit)
     if place.sample.distance > to and not grouper.has_open_defect(begun_by: to) { return }
@@ -55,6 +64,9 @@ fn follow_back<E>(
 ) fails E | Unreadable {
   if not grouper.has_open_defect() { return }
   while scan.window.previous() is not none {
+    decreases scan.room_behind()
+    invariant scan.walker.last_offset == old scan.walker.last_offset
+
     scan.window.move_back()
     if not grouper.add_earlier(scan.window) { return }
     scan.read_behind(read_at)
@@ -72,6 +84,9 @@ fn give<E>(edit ready: List<Entry>, from: Int, to: Int, visit: fn(Entry) fails E
 // A window, and a walker at the end of it that leads.
 data Scan { walker: Walker, window: Window }
 
+spec fn Scan.room_ahead(self) -> Int { @window.count_left() + @walker.room_ahead() }
+spec fn Scan.room_behind(self) -> Int { @window.count_before() + @walker.room_behind() }
+
 fn Scan.move_on<E>(edit self, read_at: fn(Size, Size) -> List<u8> fails E) fails E | Unreadable {
   require @window.here() is not none
 
@@ -80,14 +95,24 @@ fn Scan.move_on<E>(edit self, read_at: fn(Size, Size) -> List<u8> fails E) fails
 }
 
 fn Scan.read_ahead<E>(edit self, read_at: fn(Size, Size) -> List<u8> fails E) fails E | Unreadable {
+  claim @walker.last_offset == old @walker.last_offset
+  claim if succeeds { @room_ahead() <= (old self).room_ahead() }
+
   while @window.needs_later() and @walker.later(read_at) is some(sample) {
+    invariant @walker.last_offset == old @walker.last_offset
+
     @window.add_later(sample)
   }
 }
 
 fn Scan.read_behind<E>(edit self, read_at: fn(Size, Size) -> List<u8> fails E)
     fails E | Unreadable {
+  claim @walker.last_offset == old @walker.last_offset
+  claim if succeeds { @room_behind() <= (old self).room_behind() }
+
   while @window.needs_earlier() and @walker.earlier(read_at) is some(sample) {
+    invariant @walker.last_offset == old @walker.last_offset
+
     @window.add_earlier(sample)
   }
 }

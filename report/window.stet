@@ -7,6 +7,10 @@ import ./criteria { Criteria, Length, is_within }
 // `section` just if no gap lies between them.
 pub data Place { index: Int, section: Int, sample: Sample }
 
+pub fn add_counts(one: Int, other: Int) -> Int {
+  one.checked_add(other) else panic("a report has passed 2^63 samples")
+}
+
 pub type Window {
   longest_step: Length,
 
@@ -32,6 +36,10 @@ pub fn Window.here(self) -> Place? { @places.get(@at) }
 
 pub fn Window.previous(self) -> Place? { @places.get(@at - 1) }
 
+// How many places it holds before the current one, and from that one on.
+pub spec fn Window.count_before(self) -> Int { @at }
+pub spec fn Window.count_left(self) -> Int { @places.size - @at }
+
 // Whether the current place can't be judged yet, unless the run has ended.
 pub fn Window.needs_later(self) -> Bool { @places.size - @at <= @ahead }
 
@@ -39,7 +47,7 @@ pub fn Window.add_later(edit self, sample: Sample) {
   var place = Place { index: 0, section: 0, sample }
   if @places.last() is some(last) {
     is_joined = is_within(@longest_step, last.sample.distance, sample.distance)
-    place.index = last.index + 1
+    place.index = add_counts(last.index, 1)
     place.section = if is_joined { last.section } else { place.index }
   }
 
@@ -59,7 +67,7 @@ pub fn Window.add_earlier(edit self, sample: Sample) {
   var place = Place { index: 0, section: 0, sample }
   if @places.first() is some(first) {
     is_joined = is_within(@longest_step, sample.distance, first.sample.distance)
-    place.index = first.index - 1
+    place.index = add_counts(first.index, -1)
     place.section = if is_joined { first.section } else { place.index }
   }
 
