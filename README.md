@@ -6,14 +6,15 @@ for a sequence of rounded heights that's cheap to store and respects every formu
 exact sample wherever no rounding will do.
 
 In the decoded run, every height and every formula is within its tolerance, your limits are exceeded
-at exactly the same places, and every distance marker is unchanged.
+at exactly the same places, and every distance marker is unchanged. A report says where each defect
+starts and ends, how bad it is, and which track wasn't measured.
 
 ## Use it
 
 Add it to your project with `stet add DIR rail/trackgeo`, where DIR is this folder.
 
 ```stet
-import rail/trackgeo { Profile, Sample, dip, either_way, twist }
+import rail/trackgeo { Criteria, Profile, Sample, dip, either_way, twist }
 
 fn main() {
   // Heights are in micrometres here, and distances in millimetres. The left rail sags at 100 m.
@@ -31,6 +32,20 @@ fn main() {
   for fault in trackgeo.exceedances(short_twist, stretch) {
     Console.print("twist is {fault.limit} at {fault.distance} mm")
   }
+
+  // Samples over 250 mm apart have a gap between them, and exceedances within 1 m are one defect.
+  formulas = [short_twist, left_dip]
+  criteria = Criteria { formulas, longest_step: 250, joining_distance: 1000 }
+  for entry in trackgeo.report_between(criteria, bytes, 100_000, 100_000) {
+    match entry {
+      :gap(gap) => Console.print("nothing was measured from {gap.first} to {gap.last} mm")
+      :defect(defect) => {
+        name = formulas[defect.formula].name
+        Console.print("{name} is {defect.limit} from {defect.first} to {defect.last} mm")
+        Console.print("  places: {defect.places}, peak: {defect.peak} at {defect.peak_at} mm")
+      }
+    }
+  }
 }
 ```
 
@@ -38,11 +53,15 @@ It prints:
 
     twist is below(-6000) at 100000 mm
     twist is above(6000) at 103000 mm
+    twist over 12 is below(-6000) from 100000 to 100000 mm
+      places: 1, peak: -6961 at 100000 mm
+    left dip over 40 is above(5000) from 100000 to 100000 mm
+      places: 1, peak: 13939/2 at 100000 mm
 
 - **Your own formula** is a `Formula`: a weighted sum of heights at offsets from a place, over a
   divisor, with a tolerance and limits. `twist`, `dip` and `cross_level` just build one. Offsets
   count samples and not distance, so a formula spans a gap in the markers. A change of cross level
-  over a 500 m gap can therefore be listed as a twist fault.
+  over a 500 m gap can therefore be listed as a twist fault by `exceedances`, but not by a report.
 - **To stream a long run,** push samples into an `Encoder` and write the bytes that it returns. A
   `Decoder` takes bytes in pieces of any size. Call `finish` on each at the end.
 - **To retry when your `visit` fails,** as on a full disk, call `decoder.push([], visit)`. The `push`
@@ -51,13 +70,36 @@ It prints:
   While a block is owed, `finish` says that the run is unfinished. You can also retry by pushing the
   next bytes, but they pile up in memory for as long as `visit` fails.
 - **To decode by distance from a file,** give `read_between` a function that reads part of it. It
-  reads a few headers and the blocks that hold your stretch. A formula isn't judged where it would
-  read past an end of the samples, so ask for its length more than you need on each side.
+  reads a few headers and the blocks that hold your stretch. `exceedances` doesn't judge a formula
+  where it would read past an end of the samples, so for that, ask for the formula's length more
+  than you need on each side. A report needs no such padding.
 
 [trackgeo.stet](trackgeo.stet) is the whole interface, and [codec/frames.stet](codec/frames.stet)
-describes the file. [demo/main.stet](demo/main.stet) records 20 km to a file and looks up a fault:
+describes the file. [demo/main.stet](demo/main.stet) records 20 km to a file and reports on it:
 
     stet build demo/main.stet -o tmp/demo && tmp/demo
+
+## Report gaps and defects
+
+- **A gap** lies between neighbouring samples whose markers differ by more than `longest_step`. The
+  report doesn't judge a formula where it would read across one.
+- **A defect** is a group of places where one formula exceeds one limit. A place joins the one before
+  it if they're neighbouring samples or at most `joining_distance` apart, and no gap lies between
+  them. Its `peak` is the value furthest past the limit, which is exactly `peak.sum / peak.divisor`.
+- **Entries are in the order in which they end.** In a tie, a gap is first, and then defects go by
+  your order of formulas and limits.
+- **For a whole run,** call `report`, or push samples into a `Reporter` in pieces of any size, on the
+  train or from a `Decoder`'s `visit`. Each `push` returns the entries that are ready, and `finish`
+  returns the rest. A piece whose markers go back is refused, and changes nothing.
+- **For a stretch of an encoded run,** call `report_between`, or `read_report_between` for a file.
+  You get each entry that shares a point with the stretch, whole, however far it reaches outside.
+  Apart from a few headers, it only reads the blocks that are within about the joining distance and
+  a formula's length of the stretch and those entries.
+
+**Only the formulas and limits that the run was encoded with are sure to match the measurements.**
+With those, the decoded run has the same gaps and defects. A peak's value can be off by the formula's
+tolerance, and **a peak's marker can move within its defect.** With any other formula or limit,
+rounding can hide a defect or make one up. The file doesn't hold your profile, so nothing warns you.
 
 ## Size and speed
 

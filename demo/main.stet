@@ -1,54 +1,75 @@
-// Records 20 km of track to a file as a train measures it, and then looks up one stretch.
+// Records 20 km of track to a file as a train measures it, and reports on it along the way. Then it
+// asks the file for the report of one stretch.
 
 import io
-import trackgeo { Encoder, Sample }
+import trackgeo { Criteria, Encoder, Entry, Reporter }
 import ./line { Train, samples_per_km }
 
-fn record(path: Path, km: Int) {
+const criteria = Criteria {
+  formulas: line.profile().formulas,
+  longest_step: 250,
+  joining_distance: 1000,
+}
+
+// Returns the report of the measurements.
+fn record(path: Path, km: Int) -> List<Entry> {
+  var entries = List<Entry>()
   io.save_with(path, fill: write => {
     var train = Train.new(1), encoder = Encoder.new(line.profile())
-    for _ in 0..km { write(encoder.push(train.measure(samples_per_km))) }
+    var reporter = Reporter.new(criteria)
+    for _ in 0..km {
+      // The sensors drop out for 75 m.
+      samples =
+        train.measure(samples_per_km).filter(s => not (12_075_000 < s.distance < 12_150_000))
+      write(encoder.push(samples))
+      entries += reporter.push(samples)
+    }
+
     write(encoder.finish())
+    entries += reporter.finish()
   })
+
+  entries
 }
 
 // Reads only the parts of the file that it needs.
-fn look_up(file: io.File, from: Int, to: Int) -> List<Sample> {
-  var samples = List<Sample>()
-  trackgeo.read_between(
+fn print_stretch(file: io.File, from: Int, to: Int) {
+  trackgeo.read_report_between(
+    criteria,
     file.size(),
     from,
     to,
     (offset, size) => file.read_exact(offset, size) else fail trackgeo.Unreadable.unfinished,
-    found => samples.extend(found),
+    entry => Console.print("  {describe(entry)}"),
   )
-  samples
 }
 
-fn print_faults(samples: [Sample]) {
-  for formula in line.profile().formulas {
-    places = trackgeo.exceedances(formula, samples).map(found => F64(found.distance) / 1000.0)
-    if not places.is_empty() {
-      Console.print("  {formula.name} is over a limit at {places} m")
-    }
+fn metres(marker: Int) -> Text { "{F64(marker) / 1000.0} m" }
+
+fn describe(entry: Entry) -> Text {
+  match entry {
+    :gap(gap) => "{metres(gap.first)} to {metres(gap.last)}: not measured"
+    :defect(defect) =>
+      "{metres(defect.first)} to {metres(defect.last)}: {criteria.formulas[defect.formula].name} "
+        + "is {defect.limit} at {defect.places.with_noun("place", "places")}, "
+        + "with a peak of {defect.peak} at {metres(defect.peak_at)}"
   }
 }
 
 fn main() {
+  (from, to) = (12_000_000, 12_100_000)
   io.with_temp_folder(folder => {
     path: Path = "{folder}/run.trk"
-    record(path, 20)
+    measured = record(path, 20)
     file = io.open(path)
-    Console.print("20 km took {file.size()} bytes, down from {20 * samples_per_km * 16}.")
+    Console.print("20 km took {file.size()} bytes, and its report has {measured.size} entries.")
 
-    Console.print("Decoded, from 12,000 m to 12,100 m:")
-    print_faults(look_up(file, 12_000_000, 12_100_000))
+    Console.print("Decoded, from {metres(from)} to {metres(to)}:")
+    print_stretch(file, from, to)
+
+    Console.print("As measured:")
+    for entry in measured {
+      if entry.touches(from, to) { Console.print("  {describe(entry)}") }
+    }
   })
-
-  // A train with the same seed measures the same track.
-  var train = Train.new(1)
-  Console.print("As measured:")
-  print_faults(
-    train.measure(20 * samples_per_km).filter(s => 12_000_000 <= s.distance <= 12_100_000)
-  )
 }

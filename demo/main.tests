@@ -1,7 +1,7 @@
 import system { FakeDisk, FakeStdout }
 import unix { FakeProcess, FileControl, FileInfo, Process }
 
-test "the demo finds the same faults in the file as in the measurements" {
+test "the demo finds the same gaps and defects in the file as in the measurements" {
   var stdout = FakeStdout.new()
   with Console = edit stdout,
       Fs, Disk, FileInfo, FileControl = FakeDisk.new(),
@@ -9,7 +9,15 @@ test "the demo finds the same faults in the file as in the measurements" {
     expect main() == 0
   }
 
-  lines = stdout.out.utf8_lossy().lines()
-  expect lines[2] == "  twist over 12 is over a limit at [12045, 12047.75, 12048, 12048.25] m"
-  expect lines[4] == "As measured:" and lines[2..4] == lines[5..]
+  // Only the peaks may differ.
+  printed = stdout.out.utf8_lossy()
+  lines = printed.lines().map(text => text.cut_text(", with a peak").0)
+  expect lines[2..6] == [
+    "  12045 m to 12045 m: twist over 12 is below(-6000) at 1 place",
+    "  12045 m to 12045 m: left dip over 40 is above(5000) at 1 place",
+    "  12047.75 m to 12048.25 m: twist over 12 is above(6000) at 3 places",
+    "  12075 m to 12150 m: not measured",
+  ]
+  expect lines[6] == "As measured:" and lines[2..6] == lines[7..]
+  expect printed.contains("at 1 place, with a peak of 10509/2 at 12045 m")
 }

@@ -25,6 +25,10 @@ if grep -q -e "error:" -e "NOT PROVED" ../added; then fail "stet add reported an
 cat >../expected <<END
 twist is below(-6000) at 100000 mm
 twist is above(6000) at 103000 mm
+twist over 12 is below(-6000) from 100000 to 100000 mm
+  places: 1, peak: -6961 at 100000 mm
+left dip over 40 is above(5000) from 100000 to 100000 mm
+  places: 1, peak: 13939/2 at 100000 mm
 END
 sed -n '/^It prints:$/,/^[^ ]/s/^    //p' "$package/README.md" >../promised
 diff ../expected ../promised || fail "README.md says that its example prints something else"
@@ -38,3 +42,11 @@ diff ../promised ../printed || fail "the example doesn't print what README.md sa
 mkdir tests
 sed 's|^import trackgeo|import rail/trackgeo|' "$package/tests/retry.tests" >tests/retry.tests
 stet test tests/retry.tests
+
+# So do reports, since their guards are proved again for each user's own closures.
+rm tests/retry.tests
+for file in main.stet line.stet; do
+  sed 's|^import trackgeo|import rail/trackgeo|' "$package/demo/$file" >"src/$file"
+done
+stet needs src/main.stet --fix
+stet prove
