@@ -3,9 +3,10 @@
 import ./codec/frames
 import ./codec/layout
 import ./geometry/meaning { stands_in }
+import ./report/meaning as reports { Check, is_report, listed_defects, listed_gaps }
 import ./trackgeo {
-  BlockSize, Decoder, Encoder, OutOfOrder, Profile, Sample, Unreadable, decode, decode_between,
-  encode,
+  BlockSize, Criteria, Decoder, Encoder, Entry, OutOfOrder, Profile, Reporter, Sample, Unreadable,
+  decode, decode_between, encode, report,
 }
 
 // Whatever is encoded can be decoded, and comes back with every promise kept.
@@ -107,4 +108,48 @@ pub fn decode_despite_failures(
 
   decoder.finish()
   samples
+}
+
+// However the samples are split up, a Reporter gives just the run's gaps and defects.
+pub fn report_pieces(criteria: Criteria, pieces: [List<Sample>]) -> List<Entry> fails OutOfOrder {
+  spec run = pieces.flat_map(piece => piece)
+  claim if succeeds and run.size <= Size.max_items() { is_report(result, criteria, run) }
+
+  var reporter = Reporter.new(criteria), entries = List<Entry>()
+  for done, piece in pieces {
+    invariant reporter.criteria() == criteria and reporter.given() == entries
+    invariant reporter.taken == pieces[..done].flat_map(each => each)
+
+    entries += reporter.push(piece)
+  }
+
+  entries + reporter.finish()
+}
+
+// A crew that only has the decoded run is told of the same gaps. For a formula that it was encoded
+// with, they're sent to the same defects, and each peak is within the formula's tolerance.
+pub proof fn report_survives(
+  profile: Profile,
+  criteria: Criteria,
+  check: Check,
+  measured: List<Sample>,
+  decoded: List<Sample>,
+) {
+  require stands_in(profile, measured, decoded)
+  claim if report(criteria, measured) returns was and report(criteria, decoded) returns now {
+    listed_gaps(now) == listed_gaps(was)
+      and if criteria.formulas.get(check.formula) is some(formula)
+          and profile.formulas.has(formula) {
+            reports.are_alike(
+              listed_defects(was, check),
+              listed_defects(now, check),
+              formula.tolerance,
+            )
+          }
+  }
+
+  reports.gaps_survive(criteria, measured, decoded, measured.size)
+  if criteria.formulas.get(check.formula) is some(formula) and profile.formulas.has(formula) {
+    reports.defects_survive(criteria, check, measured, decoded, measured.size)
+  }
 }

@@ -16,6 +16,7 @@ import ./geometry/meaning { height, is_judged, total }
 import ./geometry/promises
 import ./report/criteria
 import ./report/entries
+import ./report/meaning as report_meaning { is_report }
 import ./report/reporter
 import ./report/stretch
 import ./report/window
@@ -247,6 +248,9 @@ pub proof fn faults_survive(
 // They're in the order of their last samples, and a gap's is the one after it. In a tie, a gap is
 // first, and then defects go by the order of the formulas, and then of their limits.
 pub fn report(criteria: Criteria, samples: [Sample]) -> List<Entry> fails OutOfOrder {
+  claim succeeds == layout.is_in_order(samples)
+  claim if succeeds { is_report(result, criteria, samples) }
+
   var run = Reporter.new(criteria)
   found = run.push(samples)
   found + run.finish()

@@ -75,6 +75,8 @@ pub spec fn Extent.followed_by(self, later: Extent, limit: Limit) -> Extent {
 
 // The defects that the places before `end` make up.
 pub spec fn defects(criteria: Criteria, check: Check, run: [Sample], end: Int) -> List<Extent> {
+  claim result.size <= max(end, 0)
+
   if end <= 0 { return [] }
   place = end - 1
   earlier = defects(criteria, check, run, place)

@@ -28,14 +28,14 @@ pub fn read_report<E>(
   onward.window = backward.window
 
   // A defect from before the stretch only touches it by joining a later place. So those places come
-  // first, and then only what's found there is followed back. No defect can end among them.
-  var grouper = Grouper.new(criteria), ready = List<Entry>()
+  // first, and then only what's found there is followed back. No entry can end among them.
+  var grouper = Grouper.new(criteria)
   if backward.window.previous() is some(before) {
     while onward.window.here() is some(place) and joins(before, place, criteria.joining_distance) {
       decreases onward.room_ahead()
       invariant onward.walker.last_offset == run_size - header_size
 
-      grouper.add_later(onward.window, edit ready)
+      _ = grouper.add_later(onward.window)
       onward.move_on(read_at)
     }
 
@@ -46,14 +46,12 @@ pub fn read_report<E>(
     decreases onward.room_ahead()
     invariant onward.walker.last_offset == run_size - header_size
 
-    grouper.add_later(onward.window, edit ready)
-    give(edit ready, from, to, visit)
+    give(grouper.add_later(onward.window), from, to, visit)
     if place.sample.distance > to and not grouper.has_open_defect(begun_by: to) { return }
     onward.move_on(read_at)
   }
 
-  grouper.finish(edit ready)
-  give(edit ready, from, to, visit)
+  give(grouper.last_entries(), from, to, visit)
 }
 
 // Extends each open defect to its true start.
@@ -73,12 +71,10 @@ fn follow_back<E>(
   }
 }
 
-fn give<E>(edit ready: List<Entry>, from: Int, to: Int, visit: fn(Entry) fails E) fails E {
+fn give<E>(ready: [Entry], from: Int, to: Int, visit: fn(Entry) fails E) fails E {
   for entry in ready {
     if entry.touches(from, to) { visit(entry) }
   }
-
-  ready.clear()
 }
 
 // A window, and a walker at the end of it that leads.

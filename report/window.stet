@@ -1,7 +1,11 @@
 // Moves along a run, and holds just the samples that the formulas read at one place.
 
-import ../geometry/formulas { Formula, Sample, Sum, max_product }
+import ../geometry/formulas { Formula, Sample, Sum, Term, max_product }
+import ../geometry/meaning as geometry
 import ./criteria { Criteria, Length, is_within }
+import ./meaning
+
+part proofs/window
 
 // `index` counts from the first sample that the window was given. Two places have the same
 // `section` just if no gap lies between them.
@@ -20,8 +24,14 @@ pub type Window {
   places: Deque<Place> = Deque(),
   at: Size = 0,  // How many of those are before the current one.
 } where at <= places.size
+  // However far it goes in either direction, it holds no more than this.
+  claim @at <= @behind + 1 and @places.size - @at <= @ahead + 1
 
 pub fn Window.new(criteria: Criteria) -> Window {
+  claim result.count_left() == 0 and every run: List<Sample> { result.is_at(criteria, run, 0) }
+  claim result.behind == 0 or any formula in criteria.formulas { formula.behind() == result.behind }
+  claim result.ahead == 0 or any formula in criteria.formulas { formula.ahead() == result.ahead }
+
   var behind: Size = 0, ahead: Size = 0
   for formula in criteria.formulas {
     behind = max(behind, formula.behind())
@@ -44,6 +54,14 @@ pub spec fn Window.count_left(self) -> Int { @places.size - @at }
 pub fn Window.needs_later(self) -> Bool { @places.size - @at <= @ahead }
 
 pub fn Window.add_later(edit self, sample: Sample) {
+  proved require @needs_later()
+  claim @count_left() == (old self).count_left() + 1
+  claim every criteria: Criteria, run: List<Sample>, at: Int {
+    if (old self).is_at(criteria, run, at) and run.get(at + (old self).count_left()) == sample {
+      @is_at(criteria, run, at)
+    }
+  }
+
   var place = Place { index: 0, section: 0, sample }
   if @places.last() is some(last) {
     is_joined = is_within(@longest_step, last.sample.distance, sample.distance)
@@ -56,6 +74,10 @@ pub fn Window.add_later(edit self, sample: Sample) {
 
 pub fn Window.move_on(edit self) {
   require @here() is not none
+  claim @count_left() == (old self).count_left() - 1 and @needs_later()
+  claim every criteria: Criteria, run: List<Sample>, at: Int {
+    if (old self).is_at(criteria, run, at) { @is_at(criteria, run, at + 1) }
+  }
 
   if @at > @behind { @places.pop_front() } else { @at += 1 }
 }
@@ -64,6 +86,8 @@ pub fn Window.move_on(edit self) {
 pub fn Window.needs_earlier(self) -> Bool { @at <= @behind }
 
 pub fn Window.add_earlier(edit self, sample: Sample) {
+  proved require @needs_earlier()
+
   var place = Place { index: 0, section: 0, sample }
   if @places.first() is some(first) {
     is_joined = is_within(@longest_step, sample.distance, first.sample.distance)
@@ -84,10 +108,14 @@ pub fn Window.move_back(edit self) {
 
 // The sum of the formula's terms at the current place, or none if it isn't judged there.
 pub fn Window.sum(self, formula: Formula) -> Sum? {
+  claim @gives(formula, result)
+
   section = (try @here()).section
   var sum = 0
   for done, term in formula.terms {
     invariant -done * max_product <= sum <= done * max_product
+    invariant sum == @total(formula.terms[..done])
+      and formula.terms[..done].all(each => @can_read(each))
 
     place = try @places.get(@at + term.offset)
     if place.section != section { return none }
