@@ -1,5 +1,6 @@
 // What a report means, in exact arithmetic. Only claims use this, and it calls none of the code.
 
+import ../codec/layout { is_in_order }
 import ../geometry/formulas { Formula, Limit, Sample }
 import ../geometry/meaning as geometry
 import ./criteria { Criteria }

@@ -1,4 +1,4 @@
-// Shows that rounding changes nothing in a report but its peaks.
+// Shows that rounding changes nothing in a report but its peaks, and that a report hides no fault.
 
 part of meaning
 
@@ -64,4 +64,52 @@ proof fn fault_survives(
 
 pub spec fn have_same_markers(one: [Sample], other: [Sample]) -> Bool {
   one.size == other.size and every i in 0..one.size { one[i].distance == other[i].distance }
+}
+
+// Whether one of these defects covers the marker, with a peak that's at least as bad as the sum.
+pub spec fn is_covered(extents: [Extent], limit: Limit, marker: Int, sum: Int) -> Bool {
+  any i in 0..extents.size { extents[i].covers(limit, marker, sum) }
+}
+
+pub spec fn Extent.covers(self, limit: Limit, marker: Int, sum: Int) -> Bool {
+  @first <= marker <= @last and if limit is :above(_) { sum <= @sum } else { sum >= @sum }
+}
+
+// Bad track never passes for good, or for better than it is.
+pub proof fn no_fault_is_hidden(
+  criteria: Criteria,
+  check: Check,
+  run: [Sample],
+  place: Int,
+  end: Int,
+) {
+  require is_in_order(run), place < end
+  claim if fault_at(criteria, check, run, place) is some(sum) {
+    is_covered(defects(criteria, check, run, end), check.limit, run[place].distance, sum)
+  }
+
+  spec earlier = defects(criteria, check, run, end - 1)
+  spec all = defects(criteria, check, run, end)
+  defects_lie_behind(criteria, check, run, end - 1)
+  if fault_at(criteria, check, run, place) is some(sum) {
+    spec marker = run[place].distance
+    if place == end - 1 {
+      prove all[all.size - 1].covers(check.limit, marker, sum)
+    } else {
+      no_fault_is_hidden(criteria, check, run, place, end - 1)
+      prove all.size >= earlier.size and every i in 0..earlier.size {
+        if earlier[i].covers(check.limit, marker, sum) { all[i].covers(check.limit, marker, sum) }
+      }
+    }
+  }
+}
+
+proof fn defects_lie_behind(criteria: Criteria, check: Check, run: [Sample], end: Int) {
+  require is_in_order(run)
+  claim every extent in defects(criteria, check, run, end) {
+    extent.first <= extent.peak_at <= extent.last
+      and if 0 <= end < run.size { extent.last <= run[end].distance }
+  }
+
+  if end > 0 { defects_lie_behind(criteria, check, run, end - 1) }
 }
