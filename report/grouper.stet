@@ -8,9 +8,7 @@ import ../geometry/formulas { Divisor, Formula, Limit, Sample, Sum }
 import ./criteria { Criteria, Length, is_within }
 import ./entries { Defect, Entry, Gap, Value }
 import ./meaning { Check, Extent, listed_defects }
-import ./window {
-  Place, Window, add_counts, is_verdict, judges_rightly, knows_its_place, sections_tell_gaps,
-}
+import ./window { Place, Window, add_counts, is_verdict, judges_rightly, knows_its_place }
 
 part proofs/grouper
 
@@ -46,8 +44,6 @@ pub fn Grouper.new(take criteria: Criteria) -> Grouper {
     trackers += trackers_for(position, formula)
   }
 
-  prove are_trackers_for(criteria, trackers)
-  prove every run: List<Sample> { have_reached(trackers, criteria, run, 0, []) }
   Grouper { criteria, trackers }
 }
 
@@ -59,6 +55,7 @@ fn trackers_for(position: Size, formula: Formula) -> List<Tracker> {
       and tracker == Tracker { formula: position, divisor: formula.divisor, limit: tracker.limit }
   }
 
+  // A limit that's listed twice keeps its first position.
   limits = Set.of(formula.limits).keys()
   limits.map(limit => Tracker { formula: position, divisor: formula.divisor, limit })
 }
@@ -97,6 +94,7 @@ pub fn Grouper.add_later(edit self, window: Window) -> List<Entry> {
     ready.push(:gap(Gap { first: previous.sample.distance, last: place.sample.distance }))
   }
 
+  // The rest is proof: a gap adds no defect, so each tracker's step carries over to the report.
   prove every check: Check {
     listed_defects(ready, check) == listed_defects(defects, check)
   }

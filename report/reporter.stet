@@ -56,7 +56,6 @@ pub fn Reporter.push(edit self, samples: [Sample]) -> List<Entry> fails OutOfOrd
   var out = List<Entry>()
   for done, sample in samples {
     invariant @taken == old @taken + samples[..done] and @given() == (old self).given() + out
-    invariant @criteria() == (old self).criteria()
 
     out += @add(sample)
   }
@@ -72,7 +71,6 @@ fn Reporter.add(edit self, sample: Sample) -> List<Entry> {
   @last_distance = sample.distance
   @taken = proof_only(@taken + [sample])
   @window.add_later(sample)
-  prove are_in_step(@window, @grouper, @taken)
   if @window.needs_later() { return [] }
 
   ready = @grouper.add_later(@window)

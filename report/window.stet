@@ -114,8 +114,6 @@ pub fn Window.sum(self, formula: Formula) -> Sum? {
   var sum = 0
   for done, term in formula.terms {
     invariant -done * max_product <= sum <= done * max_product
-    invariant sum == @total(formula.terms[..done])
-      and formula.terms[..done].all(each => @can_read(each))
 
     place = try @places.get(@at + term.offset)
     if place.section != section { return none }

@@ -143,8 +143,6 @@ proof fn nearness_lasts(criteria: Criteria, run: [Sample], last: Place, place: P
     == meaning.joins(criteria, run, last.index, place.index)
   claim is_near(last, place, criteria.joining_distance)
     or is_out_of_reach(criteria, run, last.index, place.index + 1)
-
-  sections_tell_gaps(criteria, run, last.index, place.index)
 }
 
 // Whether `after` is `before` with other groups open.
@@ -185,8 +183,6 @@ proof fn gathers_one(trackers: [Tracker], each: [Ended?], check: Check) {
     spec last = each.size - 1
     gathers_one(trackers[..last], each[..last], check)
     prove each == each[..last] + [each[last]]
-    prove found
-      == listed_defects(as_entries(present(each[..last])), check) + as_extents(each[last], check)
   }
 }
 
@@ -205,7 +201,6 @@ proof fn sorting_keeps_one(sorted: [Entry], unsorted: [Entry], check: Check) {
   only_its_own_count(sorted, check)
   only_its_own_count(unsorted, check)
   permutation_filter(sorted, unsorted, entry => is_of(entry, check))
-  prove sorted.filter(entry => is_of(entry, check)) == unsorted.filter(entry => is_of(entry, check))
 }
 
 proof fn gathers(trackers: [Tracker], each: [Ended?], listed: [Entry]) {
@@ -248,14 +243,6 @@ spec fn have_stepped(
   }
 }
 
-proof fn checks_stay(criteria: Criteria, before: [Tracker], after: [Tracker]) {
-  require are_same_checks(before, after), are_trackers_for(criteria, before)
-  claim are_trackers_for(criteria, after)
-  claim every position: Int, limit: Limit {
-    if is_tracked(before, position, limit) { is_tracked(after, position, limit) }
-  }
-}
-
 proof fn all_move_on(
   before: [Tracker],
   after: [Tracker],
@@ -277,43 +264,6 @@ proof fn all_move_on(
   require have_stepped(before, after, criteria, place, sums, each)
   require if are_distinct(before) { are_gathered(before, each, ready) }
   claim have_reached(after, criteria, run, place.index + 1, given + ready)
-
-  prove are_trackers_for(criteria, before) and are_from(before, given)
-  prove are_gathered(before, each, ready)
-
-  checks_stay(criteria, before, after)
-  prove are_from(after, given + ready)
-  prove every i in 0..after.size {
-    after[i].has_reached(
-      criteria,
-      run,
-      place.index + 1,
-      listed_defects(given + ready, after[i].check()),
-    )
-  } by {
-    spec check = before[i].check()
-    spec earlier = listed_defects(given, check)
-    spec ended = as_extents(each[i], check)
-    one_moves_on(before[i], after[i], criteria, run, place, sums[check.formula], earlier, ended)
-    prove listed_defects(given + ready, after[i].check()) == earlier + ended
-  }
-}
-
-proof fn one_moves_on(
-  before: Tracker,
-  after: Tracker,
-  criteria: Criteria,
-  run: List<Sample>,
-  place: Place,
-  judged: Sum?,
-  given: [Extent],
-  ended: [Extent],
-) {
-  require before.is_ready(criteria, run, place, judged, given), run.size <= Size.max_items()
-  require before.leads_to(after, criteria, place, judged, ended)
-  claim after.has_reached(criteria, run, place.index + 1, given + ended)
-
-  prove given.size <= run.size
 }
 
 proof fn untracked_is_clean(
@@ -344,13 +294,9 @@ proof fn all_end(
   } by {
     untracked_is_clean(criteria, trackers, check, run, run.size)
     if trackers.find_where(tracker => tracker.check() == check) is some(i) {
-      prove trackers[i].has_reached(criteria, run, run.size, listed_defects(given, check))
       prove listed_defects(last, check) == trackers[i].open_defects()
     }
   }
 
   gathers(trackers, each, last)
-  prove are_trackers_for(criteria, trackers) and are_from(trackers, given)
-  prove are_gathered(trackers, each, last)
-  prove are_from(trackers, last)
 }

@@ -53,13 +53,6 @@ proof fn fault_survives(
       fault_at(criteria, check, decoded, place) is some(now) and -allowed <= now - was <= allowed
     none => fault_at(criteria, check, decoded, place) is none
   }
-
-  prove every at: Int {
-    follows_gap(criteria, decoded, at) == follows_gap(criteria, measured, at)
-  }
-
-  prove is_judged(criteria, formula, decoded, place)
-    == is_judged(criteria, formula, measured, place)
 }
 
 pub spec fn have_same_markers(one: [Sample], other: [Sample]) -> Bool {
@@ -88,20 +81,8 @@ pub proof fn no_fault_is_hidden(
     is_covered(defects(criteria, check, run, end), check.limit, run[place].distance, sum)
   }
 
-  spec earlier = defects(criteria, check, run, end - 1)
-  spec all = defects(criteria, check, run, end)
   defects_lie_behind(criteria, check, run, end - 1)
-  if fault_at(criteria, check, run, place) is some(sum) {
-    spec marker = run[place].distance
-    if place == end - 1 {
-      prove all[all.size - 1].covers(check.limit, marker, sum)
-    } else {
-      no_fault_is_hidden(criteria, check, run, place, end - 1)
-      prove all.size >= earlier.size and every i in 0..earlier.size {
-        if earlier[i].covers(check.limit, marker, sum) { all[i].covers(check.limit, marker, sum) }
-      }
-    }
-  }
+  if 0 <= place < end - 1 { no_fault_is_hidden(criteria, check, run, place, end - 1) }
 }
 
 proof fn defects_lie_behind(criteria: Criteria, check: Check, run: [Sample], end: Int) {

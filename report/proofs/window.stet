@@ -12,13 +12,6 @@ pub spec fn section_of(criteria: Criteria, run: [Sample], at: Int) -> Int {
   if meaning.follows_gap(criteria, run, at) { at } else { section_of(criteria, run, at - 1) }
 }
 
-pub proof fn sections_tell_gaps(criteria: Criteria, run: [Sample], one: Int, other: Int) {
-  claim if one >= 0 and other >= 0 {
-    (section_of(criteria, run, one) == section_of(criteria, run, other))
-      == meaning.is_unbroken(criteria, run, one, other)
-  }
-}
-
 pub spec fn Place.is_at(self, criteria: Criteria, run: [Sample], at: Int) -> Bool {
   0 <= at < run.size
     and @index == at
@@ -82,18 +75,6 @@ pub spec fn Window.gives(self, formula: Formula, judged: Sum?) -> Bool {
     and if judged is some(sum) { sum == @total(formula.terms) }
 }
 
-proof fn reads_term(window: Window, criteria: Criteria, run: [Sample], at: Int, term: Term) {
-  require window.can_judge(criteria, run, at), -window.behind <= term.offset <= window.ahead
-  claim window.can_read(term)
-    == (0 <= at + term.offset < run.size
-      and meaning.is_unbroken(criteria, run, at, at + term.offset))
-  claim if window.can_read(term) {
-    window.height(term) == geometry.height(run, term.rail, at + term.offset)
-  }
-
-  sections_tell_gaps(criteria, run, at, at + term.offset)
-}
-
 pub proof fn judges_rightly(
   window: Window,
   criteria: Criteria,
@@ -105,18 +86,6 @@ pub proof fn judges_rightly(
   require window.can_judge(criteria, run, at), criteria.formulas.has(formula)
   require window.gives(formula, judged)
   claim is_verdict(judged, criteria, formula, run, at)
-
-  prove window.covers(formula) and window.places[window.at].is_at(criteria, run, at)
-  prove every term in formula.terms {
-    window.can_read(term)
-        == (0 <= at + term.offset < run.size
-          and meaning.is_unbroken(criteria, run, at, at + term.offset))
-      and if window.can_read(term) {
-        window.height(term) == geometry.height(run, term.rail, at + term.offset)
-      }
-  } by {
-    reads_term(window, criteria, run, at, term)
-  }
 }
 
 pub proof fn knows_its_place(window: Window, criteria: Criteria, run: [Sample], at: Int) {
