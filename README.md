@@ -118,10 +118,15 @@ to nearly 1 ms a sample at the most, which is 65,535.
 
     stet build bench/main.stet -o tmp/bench && tmp/bench 10000
 
+A report with those five formulas takes about 160 ns a sample. With one more, which made the whole
+line a single defect, the process peaked at 1.3 MB or less for both 50 km and 10,000 km. That covered
+a `Reporter`, a stretch of the whole file, and a stretch of one marker in the middle of that defect.
+
 ## What's proved, and what isn't
 
 The claims are in the terms of [geometry/meaning.stet](geometry/meaning.stet), which says what the
-promises mean, and [codec/layout.stet](codec/layout.stet), which says what a file's bytes mean.
+promises mean, [codec/layout.stet](codec/layout.stet), which says what a file's bytes mean, and
+[report/meaning.stet](report/meaning.stet), which says what gaps and defects are.
 [proved.stet](proved.stet) joins them from end to end.
 
 **Checked on every block.** Before the encoder hands over a block, it decodes it and audits the
@@ -156,15 +161,27 @@ the proofs show that what it writes is right, and not that it always gets to the
 - A `Decoder` holds only the latest piece and what was left to decode before it. That's less than
   the largest frame, unless your own `visit` failed. After a fault, it takes no more bytes.
 
+**Proved of reports,** for calls that return and runs of up to 2^48 samples:
+- `report`, or a `Reporter` however the samples are split up, gives each of the run's gaps and
+  defects just once, with the right markers, count and peak, and gives nothing else. So every judged
+  place that exceeds a limit is inside a defect whose peak is at least as bad.
+- Samples are refused exactly when a marker would go back. A `push` that's refused changes nothing.
+- The whole decoded run has the same gaps as the measurements. For each formula that it was encoded
+  with, it has the same defects too, apart from their peaks' markers and values. Each value is
+  within the formula's tolerance.
+- No bytes, even forged ones, can make `report_between` loop forever, or panic unless its count of
+  samples overflows 64 bits. Which entries a stretch gives is only tested.
+
 **Proved of the whole package:** every loop ends, no index is out of range, and no arithmetic
 overflows unless it's meant to wrap. Only the count of frames is left to a check at run time.
 
 **Checked at run time.** These are all the reasons for which it calls `panic`. The first three
-would be bugs in the encoder, and a reader can only meet the last:
+would be bugs in the encoder, and a reader can only meet the last two:
 - A new block doesn't decode, or fails the audit.
 - The search leaves a formula out of bounds, or rounds a height out of 32 bits.
 - A division that's done in floats is further off than it can be. That's checked in two places.
 - A run passes 2^48 bytes, which is 256 TiB.
+- A report passes 2^63 samples.
 
 **Only tested:**
 - That the encoder never meets the first three of those panics, and that its result is small. The
@@ -182,6 +199,12 @@ would be bugs in the encoder, and a reader can only meet the last:
   header, and needs only a few reads.
 - That `exceedances` gives its places in order, and lists each just once for each limit.
 - That `read_between` passes your arguments on to the lookup, which it shares with `decode_between`.
+- The order of a report's entries. It's only proved among the gaps, and among one limit's defects.
+  Random runs are compared with [a plain report](tests/plain_report.stet).
+- That a stretch's report has just the entries of the whole run's that touch it, whole and in order,
+  and that it reads only what's near them.
+- That it reports damage, an unfinished run and your own failures, that the entries before a failure
+  are right, and that a file which is replaced as it reads doesn't give a mixture of two runs.
 - That a new project can add the package with no error, and that the example above builds there and
   prints what it says. [test/add_package.sh](test/add_package.sh) takes it from this page.
 
