@@ -173,7 +173,8 @@ the proofs show that what it writes is right, and not that it always gets to the
   samples overflows 64 bits. Which entries a stretch gives is only tested.
 
 **Proved of the whole package:** every loop ends, no index is out of range, and no arithmetic
-overflows unless it's meant to wrap. Only the count of frames is left to a check at run time.
+overflows unless it's meant to wrap. Only the counts of frames and of a report's samples are left to
+a check at run time.
 
 **Checked at run time.** These are all the reasons for which it calls `panic`. The first three
 would be bugs in the encoder, and a reader can only meet the last two:
