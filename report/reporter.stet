@@ -87,8 +87,9 @@ pub fn Reporter.finish(take self) -> List<Entry> {
 
   spec run = @taken
   var window = take @window, grouper = take @grouper, out = List<Entry>()
-  while window.here() is not none {
-    decreases window.count_left()
+  waiting = window.count_left()
+  for done in 0..waiting {
+    invariant window.count_left() == waiting - done
     invariant if run.size <= Size.max_items() { have_taken(window, grouper, run, run.size) }
     invariant grouper.given == (old self).given() + out
       and grouper.criteria == (old self).criteria()

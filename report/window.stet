@@ -48,7 +48,7 @@ pub fn Window.previous(self) -> Place? { @places.get(@at - 1) }
 
 // How many places it holds before the current one, and from that one on.
 pub spec fn Window.count_before(self) -> Int { @at }
-pub spec fn Window.count_left(self) -> Int { @places.size - @at }
+pub fn Window.count_left(self) -> Int { @places.size - @at }
 
 // Whether the current place can't be judged yet, unless the run has ended.
 pub fn Window.needs_later(self) -> Bool { @places.size - @at <= @ahead }
