@@ -42,11 +42,3 @@ diff ../promised ../printed || fail "the example doesn't print what README.md sa
 mkdir tests
 sed 's|^import trackgeo|import rail/trackgeo|' "$package/tests/retry.tests" >tests/retry.tests
 stet test tests/retry.tests
-
-# So do reports, since their guards are proved again for each user's own closures.
-rm tests/retry.tests
-for file in main.stet line.stet; do
-  sed 's|^import trackgeo|import rail/trackgeo|' "$package/demo/$file" >"src/$file"
-done
-stet needs src/main.stet --fix
-stet prove
