@@ -19,6 +19,10 @@
 11. With the formulas that it was encoded with, the decoded run has the same gaps and defects as my
     measurements. Only a peak's marker and value may differ, the value by at most the formula's
     tolerance.
+12. After a flush, the bytes that I've been given hold every sample that the encoder has accepted, in
+    order, and each just once. Rules 1 to 4 hold across a flush, whatever I measure after it.
+13. A run that's never flushed has the same bytes as before there was a flush, and is no slower to
+    encode.
 
 ## Other rules
 - A formula is a weighted sum of heights over a divisor. A measure such as "the worst twist over any
@@ -33,7 +37,13 @@
 - A tolerance is a limit and not a target. No height moves by more than 32,767 units, whatever its
   tolerance, and less if a formula's weights are huge.
 - An encoder holds back up to a block (4,096 samples unless it's told fewer) and the longest
-  formula's span. Those samples are lost if it's never finished.
+  formula's span. Those samples are lost if it's neither flushed nor finished.
+- A flush doesn't end the run, and markers may not go back across it. If nothing is held back, it
+  returns no bytes and changes nothing. No block is ever larger than the block size.
+- A flush still rounds. But where a formula with limits reads samples on both sides of it, those
+  before it add no error to that formula, since the later ones could put it right on a limit. So a
+  flush leaves about the last span of the longest such formula exact.
+- What a flush costs in size stays in the blocks that it writes. Later blocks pack as well as ever.
 - A lookup only notices damage in the parts that it uses. Its answer is all from one run, which has
   the same first block as the file. If it fails, `visit` may have had the start of the stretch.
 - Where a lookup would say that the run is unfinished, but the first header is all there and fails
