@@ -44,6 +44,19 @@ pub fn leeway(formula: Formula, sum: Sum) -> Leeway {
   Leeway { least, most }
 }
 
+// The same for a sum that isn't known yet. It could turn out to be just on either side of a limit,
+// so a formula that has one allows no change.
+pub fn blind_leeway(formula: Formula) -> Leeway {
+  claim every sum: Int, change: Int {
+    if result.least <= change <= result.most { meaning.is_faithful(formula, sum, sum + change) }
+  }
+
+  claim result.least <= 0 <= result.most
+
+  allowed = if formula.limits.is_empty() { Int(formula.tolerance) * formula.divisor } else { 0 }
+  Leeway { least: -allowed, most: allowed }
+}
+
 // Says whether `decoded` may stand in for `measured`. It doesn't use `leeway`, so that a mistake
 // there can't get past it.
 pub fn are_kept(profile: Profile, measured: [Sample], decoded: [Sample]) -> Bool {

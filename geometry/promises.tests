@@ -24,6 +24,17 @@ test "the leeway is exactly the changes that the check accepts" {
   }
 }
 
+test "the blind leeway is what the leeways of all sums share" {
+  formula = rise(3, each([], [Limit.above(2)], [Limit.below(-1), Limit.above(5)]))
+  var common = leeway(formula, -20)
+  for sum in -20..=20 {
+    room = leeway(formula, sum)
+    common = Leeway { least: max(common.least, room.least), most: min(common.most, room.most) }
+  }
+
+  expect blind_leeway(formula) == common
+}
+
 test "a height that's off by too much is refused, on either rail" {
   profile = Profile { height_tolerance: 2 }
   original = [Sample { distance: 0, left: 10, right: 20 }]

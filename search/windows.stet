@@ -4,6 +4,9 @@
 // errors a few at a time, and it keeps the total within bounds after every one of them. It can
 // therefore leave all later samples exact and break nothing. That's why it's never truly stuck, and
 // why a block never leaves the next one with a window that can't be satisfied.
+//
+// After a flush, some windows end in samples that haven't been measured. Their bounds have to be
+// safe whatever those turn out to be.
 
 import ../geometry/formulas { Formula, Heights }
 import ../geometry/promises { Profile }
@@ -45,20 +48,22 @@ pub spec fn Problem.is_whole(self) -> Bool {
 
 // Describes the block of `count` samples at `start`. In `current`, the samples before the block are
 // rounded and the rest are exact. Both have to extend for the profile's span on each side of the
-// block, unless the run itself ends sooner.
+// block, unless the run itself ends sooner. Their last `unmeasured` samples only hold the places of
+// ones that are still to come, and may be any heights that are the same in both.
 pub fn problem(
   profile: Profile,
   original: Heights,
   current: Heights,
   start: Size,
   count: Size,
+  unmeasured: Size = 0,
 ) -> Problem {
   require original.count() == current.count(), start + count <= original.count()
   claim result.heights.count() == count and result.is_whole()
 
   rules = profile.formulas.map(formula => Rule {
     taps: taps_of(formula),
-    windows: windows_of(formula, original, current, start, count),
+    windows: windows_of(formula, original, current, start, count, unmeasured),
   })
 
   var reach = min(Int(profile.height_tolerance), max_error)
@@ -104,6 +109,7 @@ fn windows_of(
   current: Heights,
   start: Size,
   count: Size,
+  unmeasured: Size,
 ) -> List<Bounds> {
   require original.count() == current.count(), start + count <= original.count()
   claim result.size == count + formula.behind() + formula.ahead()
@@ -118,8 +124,14 @@ fn windows_of(
 
   // The windows that began in earlier blocks have used up some of their leeway.
   so_far = formulas.sums_along(formula, current.part(from, min(start + span, current.count())))
+  known_sums = original.count() - unmeasured - from - span
   for i, sum in sums {
-    leeway = promises.leeway(formula, sum)
+    leeway = if i < known_sums {
+      promises.leeway(formula, sum)
+    } else {
+      promises.blind_leeway(formula)
+    }
+
     used = if i < so_far.size { so_far[i] - sum } else { 0 }
     if not (leeway.least <= used <= leeway.most) { panic("a block left a window out of bounds") }
     windows[from + span - start + i] = Bounds {
