@@ -97,16 +97,27 @@ pub fn Encoder.push(edit self, samples: [Sample]) -> List<u8> fails OutOfOrder {
     @waiting.extend(more)
     @last_distance = more.last()?.distance else @last_distance
     taken += more.size
-    if @waiting.size == @block_size + @audit.span { @write_block(edit out) }
+    if @waiting.size == @block_size + @audit.span { @write_block(edit out, may_go_on: true) }
   }
 
   out
 }
 
+// Returns the next bytes of the run, up to the very last sample that it has taken, so that a
+// Decoder can give them all. The run goes on. If no samples are held back, it returns no bytes.
+pub fn Encoder.flush(edit self) -> List<u8> { @write_waiting(may_go_on: true) }
+
 // Returns the last bytes of the run.
 pub fn Encoder.finish(take self) -> List<u8> {
   claim is_record_of(@written() + result, @profile(), @taken())
 
+  var out = @write_waiting(may_go_on: false)
+  var writer = take @writer
+  writer.end(edit out)
+  out
+}
+
+fn Encoder.write_waiting(edit self, may_go_on: Bool) -> List<u8> {
   var out = List<u8>()
   while not @waiting.is_empty() {
     decreases @waiting.size
@@ -114,15 +125,13 @@ pub fn Encoder.finish(take self) -> List<u8> {
       and @taken() == (old self).taken()
       and @profile() == (old self).profile()
 
-    @write_block(edit out)
+    @write_block(edit out, may_go_on)
   }
 
-  var writer = take @writer
-  writer.end(edit out)
   out
 }
 
-fn Encoder.write_block(edit self, edit out: List<u8>) {
+fn Encoder.write_block(edit self, edit out: List<u8>, may_go_on: Bool) {
   require not @waiting.is_empty()
   claim @waiting.size < old @waiting.size
   claim @taken() == (old self).taken()
@@ -130,9 +139,14 @@ fn Encoder.write_block(edit self, edit out: List<u8>) {
   claim @audit.profile == old @audit.profile and @block_size == old @block_size
 
   count = min(@block_size, @waiting.size)
-  original = Heights.of(@audit.measured + @waiting)
-  current = Heights.of(@audit.decoded + @waiting)
-  problem = windows.problem(@audit.profile, original, current, @audit.measured.size, count)
+
+  // In a flush, formulas read this block together with samples that are still to come.
+  unmeasured = if may_go_on { count + @audit.span - @waiting.size } else { 0 }
+  blanks = List.filled(unmeasured, Sample { distance: 0, left: 0, right: 0 })
+  original = Heights.of(@audit.measured + @waiting + blanks)
+  current = Heights.of(@audit.decoded + @waiting + blanks)
+  start = @audit.measured.size
+  problem = windows.problem(@audit.profile, original, current, start, count, unmeasured)
   block = @tuner.round(problem)
   distances = @waiting[..count].map(sample => sample.distance)
   bytes = blocks.encode(distances, block.heights, block.left, block.right)
