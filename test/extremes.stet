@@ -3,6 +3,7 @@
 
 import random { Rng }
 import trackgeo { Formula, Limit, Profile, Rail, Sample, Term }
+import ../tests/flushing
 import ../tests/judge
 
 // A number below 2^bits. Each width is as likely as any other, and so is the largest of that width.
@@ -48,6 +49,11 @@ fn any_run(edit rng: Rng, count: Size) -> List<Sample> {
   })
 }
 
+fn check(name: Str, profile: Profile, run: [Sample], bytes: [u8]) {
+  decoded = trackgeo.decode(bytes)
+  if judge.first_fault(profile, run, decoded) is some(fault) { panic("{name}: {fault}") }
+}
+
 // The argument is how many runs to try.
 fn main() {
   for seed in 0..(Env.args().first()?.to_int() else 3000) {
@@ -58,7 +64,9 @@ fn main() {
     }
 
     run = any_run(edit rng, magnitude(edit rng, 13))
-    decoded = trackgeo.decode(trackgeo.encode(profile, run, 1 + magnitude(edit rng, 12)))
-    if judge.first_fault(profile, run, decoded) is some(fault) { panic("seed {seed}: {fault}") }
+    block_size = 1 + magnitude(edit rng, 12)
+    stops = flushing.random_stops(edit rng, 1 + magnitude(edit rng, 5), run)
+    check("seed {seed}", profile, run, trackgeo.encode(profile, run, block_size))
+    check("seed {seed}, flushed", profile, run, flushing.record(profile, run, stops, block_size))
   }
 }

@@ -1,5 +1,6 @@
 import random
 import trackgeo { BlockSize, Formula, Limit, Profile, Rail, Sample, Term, dip, either_way, twist }
+import ./flushing
 import ./judge
 
 type Small = Int where 1 <= it <= 12
@@ -118,6 +119,49 @@ test "long chords hold, within a block and over several" {
   var rng = random.new(5)
   profile = Profile { height_tolerance: 20, formulas: [dip(:left, 140, 9), twist(301, 14)] }
   expect fault(profile, wander(edit rng, 1200, 25), each(100, 4096)) is none
+}
+
+fn flushed_fault(profile: Profile, run: [Sample], stops: [Int], block_size: BlockSize) -> Text? {
+  judge.first_fault(profile, run, trackgeo.decode(flushing.record(profile, run, stops, block_size)))
+}
+
+test "random formulas hold across flushes, which are often closer than their length" (seed: Int) {
+  var rng = random.new(seed)
+  profile = Profile {
+    height_tolerance: u32(rng.below(20)),
+    formulas: List.filled_by(rng.below(4), _ => random_formula(edit rng)),
+  }
+
+  run = wander(edit rng, rng.below(150), rng.between(1, 30))
+  stops = flushing.random_stops(edit rng, rng.below(20), run)
+  expect flushed_fault(profile, run, stops, rng.between(1, 60)) is none
+}
+
+test "any profile holds for any samples, across flushes" (
+  profile: Profile,
+  samples: List<Sample>,
+  interval: Small,
+  block_size: Small,
+) {
+  run = samples.sorted_by(sample => sample.distance)
+  expect flushed_fault(profile, run, flushing.regular_stops(interval, run), block_size) is none
+}
+
+test "track that lands on a limit after a flush, or just past it, is judged the same" {
+  // Nothing before the flush is near a limit. After it, each twist is just `target`.
+  var rng = random.new(8)
+  target = each(-6001, -6000, 6000, 6001)
+  var run = wander(edit rng, 112, 300)
+  for i in 100..112 { run[i].left = i32(cant(run[i - 12]) + run[i].right + target) }
+  profile = Profile { height_tolerance: 250, formulas: [twist(12, 200, either_way([6000]))] }
+  expect flushed_fault(profile, run, [100], each(7, 95, 4096)) is none
+}
+
+test "errors don't add up over several flushes within one chord" {
+  var rng = random.new(9)
+  profile = Profile { height_tolerance: 50, formulas: [dip(:left, 9, 20), twist(5, 30)] }
+  run = wander(edit rng, 200, 40)
+  expect flushed_fault(profile, run, flushing.regular_stops(each(1, 4, 7), run), 4096) is none
 }
 
 test "the judge notices each kind of fault" {

@@ -1,5 +1,6 @@
 import random
 import trackgeo { Criteria, Defect, Entry, Profile, Sample, Unreadable, report_between }
+import ./flushing
 import ./plain_report as plain
 import ./report_cases as cases { criteria, defect, gap, j, level, p, q, run_r, s, track }
 
@@ -93,6 +94,21 @@ test "that holds for numbers of any size" (asked: Criteria, samples: List<Sample
     for to in [Int.min_value(), marker, Int.max_value()] {
       expect report_between(asked, bytes, from, to) == plain.touching(whole, from, to)
     }
+  }
+}
+
+test "flushes make no difference to a stretch's samples or its entries" (seed: Int) {
+  var rng = random.new(seed)
+  run = plain.random_run(edit rng, rng.below(40))
+  stops = flushing.random_stops(edit rng, rng.below(12), run)
+  bytes = flushing.record(Profile { height_tolerance: 0 }, run, stops, rng.between(1, 9))
+  asked = plain.random_criteria(edit rng)
+  whole = plain.report(asked, run)
+  for from in -10..(run.last()?.distance else 0) + 2 {
+    to = from + rng.below(10)
+    expect trackgeo.decode_between(bytes, from, to)
+      == run.filter(sample => from <= sample.distance <= to)
+    expect report_between(asked, bytes, from, to) == plain.touching(whole, from, to)
   }
 }
 
