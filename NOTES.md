@@ -43,7 +43,7 @@
 - A flush still rounds. But where a formula with limits reads samples on both sides of it, those
   before it add no error to that formula, since the later ones could put it right on a limit. So a
   flush leaves about the last span of the longest such formula exact.
-- What a flush costs in size stays in the blocks that it writes. Later blocks pack as well as ever.
+- What a flush costs in size stays in the blocks that it writes. Later ones pack about as usual.
 - A lookup only notices damage in the parts that it uses. Its answer is all from one run, which has
   the same first block as the file. If it fails, `visit` may have had the start of the stretch.
 - Where a lookup would say that the run is unfinished, but the first header is all there and fails

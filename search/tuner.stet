@@ -18,11 +18,13 @@ type Rate = Int where -(1 << 40) <= it <= 1 << 40
 // How a step did at the start of a block. `rate` is the search's price for each sample.
 data Trial { step: Step, bytes: Size, rate: Rate, was_stuck: Bool }
 
-pub type Tuner { best: Trial? = none, samples_since: Size = 0 }
+// `evidence` is how much track `best` was chosen on.
+pub type Tuner { best: Trial? = none, evidence: Size = 0, samples_since: Size = 0 }
 
 pub fn Tuner.new() -> Tuner { Tuner {} }
 
-pub fn Tuner.round(edit self, problem: Problem) -> Rounded {
+// In a flush, the block's last `constrained` samples may have to stay exact.
+pub fn Tuner.round(edit self, problem: Problem, constrained: Size) -> Rounded {
   require 1 <= problem.heights.count() <= blocks.max_samples
   proved require problem.is_whole()
   claim result.heights.count() == problem.heights.count()
@@ -32,14 +34,19 @@ pub fn Tuner.round(edit self, problem: Problem) -> Rounded {
     return Rounded { heights: problem.heights, left, right, price: 0, was_stuck: false }
   }
 
-  if @best is some(best) and @samples_since + problem.heights.count() <= samples_between_tunings {
+  // A flush's block can be tiny, or mostly exact, which favors a step that's far too fine for other
+  // track. Its price wouldn't show that, so a step isn't kept for a block that has more to go on.
+  evidence = min(max(problem.heights.count() - constrained, 0), trial_size)
+  if @best is some(best)
+      and evidence <= @evidence
+      and @samples_since + problem.heights.count() <= samples_between_tunings {
     @samples_since += problem.heights.count()
     block = round_with(problem, problem.heights, best.step)
     if is_similar(rate_of(block), best.rate) { return block }
   }
 
   best = tune(problem)
-  (@best, @samples_since) = (best, 0)
+  (@best, @evidence, @samples_since) = (best, evidence, 0)
   round_with(problem, problem.heights, best.step)
 }
 

@@ -1,7 +1,8 @@
 // A search that always gave up would keep every promise, so these test that it does its job.
 
-import trackgeo { Profile, Sample, twist }
+import trackgeo { Formula, Profile, Sample, twist }
 import ../demo/line { Train }
+import ./flushing
 import ./judge
 
 fn bits_each(profile: Profile, run: [Sample]) -> F64 {
@@ -38,4 +39,32 @@ test "a step that suited a standing train isn't kept once it moves" {
   standing = List.filled(4096, moving[0])
   expect 2.0 * bits_each(line.profile(), standing + moving)
     < 1.2 * bits_each(line.profile(), moving)
+}
+
+fn flushed_size(profile: Profile, run: [Sample], stops: [Int], block_size: Int = 4096) -> Size {
+  bytes = flushing.record(profile, run, stops, block_size)
+  expect judge.first_fault(profile, run, trackgeo.decode(bytes)) is none
+  bytes.size
+}
+
+test "a step that suited a flush's short block isn't kept for the track after it" {
+  run = measured(8192)
+  stop = each(1, 60, 4160)
+  expect flushed_size(line.profile(), run, [stop]) < flushed_size(line.profile(), run, []) + 600
+}
+
+test "nor is one that suited a full block which a flush left mostly exact" {
+  run = measured(4096)
+  profile = Profile { height_tolerance: 250, formulas: [twist(250, 300, [:above(90_000)])] }
+  expect flushed_size(profile, run, [256], 256) < flushed_size(profile, run, [], 256) + 800
+}
+
+test "a flush only leaves samples exact for the sake of a limit" {
+  run = measured(4000)
+  stops = flushing.regular_stops(400, run)
+  expect flushed_size(line.profile(), run, stops) < 9 * run.size / 8
+
+  unlimited = line.profile().formulas.map(formula => Formula { ..formula, limits: [] })
+  expect flushed_size(Profile { ..line.profile(), formulas: unlimited }, run, stops)
+    < 5 * run.size / 8
 }
