@@ -2,11 +2,13 @@
 
 import trackgeo { Decoder, Encoder, Formula, Profile, Sample, Term, dip, twist }
 import ../demo/line { Train, samples_per_km }
+import ../tests/flushing
 import ../tests/judge
 
-fn check(name: Str, profile: Profile, km: Int) {
-  var train = Train.new(2), encoder = Encoder.new(profile), decoder = Decoder.new()
-  var measured = List<Sample>(), bytes = List<u8>(), decoded = List<Sample>()
+// It's sent once as it is, and once with a flush after every `interval` samples.
+fn check(name: Str, profile: Profile, km: Int, interval: Int) {
+  var train = Train.new(2), encoder = Encoder.new(profile)
+  var measured = List<Sample>(), bytes = List<u8>()
   for _ in 0..km {
     samples = train.measure(samples_per_km)
     bytes += encoder.push(samples)
@@ -14,6 +16,14 @@ fn check(name: Str, profile: Profile, km: Int) {
   }
 
   bytes += encoder.finish()
+  check_file(name, profile, measured, bytes)
+
+  flushed = flushing.record(profile, measured, flushing.regular_stops(interval, measured))
+  check_file("{name}, flushed", profile, measured, flushed)
+}
+
+fn check_file(name: Str, profile: Profile, measured: [Sample], bytes: [u8]) {
+  var decoder = Decoder.new(), decoded = List<Sample>()
   for piece in bytes.chunks(1000) { decoder.push(piece, block => decoded.extend(block)) }
   decoder.finish()
   if judge.first_fault(profile, measured, decoded) is some(fault) { panic("{name}: {fault}") }
@@ -39,9 +49,19 @@ fn most_terms() -> Formula {
 }
 
 fn main() {
-  check("the demo's line", line.profile(), 1000)
+  check("the demo's line", line.profile(), 1000, interval: 4130)
 
   widest: List<Formula> = [dip(:left, 32_767, 100, [:above(0)]), twist(32_767, 100, [:below(0)])]
-  check("the widest formulas", Profile { height_tolerance: 250, formulas: widest }, 40)
-  check("the most terms", Profile { height_tolerance: 250, formulas: [most_terms()] }, 2)
+  check(
+    "the widest formulas",
+    Profile { height_tolerance: 250, formulas: widest },
+    40,
+    interval: 70_001,
+  )
+  check(
+    "the most terms",
+    Profile { height_tolerance: 250, formulas: [most_terms()] },
+    2,
+    interval: 5000,
+  )
 }
