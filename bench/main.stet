@@ -4,13 +4,18 @@
 import trackgeo { Decoder, Encoder, Profile, Sample }
 import ../demo/line { Train, samples_per_km }
 
-fn stream(name: Str, profile: Profile, km: Int) {
+// `flush_every` is in samples, and divides a kilometre.
+fn stream(name: Str, profile: Profile, km: Int, flush_every: Size? = none) {
   var train = Train.new(1), encoder = Encoder.new(profile), decoder = Decoder.new()
   var size = 0, count = 0, encoding = 0s, decoding = 0s
   for _ in 0..km {
     samples = train.measure(samples_per_km)
     start = Clock.monotonic()
-    bytes = encoder.push(samples)
+    bytes = match flush_every {
+      some(interval) => push_with_flushes(edit encoder, samples, interval)
+      none => encoder.push(samples)
+    }
+
     middle = Clock.monotonic()
     decoder.push(bytes, block => count += block.size)
     encoding += middle - start
@@ -28,14 +33,32 @@ fn stream(name: Str, profile: Profile, km: Int) {
   )
 }
 
+fn push_with_flushes(edit encoder: Encoder, samples: [Sample], interval: Size) -> List<u8> {
+  var bytes = List<u8>()
+  for piece in samples.chunks(interval) {
+    bytes += encoder.push(piece)
+    bytes += encoder.flush()
+  }
+
+  bytes
+}
+
 fn nanoseconds(time: Duration, count: Int) -> Text {
   (time.float_seconds() * 1e9 / F64(count)).to_fixed(1)
 }
 
 fn main() -> u8 {
   km = Env.args().first()?.to_int() else 1000
-  stream("all formulas", line.profile(), km)
-  stream("heights only", Profile { height_tolerance: line.profile().height_tolerance }, km)
-  stream("lossless", Profile { height_tolerance: 0 }, km)
+  profiles: List<(Str, Profile)> = [
+    ("all formulas", line.profile()),
+    ("heights only", Profile { height_tolerance: line.profile().height_tolerance }),
+    ("lossless", Profile { height_tolerance: 0 }),
+  ]
+  for (name, profile) in profiles {
+    stream(name, profile, km)
+    stream("  flushed every km", profile, km, flush_every: samples_per_km)
+    stream("  flushed every 100 m", profile, km, flush_every: samples_per_km / 10)
+  }
+
   0
 }
