@@ -21,7 +21,7 @@ pub type BlockSize = Int where 1 <= it <= max_samples
 // this limit for the 4 bytes that a frame puts after its block.
 pub const max_bytes = 32 * max_samples
 
-pub fn encode(distances: [Int], heights: Heights, left: Grid, right: Grid) -> List<u8> {
+pub simd fn encode(distances: [Int], heights: Heights, left: Grid, right: Grid) -> List<u8> {
   require 1 <= distances.size <= max_samples, heights.count() == distances.size
   claim 1 <= result.size <= max_bytes - 4
 

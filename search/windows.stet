@@ -50,7 +50,7 @@ pub spec fn Problem.is_whole(self) -> Bool {
 // rounded and the rest are exact. Both have to extend for the profile's span on each side of the
 // block, unless the run itself ends sooner. Their last `unmeasured` samples only hold the places of
 // ones that are still to come, and may be any heights that are the same in both.
-pub fn problem(
+pub simd fn problem(
   profile: Profile,
   original: Heights,
   current: Heights,
