@@ -54,6 +54,81 @@ pub fn stream(profile: Profile, batches: [List<Sample>], block_size: BlockSize) 
   decode_pieces(pieces)
 }
 
+// Samples to push, and whether to flush after them.
+pub data Batch { samples: List<Sample>, is_flushed: Bool }
+
+// Returns an encoder that's had these batches, and all the bytes that it gave.
+fn record(profile: Profile, batches: [Batch], block_size: BlockSize) -> (Encoder, List<u8>)
+    fails OutOfOrder {
+  claim if succeeds {
+    result.0.profile() == profile
+      and result.0.taken() == batches.flat_map(batch => batch.samples)
+      and result.0.written() == result.1
+  }
+
+  var encoder = Encoder.new(profile, block_size), bytes = List<u8>()
+  for done, batch in batches {
+    invariant encoder.profile() == profile and encoder.written() == bytes
+    invariant encoder.taken() == batches[..done].flat_map(each => each.samples)
+
+    bytes += encoder.push(batch.samples)
+    if batch.is_flushed { bytes += encoder.flush() }
+  }
+
+  (encoder, bytes)
+}
+
+// A finished run keeps every promise wherever it was flushed, and its stretches can be looked up.
+pub fn finish_after_flushes(
+  profile: Profile,
+  batches: [Batch],
+  block_size: BlockSize,
+  from: Int,
+  to: Int,
+) -> (List<Sample>, List<Sample>) fails OutOfOrder | Unreadable {
+  claim never fails Unreadable(_)
+  claim if succeeds {
+    stands_in(profile, batches.flat_map(batch => batch.samples), result.0)
+  }
+
+  claim if succeeds {
+    result.1 == result.0.filter(sample => from <= sample.distance <= to)
+  }
+
+  (encoder, start) = record(profile, batches, block_size)
+  bytes = start + encoder.finish()
+  (decode(bytes), decode_between(bytes, from, to))
+}
+
+// If the power is cut after a flush, a Decoder gives every sample that was accepted, with every
+// promise kept.
+pub fn cut_after_flush(profile: Profile, batches: [Batch], block_size: BlockSize) -> List<Sample>
+    fails OutOfOrder | Unreadable {
+  claim never fails Unreadable(_)
+  claim if succeeds {
+    stands_in(profile, batches.flat_map(batch => batch.samples), result)
+  }
+
+  var (encoder, saved) = record(profile, batches, block_size)
+  saved += encoder.flush()
+  prove stands_in(profile, batches.flat_map(batch => batch.samples), layout.contents(saved))
+
+  // The Decoder never sees these bytes. They show that the saved ones could have become a good run.
+  lost = encoder.finish()
+  prove layout.is_whole(saved + lost)
+
+  var decoder = Decoder.new(), samples = List<Sample>()
+  decoder.push(saved, block => {
+    invariant samples == decoder.given
+
+    samples.extend(block)
+  })
+
+  prove decoder.taken == saved
+  prove samples == layout.contents(saved)
+  samples
+}
+
 // However the bytes are split up, a Decoder accepts the same runs and gives the same samples.
 pub fn decode_pieces(pieces: [List<u8>]) -> List<Sample> fails Unreadable {
   spec run = pieces.flat_map(piece => piece)

@@ -56,6 +56,9 @@ pub spec fn Encoder.taken(self) -> [Sample] { @audit.all_measured + @waiting }
 // Every byte that it has returned.
 pub spec fn Encoder.written(self) -> [u8] { @writer.written }
 
+// Whether it has taken samples that it hasn't written.
+pub spec fn Encoder.holds_back(self) -> Bool { not @waiting.is_empty() }
+
 pub spec fn Encoder.profile(self) -> Profile { @audit.profile }
 
 // Whether these bytes are a finished run that keeps every promise for these measurements.
@@ -70,6 +73,7 @@ pub fn Encoder.new(take profile: Profile, block_size: BlockSize = blocks.max_sam
     and result.block_size == block_size
     and result.taken() == []
     and result.written() == []
+    and not result.holds_back()
 
   Encoder { audit: Audit.new(profile), block_size }
 }
@@ -105,7 +109,21 @@ pub fn Encoder.push(edit self, samples: [Sample]) -> List<u8> fails OutOfOrder {
 
 // Returns the next bytes of the run, up to the very last sample that it has taken, so that a
 // Decoder can give them all. The run goes on. If no samples are held back, it returns no bytes.
-pub fn Encoder.flush(edit self) -> List<u8> { @write_waiting(may_go_on: true) }
+pub fn Encoder.flush(edit self) -> List<u8> {
+  claim @written() == (old self).written() + result
+  claim @taken() == (old self).taken() and @profile() == (old self).profile()
+
+  // The bytes so far hold every sample, but don't pass for a finished run.
+  claim meaning.stands_in(@profile(), @taken(), layout.contents(@written()))
+  claim not layout.is_whole(@written())
+
+  claim not @holds_back()
+  claim if not (old self).holds_back() { result == [] and identical(self, old self) }
+
+  out = @write_waiting(may_go_on: true)
+  proof @writer.reads_back()
+  out
+}
 
 // Returns the last bytes of the run.
 pub fn Encoder.finish(take self) -> List<u8> {
@@ -118,12 +136,17 @@ pub fn Encoder.finish(take self) -> List<u8> {
 }
 
 fn Encoder.write_waiting(edit self, may_go_on: Bool) -> List<u8> {
+  claim @waiting == [] and @written() == (old self).written() + result
+  claim @taken() == (old self).taken() and @profile() == (old self).profile()
+  claim if old @waiting == [] { result == [] and identical(self, old self) }
+
   var out = List<u8>()
   while not @waiting.is_empty() {
     decreases @waiting.size
     invariant @written() == (old self).written() + out
       and @taken() == (old self).taken()
       and @profile() == (old self).profile()
+    invariant if old @waiting == [] { out == [] and identical(self, old self) }
 
     @write_block(edit out, may_go_on)
   }

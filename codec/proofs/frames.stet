@@ -21,3 +21,11 @@ proof fn frame_reads_back(run: [u8], at: Int, tie: Tie, header: [u8], block: [u8
     and frame.far == Int.wrap(header.load_le64(20))
   claim block.is_empty() or layout.tie_at(run, run.size) == tie.next(at, header.load_le32(28))
 }
+
+// A run that stops after any frame but the last holds all the samples so far, and isn't whole.
+pub proof fn Writer.reads_back(self) {
+  require @is_open()
+  claim layout.contents(@written) == @samples and not layout.is_whole(@written)
+
+  if @count > 0 { layout.is_reached(@written, @offset - @previous_size) }
+}
