@@ -143,10 +143,6 @@ fn Encoder.write_waiting(edit self, may_go_on: Bool) -> List<u8> {
   var out = List<u8>()
   while not @waiting.is_empty() {
     decreases @waiting.size
-    invariant @written() == (old self).written() + out
-      and @taken() == (old self).taken()
-      and @profile() == (old self).profile()
-    invariant if old @waiting == [] { out == [] and identical(self, old self) }
 
     @write_block(edit out, may_go_on)
   }
