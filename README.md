@@ -79,6 +79,40 @@ describes the file. [demo/main.stet](demo/main.stet) records 20 km to a file and
 
     stet build demo/main.stet -o tmp/demo && tmp/demo
 
+## Flush at a stop
+
+An `Encoder` holds back about a kilometre of track, which a power cut would lose. `flush` returns the
+bytes for all of it, and the run goes on.
+
+```stet
+// Returns the next bytes to append to the run's file.
+pub fn record(edit encoder: trackgeo.Encoder, samples: [Sample], has_stopped: Bool) -> List<u8> {
+  var bytes = encoder.push(samples)
+  if has_stopped { bytes += encoder.flush() }
+  bytes
+}
+```
+
+- **Append the bytes and sync the file.** A `Decoder` then gives every sample that the encoder has
+  accepted. If the file stops there, the run is still unfinished, so `decode`, lookups and a
+  stretch's report refuse it, and the `Decoder` says so at its `finish`.
+- **Carry on as you like,** with `push`, `flush` or `finish`. Markers may not go back across a flush.
+  If nothing is held back, `flush` returns no bytes and changes nothing.
+- **A finished run that was flushed** has the usual layout, and keeps all the same promises.
+
+A flush costs space. These are bits a sample, for 10,000 km of the demo's line:
+
+| Profile | Never flushed | Every kilometre | Every 100 m |
+|-|-|-|-|
+| Heights to 0.25 mm, two twists, two dips and cross level | 2.41 | 2.92 | 8.44 |
+| Heights to 0.25 mm, and no formulas | 1.96 | 1.97 | 3.81 |
+| No rounding | 16.99 | 17.00 | 20.11 |
+
+Each flush writes a short block, which has its own header and tables. It still rounds, but the next
+samples could put a formula right on a limit, so it leaves about the last span of your longest
+formula with limits exact. That's 14 m in the first row. A flush after every sample takes about 94
+bytes a sample. The bench under "Size and speed" prints this table's figures.
+
 ## Report gaps and defects
 
 - **A gap** lies between neighbouring samples whose markers differ by more than `longest_step`. The
@@ -137,7 +171,13 @@ the proofs show that what it writes is right, and not that it always gets to the
 - What `encode` or an `Encoder` writes can be decoded. The decoded run has the same markers, has
   every height and formula within tolerance, and exceeds the same limits at the same places, across
   all its block boundaries. That holds however the samples and the bytes are split up.
-- Samples are refused exactly when a marker would go back. A `push` that's refused changes nothing.
+- After a flush, a `Decoder` gives every sample that was accepted, in order and just once, with those
+  same promises kept, and the bytes so far don't pass for a finished run. A run that goes on to be
+  finished keeps them too, wherever it was flushed.
+- A flush with nothing held back, as in a new encoder or straight after a flush, returns no bytes and
+  changes nothing.
+- Samples are refused exactly when a marker would go back, even across a flush. A `push` that's
+  refused changes nothing.
 - Between calls, an encoder holds at most one block of samples and three times the span of your
   longest formula.
 - `twist`, `dip` and `cross_level` build the measures that their names say, with your tolerance and
@@ -187,7 +227,11 @@ would be bugs in the encoder, and a reader can only meet the last two:
 **Only tested:**
 - That the encoder never meets the first three of those panics, and that its result is small. The
   search is compared with a plain version, and whole runs are judged by separate code.
-  [test/extremes.stet](test/extremes.stet) does that with numbers of every size.
+  [test/extremes.stet](test/extremes.stet) does that with numbers of every size, with flushes and
+  without. That includes a flush's leaving room for whatever is measured next.
+- That no block is larger than your block size, that a run which stops at a flush is reported as
+  unfinished and not as some other fault, and that a run which is never flushed has the same bytes as
+  before there was a flush. Its speed was compared by hand.
 - That a block which an older version wrote still decodes to the same samples. The proofs take the
   inside of a block to mean whatever today's decoder makes of it.
 - That the checksums notice a changed byte, a dropped frame or a part of another run, and which
