@@ -167,13 +167,15 @@ promises mean, [codec/layout.stet](codec/layout.stet), which says what a file's 
 result against your measurements. If that ever failed, it would panic and not write the block. So
 the proofs show that what it writes is right, and not that it always gets to the end.
 
+**The promises only cover the formulas and limits that a run was encoded with.** With any others,
+`exceedances` or a report can find different faults in the decoded run than in your measurements.
+
 **Proved of encoding,** for calls that return:
-- What `encode` or an `Encoder` writes can be decoded. The decoded run has the same markers, has
-  every height and formula within tolerance, and exceeds the same limits at the same places, across
-  all its block boundaries. That holds however the samples and the bytes are split up.
+- A finished run can be decoded. The decoded run has the same markers, has every height and formula
+  within tolerance, and exceeds the same limits at the same places, across all its block boundaries.
+  That holds however the samples and the bytes are split up, and wherever the run was flushed.
 - After a flush, a `Decoder` gives every sample that was accepted, in order and just once, with those
-  same promises kept, and the bytes so far don't pass for a finished run. A run that goes on to be
-  finished keeps them too, wherever it was flushed.
+  same promises kept. Neither it nor `decode` takes the bytes so far for a finished run.
 - A flush with nothing held back, as in a new encoder or straight after a flush, returns no bytes and
   changes nothing.
 - Samples are refused exactly when a marker would go back, even across a flush. A `push` that's
@@ -192,14 +194,15 @@ the proofs show that what it writes is right, and not that it always gets to the
 - If a `Decoder`'s `finish` succeeds, the calls of your `visit` that succeeded had the whole run, in
   order, with each sample just once, whichever other calls failed. Once a whole run has been pushed,
   one retry in which `visit` doesn't fail is enough for `finish` to succeed.
-- For any file that an encoder wrote, `decode_between` gives just what `decode` has in that stretch.
+- For any finished, undamaged run, `decode_between` gives just what `decode` has in that stretch.
 - `decode_between` never calls a run unfinished if its first header is all there and fails its
   checksum.
 - No bytes, even forged ones, can make `decode` or `decode_between` panic or loop forever. They can
   still run out of memory, since samples can take hundreds of times the size of their file. Use a
   `Decoder` or `read_between` for a file that you don't trust.
-- A `Decoder` holds only the latest piece and what was left to decode before it. That's less than
-  the largest frame, unless your own `visit` failed. After a fault, it takes no more bytes.
+- A `Decoder` holds the latest piece that you pushed, and less than one frame (128 KiB and a header)
+  from before it. If your `visit` fails, it also keeps all that's still to be decoded. After a fault,
+  it takes no more bytes.
 
 **Proved of reports,** for calls that return and runs of up to 2^48 samples:
 - `report`, or a `Reporter` however the samples are split up, gives each of the run's gaps and
@@ -235,22 +238,28 @@ would be bugs in the encoder, and a reader can only meet the last two:
 - That a block which an older version wrote still decodes to the same samples. The proofs take the
   inside of a block to mean whatever today's decoder makes of it.
 - That the checksums notice a changed byte, a dropped frame or a part of another run, and which
-  fault is then reported. They catch accidents, and not forgery.
+  fault is then reported. They catch accidents, and not forgery. In an older "TRK1" file, they can
+  miss a part of another run.
 - That `visit` has had all the whole blocks before a fault, and none after it. That's proved of the
   decoder's own record of what it gave, but only tied to `visit` for runs that are whole.
 - That `push` fails with your `visit`'s own error, and that the calls which fail are offered just
   the block that's owed.
-- That decoding by distance reports a damaged or unfinished file, names byte 4 for a damaged first
-  header, and needs only a few reads.
+- That decoding by distance reports an unfinished file or damage in what it reads, names byte 4 for
+  a damaged first header, and needs only a few reads.
 - That `exceedances` gives its places in order, and lists each just once for each limit.
-- That `read_between` passes your arguments on to the lookup, which it shares with `decode_between`.
+- That `read_between` gives the same samples as `decode_between`. They share the proved search.
 - The order of a report's entries. It's only proved among the gaps, and among one limit's defects.
   Random runs are compared with [a plain report](tests/plain_report.stet).
 - That a stretch's report has just the entries of the whole run's that touch it, whole and in order,
   and that it reads only what's near them.
-- That it reports damage, an unfinished run and your own failures, that the entries before a failure
-  are right, and that a file which is replaced as it reads doesn't give a mixture of two runs.
+- That a stretch's report fails on an unfinished run, damage in what it reads or a failure of your
+  own, and that the entries before a failure are right. If the file is replaced as it reads, it
+  doesn't mix the two runs.
 - That a new project can add the package with no error, and that the example above builds there and
   prints what it says. [test/add_package.sh](test/add_package.sh) takes it from this page.
+
+**Reading a stretch doesn't check the whole file.** It can succeed though other parts are damaged. If
+a run was written over an older one with the same first block, it can even give the older run's
+track. To check a whole file, use `decode` or a `Decoder`.
 
 The total memory was measured by hand. [NOTES.md](NOTES.md) has the rules in full.
