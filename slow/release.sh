@@ -12,9 +12,9 @@ stet new "$scratch/app" tool empty
 cd "$scratch/app"
 stet add "$package" rail/trackgeo
 
-# Prints one of the package's files as a user would write it.
-as_user() {
-  sed 's|^import trackgeo|import rail/trackgeo|' "$package/$1"
+fail() {
+  echo "$1" >&2
+  exit 1
 }
 
 # Releases src/main.stet, and checks that it prints these lines.
@@ -70,8 +70,18 @@ fn main() {
 END
 release_prints 3 1 2
 
-as_user demo/main.stet >src/main.stet
-as_user demo/line.stet >src/line.stet
+cp "$package/slow/every_call.stet.in" src/main.stet
+calls=$(stet doc rail/trackgeo --quiet | sed -nE 's/^. pub fn ([A-Za-z]+\.)?([a-z_]+).*/\2/p')
+[ -n "$calls" ] || fail "stet doc listed no calls"
+for call in $calls; do
+  grep -q "\.$call(" src/main.stet || fail "slow/every_call.stet.in doesn't call $call"
+done
+stet needs src/main.stet --fix
+release_prints "0 0 true" "true true" 1 "7 7" 7
+
+for file in main.stet line.stet; do
+  sed 's|^import trackgeo|import rail/trackgeo|' "$package/demo/$file" >"src/$file"
+done
 stet needs src/main.stet --fix
 stet prove
 stet build
