@@ -16,6 +16,7 @@ import ./rails { Grid }
 
 pub const max_samples = 4096
 pub type BlockSize = Int where 1 <= it <= max_samples
+pub type Block = List<Sample> where it.size <= max_samples
 
 // A sample takes at most 30 bytes, and the tables take less than 3 KB. That leaves room within
 // this limit for the 4 bytes that a frame puts after its block.

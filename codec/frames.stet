@@ -268,7 +268,7 @@ pub fn Header.is_last(self) -> Bool { @body_size == 0 }
 
 pub fn Header.end(self) -> Int { @offset + header_size + @body_size }
 
-pub fn Header.samples(self, body: [u8]) -> List<Sample> fails Unreadable {
+pub fn Header.samples(self, body: [u8]) -> blocks.Block fails Unreadable {
   claim if body.size <= blocks.max_bytes {
     match layout.body_samples(body, @next_tie?.previous, @block_checksum, @first_distance) {
       some(samples) => succeeds and result == samples

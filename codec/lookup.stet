@@ -1,7 +1,7 @@
 // Finds and decodes a stretch of a finished run by its distance markers.
 
 import ../geometry/formulas { Sample }
-import ./blocks { max_samples }
+import ./blocks { Block, max_samples }
 import ./encoder
 import ./frames { Header, Tie, Unreadable, echo_size, header_size, signature }
 import ./layout { contents, frame_at, is_linked, samples_from }
@@ -95,10 +95,8 @@ fn read_head<E>(
   edit witness: Witness,
 ) -> Head fails E | Unreadable {
   claim witness.follows(old witness)
-  claim if succeeds {
-    run_size >= signature.size + header_size and witness.begins_with(result)
-  }
-
+  claim if succeeds { run_size >= signature.size + header_size }
+  claim if succeeds { witness.begins_with(result) }
   claim if witness.is_good() and witness.run.size == run_size { never fails Unreadable(_) }
   claim if witness.is_served
       and witness.run.size == run_size
@@ -191,7 +189,8 @@ fn header_at<E>(
   read_at: fn(Size, Size) -> List<u8> fails E,
   edit witness: Witness,
 ) -> Header fails E | Unreadable {
-  proved require offset >= signature.size, witness.begins_with(head)
+  require offset >= signature.size
+  proved require witness.begins_with(head)
   claim witness.follows(old witness)
   claim if succeeds { result.offset == offset }
   claim if head.is_damaged() { never fails Unreadable(:unfinished) }
@@ -250,7 +249,7 @@ fn samples_of<E>(
   header: Header,
   read_at: fn(Size, Size) -> List<u8> fails E,
   edit witness: Witness,
-) -> List<Sample> fails E | Unreadable {
+) -> Block fails E | Unreadable {
   require header.end() <= 1 << 56
   claim witness.follows(old witness)
   claim if witness.is_served and describes(header, witness.run) and not header.is_last() {

@@ -9,9 +9,9 @@ pub type Walker {
   head: Head,
   pub readonly last_offset: Size,
   header: Header,
-  block: List<Sample> = [],
+  block: Block = [],
   at: Size = 0,
-} where at <= block.size <= max_samples and header.offset <= last_offset
+} where at <= block.size and header.offset <= last_offset
 
 // Bounds on how many steps it can take each way, even in a forged file.
 pub spec fn Walker.room_ahead(self) -> Int {
@@ -94,13 +94,8 @@ pub fn Walker.earlier<E>(edit self, read_at: fn(Size, Size) -> List<u8> fails E)
   sample
 }
 
-fn Walker.read_block<E>(
-  self,
-  header: Header,
-  read_at: fn(Size, Size) -> List<u8> fails E,
-) -> List<Sample> fails E | Unreadable {
-  claim if succeeds { result.size <= max_samples }
-
+fn Walker.read_block<E>(self, header: Header, read_at: fn(Size, Size) -> List<u8> fails E) -> Block
+    fails E | Unreadable {
   if header.offset == @last_offset {
     // A run that no longer ends there has been replaced, and may have more samples.
     if not header.is_last() { fail @head.fault_for_missing_frame() }
