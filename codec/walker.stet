@@ -13,12 +13,15 @@ pub type Walker {
   at: Size = 0,
 } where at <= block.size and header.offset <= last_offset
 
-// Bounds on how many steps it can take each way, even in a forged file.
-pub spec fn Walker.room_ahead(self) -> Int {
-  (@last_offset - @header.offset) * max_samples + @block.size - @at
+const max_samples_per_byte = u64(max_samples / header_size)
+
+// Bounds on how many steps it can take each way, even in a forged file. They aren't spec functions,
+// since a user's `must terminate` can't use those to show that a package's loop ends.
+pub fn Walker.room_ahead(self) -> u64 {
+  u64(@last_offset - @header.offset) * max_samples_per_byte + u64(@block.size - @at)
 }
 
-pub spec fn Walker.room_behind(self) -> Int { @header.offset * max_samples + @at }
+pub fn Walker.room_behind(self) -> u64 { u64(@header.offset) * max_samples_per_byte + u64(@at) }
 
 // Returns a walker that's just before the first sample at `from` or later, or none if the stretch
 // is backward.
@@ -48,9 +51,8 @@ pub fn Walker.later<E>(edit self, read_at: fn(Size, Size) -> List<u8> fails E) -
     fails E | Unreadable {
   claim before read(offset, size, _, _) { offset + size <= old @last_offset + header_size }
   claim @last_offset == old @last_offset
-  claim if succeeds {
-    @room_ahead() + Int(result is not none) <= (old self).room_ahead()
-  }
+  claim if succeeds { @room_ahead() <= (old self).room_ahead() }
+  claim if succeeds and result is not none { @room_ahead() < (old self).room_ahead() }
 
   if @at == @block.size and @header.end() <= @last_offset {
     var witness = Witness {}
@@ -70,9 +72,8 @@ pub fn Walker.earlier<E>(edit self, read_at: fn(Size, Size) -> List<u8> fails E)
     fails E | Unreadable {
   claim before read(offset, size, _, _) { offset + size <= old @last_offset + header_size }
   claim @last_offset == old @last_offset
-  claim if succeeds {
-    @room_behind() + Int(result is not none) <= (old self).room_behind()
-  }
+  claim if succeeds { @room_behind() <= (old self).room_behind() }
+  claim if succeeds and result is not none { @room_behind() < (old self).room_behind() }
 
   if @at == 0 and @header.links is some(links) {
     var witness = Witness {}

@@ -80,11 +80,12 @@ fn give<E>(ready: [Entry], from: Int, to: Int, visit: fn(Entry) fails E) fails E
 // A window, and a walker at the end of it that leads.
 data Scan { walker: Walker, window: Window }
 
-spec fn Scan.room_ahead(self) -> Int { @window.count_left() + @walker.room_ahead() }
-spec fn Scan.room_behind(self) -> Int { @window.count_before() + @walker.room_behind() }
+fn Scan.room_ahead(self) -> u64 { u64(@window.count_left()) + @walker.room_ahead() }
+fn Scan.room_behind(self) -> u64 { u64(@window.count_before()) + @walker.room_behind() }
 
 fn Scan.move_on<E>(edit self, read_at: fn(Size, Size) -> List<u8> fails E) fails E | Unreadable {
   require @window.here() is not none
+  claim if succeeds { @room_ahead() < (old self).room_ahead() }
 
   @window.move_on()
   @read_ahead(read_at)
@@ -95,7 +96,9 @@ fn Scan.read_ahead<E>(edit self, read_at: fn(Size, Size) -> List<u8> fails E) fa
   claim if succeeds { @room_ahead() <= (old self).room_ahead() }
 
   while @window.needs_later() and @walker.later(read_at) is some(sample) {
+    decreases @walker.room_ahead()
     invariant @walker.last_offset == old @walker.last_offset
+    invariant @room_ahead() <= (old self).room_ahead()
 
     @window.add_later(sample)
   }
@@ -108,6 +111,7 @@ fn Scan.read_behind<E>(edit self, read_at: fn(Size, Size) -> List<u8> fails E)
 
   while @window.needs_earlier() and @walker.earlier(read_at) is some(sample) {
     invariant @walker.last_offset == old @walker.last_offset
+    invariant @room_behind() <= (old self).room_behind()
 
     @window.add_earlier(sample)
   }

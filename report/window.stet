@@ -47,7 +47,7 @@ pub fn Window.here(self) -> Place? { @places.get(@at) }
 pub fn Window.previous(self) -> Place? { @places.get(@at - 1) }
 
 // How many places it holds before the current one, and from that one on.
-pub spec fn Window.count_before(self) -> Int { @at }
+pub fn Window.count_before(self) -> Int { @at }
 pub fn Window.count_left(self) -> Int { @places.size - @at }
 
 // Whether the current place can't be judged yet, unless the run has ended.
@@ -87,6 +87,7 @@ pub fn Window.needs_earlier(self) -> Bool { @at <= @behind }
 
 pub fn Window.add_earlier(edit self, sample: Sample) {
   proved require @needs_earlier()
+  claim @count_before() == (old self).count_before() + 1
 
   var place = Place { index: 0, section: 0, sample }
   if @places.first() is some(first) {
@@ -101,6 +102,7 @@ pub fn Window.add_earlier(edit self, sample: Sample) {
 
 pub fn Window.move_back(edit self) {
   require @previous() is not none
+  claim @count_before() == (old self).count_before() - 1
 
   @at -= 1
   if @places.size - @at > @ahead + 1 { @places.pop_back() }
