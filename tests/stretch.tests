@@ -44,14 +44,32 @@ test "a stretch has each entry that it touches, whole" {
   expect report_between(criteria([level]), bytes, 750, 750) == [p]
   expect report_between(criteria([level]), bytes, 1500, 2250) == [q, s]
   expect from_file(criteria([level]), bytes, 1500, 2250).given == [q, s]
-  expect report_between(criteria([level]), encoded([]), 0, 9) == []
+}
+
+test "a stretch that shares no point with the run has no report, and no samples" {
+  (bytes, (from, to)) =
+    (encoded(run_r, each(4096, 5, 1)), each((2751, 5000), (-500, -1), (750, 250)))
+  expect report_between(criteria([level]), bytes, from, to) fails _
+  expect trackgeo.decode_between(bytes, from, to) == []
+}
+
+test "nor has any stretch of a run with no samples" {
+  to = each(0, 9)
+  expect report_between(criteria([level]), encoded([]), 0, to) fails _
+}
+
+test "a stretch may reach past an end of the run" {
+  bytes = encoded(run_r, each(4096, 5, 1))
+  expect report_between(criteria([level]), bytes, 2750, 5000) == []
+  expect report_between(criteria([level]), bytes, -500, 0) == []
+  expect report_between(criteria([level]), bytes, 2500, 5000) == [s]
 }
 
 test "a stretch with no samples can be inside a defect, unless it's backward" {
   bytes = encoded(run_r)
   expect report_between(criteria([level]), bytes, 1100, 1200) == []
   expect report_between(criteria([level], 750), bytes, 1100, 1200) == [j]
-  expect report_between(criteria([level], 750), bytes, 1200, 1100) == []
+  expect report_between(criteria([level], 750), bytes, 1200, 1100) fails _
 }
 
 test "a stretch inside a gap has the gap alone" {
