@@ -77,7 +77,7 @@ fn check(name: Str, take formulas: List<Formula>, km: Int) {
   file = trackgeo.encode(Profile { height_tolerance: 0 }, run)
   for from in 0..km * 1_000_000 by km * 125_000 {
     to = from + km * 20_000
-    if from_file(criteria, file, from, to).0 != plain.touching(expected, from, to) {
+    if from_file(criteria, file, from, to).0 != plain.touching(run, expected, from, to) {
       panic("{name}: the stretch at {from} differs")
     }
   }

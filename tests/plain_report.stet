@@ -40,8 +40,9 @@ pub fn report(criteria: Criteria, run: [Sample]) -> List<Entry> {
   found.sorted_by(((key, _)) => key).map(((_, entry)) => entry)
 }
 
-pub fn touching(entries: [Entry], from: Int, to: Int) -> List<Entry> {
-  if from > to { return [] }
+// The entries of the run's report that touch the stretch, or none if the stretch is refused.
+pub fn touching(run: [Sample], entries: [Entry], from: Int, to: Int) -> List<Entry>? {
+  if max(from, (try run.first()).distance) > min(to, (try run.last()).distance) { return none }
   entries.filter(entry => span(entry).0 <= to and from <= span(entry).1)
 }
 

@@ -8,6 +8,10 @@ fn encoded(run: [Sample], block_size: Int = 2) -> List<u8> {
   trackgeo.encode(Profile { height_tolerance: 0 }, run, block_size)
 }
 
+fn unless_refused(asked: Criteria, bytes: [u8], from: Int, to: Int) -> List<Entry>? {
+  report_between(asked, bytes, from, to) catch _ { none }
+}
+
 // What a report gave, how it failed, and where each of its reads began.
 data Outcome { given: List<Entry> = [], fault: Unreadable? = none, reads: List<Size> = [] }
 
@@ -100,7 +104,7 @@ test "a stretch has just the entries of the plain report that touch it" (seed: I
     whole = plain.report(asked, run)
     for from in -10..(run.last()?.distance else 0) + 2 {
       to = from + [-1, 0, 0, 1, rng.below(30)][rng.below(5)]
-      expect report_between(asked, bytes, from, to) == plain.touching(whole, from, to)
+      expect unless_refused(asked, bytes, from, to) == plain.touching(run, whole, from, to)
     }
   }
 }
@@ -110,7 +114,7 @@ test "that holds for numbers of any size" (asked: Criteria, samples: List<Sample
   (bytes, whole) = (encoded(run), plain.report(asked, run))
   for from in [Int.min_value(), marker, Int.max_value()] {
     for to in [Int.min_value(), marker, Int.max_value()] {
-      expect report_between(asked, bytes, from, to) == plain.touching(whole, from, to)
+      expect unless_refused(asked, bytes, from, to) == plain.touching(run, whole, from, to)
     }
   }
 }
@@ -126,7 +130,7 @@ test "flushes make no difference to a stretch's samples or its entries" (seed: I
     to = from + rng.below(10)
     expect trackgeo.decode_between(bytes, from, to)
       == run.filter(sample => from <= sample.distance <= to)
-    expect report_between(asked, bytes, from, to) == plain.touching(whole, from, to)
+    expect unless_refused(asked, bytes, from, to) == plain.touching(run, whole, from, to)
   }
 }
 
@@ -179,7 +183,7 @@ test "only what's near the stretch and its entries is read, and only once" (seed
   for _ in 0..10 {
     from = rng.between(-10, 80)
     to = from + rng.below(5)
-    spans = report_between(asked, bytes, from, to).map(plain.span) + [(from, to)]
+    spans = (unless_refused(asked, bytes, from, to) else []).map(plain.span) + [(from, to)]
     before =
       run.count(sample => spans.all(span => sample.distance < span.0 - asked.joining_distance))
     after =
@@ -225,6 +229,15 @@ test "whichever byte is damaged, a report of the whole run blames what a lookup 
   }
 }
 
+test "whichever byte is damaged, a stretch outside the run doesn't pass for clean track" {
+  (bytes, (from, to)) = (encoded(run_r), each((2751, 5000), (-500, -1), (750, 250)))
+  for at in 0..bytes.size {
+    var damaged = copy bytes
+    damaged[at] ^= 1
+    expect report_between(criteria([level]), damaged, from, to) fails _
+  }
+}
+
 test "the entries before a failure are the first of the right ones" {
   // With one more block, damage can come after j has ended and before s has.
   bytes = encoded(track(run_r.map(sample => sample.left) + [0, 0]))
@@ -253,10 +266,10 @@ test "a file that's replaced during a report doesn't give a mixture" (seed: Int)
   asked = criteria([level], rng.below(800))
   from = rng.below(2500)
   to = from + rng.below(1500)
-  answers = runs.map(run => plain.touching(plain.report(asked, run), from, to))
+  answers = runs.map(run => plain.touching(run, plain.report(asked, run), from, to))
   for reads_before in 1..45 {
     outcome = from_file(asked, files[0], from, to, files[1], reads_before)
-    expect answers.any(answer => outcome.given == answer.first_items(outcome.given.size))
+    expect answers.any(answer => outcome.given == (answer else []).first_items(outcome.given.size))
     expect outcome.fault is not none or answers.has(outcome.given)
   }
 }
