@@ -23,6 +23,10 @@
     order, and each just once. Rules 1 to 4 hold across a flush, whatever I measure after it.
 13. A run that's never flushed has the same bytes as before there was a flush, and is no slower to
     encode.
+14. A program that uses any of the package's public calls can be released from a project that has
+    added it.
+15. A stretch's report never succeeds for a stretch that shares no point with the run, which spans its
+    first marker to its last.
 
 ## Other rules
 - A formula is a weighted sum of heights over a divisor. A measure such as "the worst twist over any
@@ -75,7 +79,8 @@
 - A `Reporter` gives a defect once no later place could join it. It judges a place only when it has
   the samples that the furthest-reaching formula reads after it, so entries lag by that many.
 - An entry touches a stretch if its span shares a point with it, even if the stretch holds no sample.
-  A backward stretch has no entries, but still needs a finished run.
+- A stretch is only refused once the file has been read for it, so an unfinished run, or damage in
+  what was read, is reported instead. A stretch inside a gap is within the run.
 - A stretch's report reads the stretch and its entries, and up to the joining distance, a formula's
   span and a sample or two beyond them, in whole blocks. It notices damage in any of those.
 - If the markers go back in the blocks that it reads, which no encoder writes, it reports damage.

@@ -129,6 +129,8 @@ bytes a sample. The bench under "Size and speed" prints this table's figures.
   You get each entry that shares a point with the stretch, whole, however far it reaches outside.
   Apart from a few headers, it only reads the blocks that are within about the joining distance and
   a formula's length of the stretch and those entries.
+- **A stretch that shares no point with the run is refused,** with `OutsideRun`. So is a backward one,
+  and any stretch of a run with no samples. A file that can't be read fails with `Unreadable` instead.
 
 **Only the formulas and limits that the run was encoded with are sure to match the measurements.**
 With those, the decoded run has the same gaps and defects. A peak's value can be off by the formula's

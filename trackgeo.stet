@@ -45,6 +45,7 @@ pub type Gap = entries.Gap
 pub type Defect = entries.Defect
 pub type Value = entries.Value
 pub type Reporter = reporter.Reporter
+pub type OutsideRun = stretch.OutsideRun
 
 // Encodes a run that's all in memory. For a longer one, use an Encoder.
 pub fn encode(
@@ -258,8 +259,11 @@ pub fn report(criteria: Criteria, samples: [Sample]) -> List<Entry> fails OutOfO
 
 // Returns the entries of an encoded run's report that share a point with the stretch from `from` to
 // `to`, including both. Each is whole, however far it reaches outside the stretch.
+//
+// A stretch that shares no point with the run is refused. Any other may reach past the run's ends,
+// but its report tells nothing of the track beyond them.
 pub fn report_between(criteria: Criteria, bytes: [u8], from: Int, to: Int) -> List<Entry>
-    fails Unreadable {
+    fails Unreadable | OutsideRun {
   claim never panics except [window.add_counts]
   claim terminates
 
@@ -285,6 +289,6 @@ pub fn read_report_between<E>(
   to: Int,
   read_at: fn(Size, Size) -> List<u8> fails E,
   visit: fn(Entry) fails E,
-) fails E | Unreadable {
+) fails E | Unreadable | OutsideRun {
   stretch.read_report(criteria, run_size, from, to, read_at, visit)
 }

@@ -8,6 +8,16 @@ import ./entries { Entry }
 import ./grouper { Grouper, joins }
 import ./window { Window }
 
+// A stretch that shares no point with the run. An empty report would pass it off as sound track.
+pub data OutsideRun { from: Int, to: Int }
+
+OutsideRun is Shown {
+  fn text(self) -> Text {
+    reason = if @from > @to { "is backward" } else { "is outside the run" }
+    "the stretch from {@from} to {@to} {reason}"
+  }
+}
+
 pub fn read_report<E>(
   criteria: Criteria,
   run_size: Size,
@@ -15,17 +25,19 @@ pub fn read_report<E>(
   to: Int,
   read_at: fn(Size, Size) -> List<u8> fails E,
   visit: fn(Entry) fails E,
-) fails E | Unreadable {
+) fails E | Unreadable | OutsideRun {
   // Whatever the file holds, nothing past its end is asked for.
   claim before lookup.read(offset, size, _, _) { offset + size <= run_size }
 
-  walker = lookup.walk_from(run_size, from, to, read_at) else return
+  walker = lookup.walk_from(run_size, from, to, read_at) else fail OutsideRun { from, to }
   var onward = Scan { walker, window: Window.new(criteria) }
   onward.read_ahead(read_at)
-  if onward.window.here() is none { return }
+  start = onward.window.here() else fail OutsideRun { from, to }
   var backward = Scan { walker, window: onward.window }
   backward.read_behind(read_at)
   onward.window = backward.window
+  is_before_run = backward.window.previous() is none and to < start.sample.distance
+  if is_before_run { fail OutsideRun { from, to } }
 
   // A defect from before the stretch only touches it by joining a later place. So those places come
   // first, and then only what's found there is followed back. No entry can end among them.

@@ -1,5 +1,5 @@
 import random
-import trackgeo { Criteria, Defect, Entry, Profile, Sample, Unreadable, report_between }
+import trackgeo { Criteria, Defect, Entry, OutsideRun, Profile, Sample, Unreadable, report_between }
 import ./flushing
 import ./plain_report as plain
 import ./report_cases as cases { criteria, defect, gap, j, level, p, q, run_r, s, track }
@@ -9,11 +9,16 @@ fn encoded(run: [Sample], block_size: Int = 2) -> List<u8> {
 }
 
 fn unless_refused(asked: Criteria, bytes: [u8], from: Int, to: Int) -> List<Entry>? {
-  report_between(asked, bytes, from, to) catch _ { none }
+  report_between(asked, bytes, from, to) catch OutsideRun(_) { none }
 }
 
 // What a report gave, how it failed, and where each of its reads began.
-data Outcome { given: List<Entry> = [], fault: Unreadable? = none, reads: List<Size> = [] }
+data Outcome {
+  given: List<Entry> = [],
+  fault: Unreadable? = none,
+  is_refused: Bool = false,
+  reads: List<Size> = [],
+}
 
 // `newer` replaces the file after that many reads.
 fn from_file(
@@ -36,8 +41,11 @@ fn from_file(
       copy bytes[min(offset, bytes.size)..].first_items(size)
     },
     entry => given.push(entry),
-  ) catch fault {
-    return Outcome { given, fault, reads }
+  ) catch failure {
+    return match failure {
+      Unreadable(fault) => Outcome { given, fault, reads }
+      OutsideRun(_) => Outcome { given, is_refused: true, reads }
+    }
   }
 
   Outcome { given, reads }
@@ -53,14 +61,18 @@ test "a stretch has each entry that it touches, whole" {
 test "a stretch that shares no point with the run has no report, and no samples" {
   (bytes, (from, to)) =
     (encoded(run_r, each(4096, 5, 1)), each((2751, 5000), (-500, -1), (750, 250)))
-  expect report_between(criteria([level]), bytes, from, to) fails _
+  expect report_between(criteria([level]), bytes, from, to) fails OutsideRun(refused)
+    and refused == OutsideRun { from, to }
   expect trackgeo.decode_between(bytes, from, to) == []
 }
 
 test "nor has any stretch of a run with no samples" {
   to = each(0, 9)
-  expect report_between(criteria([level]), encoded([]), 0, to) fails _
+  expect report_between(criteria([level]), encoded([]), 0, to) fails OutsideRun(_)
 }
+
+expect "{OutsideRun { from: 2751, to: 5000 }}" == "the stretch from 2751 to 5000 is outside the run"
+expect "{OutsideRun { from: 750, to: 250 }}" == "the stretch from 750 to 250 is backward"
 
 test "a stretch may reach past an end of the run" {
   bytes = encoded(run_r, each(4096, 5, 1))
@@ -73,7 +85,7 @@ test "a stretch with no samples can be inside a defect, unless it's backward" {
   bytes = encoded(run_r)
   expect report_between(criteria([level]), bytes, 1100, 1200) == []
   expect report_between(criteria([level], 750), bytes, 1100, 1200) == [j]
-  expect report_between(criteria([level], 750), bytes, 1200, 1100) fails _
+  expect report_between(criteria([level], 750), bytes, 1200, 1100) fails OutsideRun(_)
 }
 
 test "a stretch inside a gap has the gap alone" {
@@ -205,13 +217,14 @@ test "a defect that runs into a damaged block isn't given" {
   expect report_between(criteria([level]), bytes, 1500, 2250) == [q, s]
 }
 
-test "an unfinished run has no report, even for a backward stretch" {
-  (bytes, to) = (encoded(run_r), each(250, 0))
+test "an unfinished run is reported as that, even for a stretch that would be refused" {
+  bytes = encoded(run_r)
+  (from, to) = each((250, 250), (250, 0), (750, 250), (2751, 5000), (-500, -1))
   for size in 0..600 {
-    expect report_between(criteria([level]), bytes[..size], 250, to) fails :unfinished
+    expect report_between(criteria([level]), bytes[..size], from, to) fails :unfinished
   }
 
-  expect report_between(criteria([level]), "distance,left,right", 250, to) fails :not_a_run
+  expect report_between(criteria([level]), "distance,left,right", from, to) fails :not_a_run
 }
 
 test "whichever byte is damaged, a report of the whole run blames what a lookup does" {
@@ -236,6 +249,13 @@ test "whichever byte is damaged, a stretch outside the run doesn't pass for clea
     damaged[at] ^= 1
     expect report_between(criteria([level]), damaged, from, to) fails _
   }
+}
+
+test "damage in the block at an end is reported as that, for a stretch beyond it" {
+  var bytes = encoded(run_r)
+  (frame, marker) = each((4, -1), (frame_offsets(bytes)[5], 2751))
+  bytes[frame + 40] ^= 1
+  expect from_file(criteria([level]), bytes, marker, marker).fault == :damaged(frame)
 }
 
 test "the entries before a failure are the first of the right ones" {
@@ -270,7 +290,8 @@ test "a file that's replaced during a report doesn't give a mixture" (seed: Int)
   for reads_before in 1..45 {
     outcome = from_file(asked, files[0], from, to, files[1], reads_before)
     expect answers.any(answer => outcome.given == (answer else []).first_items(outcome.given.size))
-    expect outcome.fault is not none or answers.has(outcome.given)
+    expect outcome.fault is not none
+      or answers.has(if outcome.is_refused { none } else { outcome.given })
   }
 }
 
