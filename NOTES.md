@@ -61,6 +61,8 @@
   whose `visit` keeps failing to retry without new bytes.
 - A run may be at most 2^48 bytes (256 TiB). An `Encoder` or a `Decoder` panics past that.
 - Both ends of a stretch are included. A stretch with no samples in it is empty, and isn't an error.
+- Asking for a run's ends is a lookup. It uses the first header, the last block and the last frame,
+  and reports damage if their markers go back.
 - A file that any version wrote has to stay readable, so a new layout needs a new signature.
 
 ## Other rules of a report

@@ -131,6 +131,10 @@ bytes a sample. The bench under "Size and speed" prints this table's figures.
   a formula's length of the stretch and those entries.
 - **A stretch that shares no point with the run is refused,** with `OutsideRun`. So is a backward one,
   and any stretch of a run with no samples. A file that can't be read fails with `Unreadable` instead.
+- **A report tells nothing of track beyond the run's first and last markers.** A stretch may reach
+  past them, and that part then has no entries, not even a gap. So compare your stretch with
+  `run_ends(bytes)`, or with `read_run_ends` for a file, which makes at most five reads. They give the
+  `first` and `last` markers of a finished run, or none if it has no samples.
 
 **Only the formulas and limits that the run was encoded with are sure to match the measurements.**
 With those, the decoded run has the same gaps and defects. A peak's value can be off by the formula's

@@ -37,6 +37,7 @@ pub type BlockSize = blocks.BlockSize
 pub type OutOfOrder = encoder.OutOfOrder
 pub type Decoder = decoder.Decoder
 pub type Unreadable = frames.Unreadable
+pub type RunEnds = lookup.RunEnds
 
 pub type Length = criteria.Length
 pub type Criteria = criteria.Criteria
@@ -117,6 +118,21 @@ pub fn read_between<E>(
 ) fails E | Unreadable {
   var witness = lookup.Witness {}
   lookup.read_between(run_size, from, to, read_at, visit, edit witness)
+}
+
+// Returns a finished run's first and last markers, or none if it has no samples.
+pub fn run_ends(bytes: [u8]) -> RunEnds? fails Unreadable {
+  claim never panics
+  claim terminates
+
+  read_run_ends(bytes.size, (offset, size) => copy bytes[offset..offset + size])
+}
+
+// The same for a run that's kept elsewhere, with `read_at` as in `read_between`. It makes at most
+// five reads, of a few headers and the last block.
+pub fn read_run_ends<E>(run_size: Size, read_at: fn(Size, Size) -> List<u8> fails E) -> RunEnds?
+    fails E | Unreadable {
+  lookup.read_run_ends(run_size, read_at)
 }
 
 // A number of samples between two terms of a formula.
@@ -261,7 +277,7 @@ pub fn report(criteria: Criteria, samples: [Sample]) -> List<Entry> fails OutOfO
 // `to`, including both. Each is whole, however far it reaches outside the stretch.
 //
 // A stretch that shares no point with the run is refused. Any other may reach past the run's ends,
-// but its report tells nothing of the track beyond them.
+// but its report tells nothing of the track beyond them. `run_ends` says where they are.
 pub fn report_between(criteria: Criteria, bytes: [u8], from: Int, to: Int) -> List<Entry>
     fails Unreadable | OutsideRun {
   claim never panics except [window.add_counts]

@@ -82,3 +82,8 @@ test "markers that go back are damage, within a block or between two" {
   fault = Unreadable.damaged(second_frame)
   expect walk_both_ways(forged([[0, 2], [1, 3]]), each(0, 3)) fails fault
 }
+
+test "so is a last marker that's before the first" {
+  fault = Unreadable.damaged(forged([[2]]).size - header_size)
+  expect trackgeo.run_ends(forged([[2], [1]])) fails fault
+}

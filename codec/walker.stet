@@ -46,6 +46,22 @@ pub fn walk_from<E>(
   Walker { ..walker, block, at }
 }
 
+// A run's first and last markers.
+pub data RunEnds { first: Int, last: Int }
+
+// Returns none if the run has no samples.
+pub fn read_run_ends<E>(run_size: Size, read_at: fn(Size, Size) -> List<u8> fails E) -> RunEnds?
+    fails E | Unreadable {
+  var witness = Witness {}
+  head = read_head(run_size, read_at, edit witness)
+  last = read_last(run_size, head, read_at, edit witness)
+  var walker = Walker { head, last_offset: last.offset, header: last }
+  sample = try walker.earlier(read_at)
+  first = header_at(signature.size, head, read_at, edit witness)
+  if sample.distance < first.first_distance { fail :damaged(walker.header.offset) }
+  RunEnds { first: first.first_distance, last: sample.distance }
+}
+
 // Steps over the next sample and returns it, or returns none at the end of the run.
 pub fn Walker.later<E>(edit self, read_at: fn(Size, Size) -> List<u8> fails E) -> Sample?
     fails E | Unreadable {

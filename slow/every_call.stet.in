@@ -13,6 +13,7 @@ fn without_failures(criteria: Criteria, bytes: [u8]) -> Int {
   var count = 0, decoder = Decoder.new()
   decoder.push(bytes, block => count += block.size)
   decoder.finish()
+  _ = trackgeo.read_run_ends(bytes.size, (offset, size) => copy bytes[offset..offset + size])
   trackgeo.read_between(
     bytes.size,
     0,
@@ -39,6 +40,7 @@ fn part_of(bytes: [u8], offset: Size, size: Size) -> List<u8> {
 fn nested(criteria: Criteria, bytes: [u8]) -> Int {
   var count = 0, decoder = Decoder.new()
   decoder.push(bytes, _ => count += trackgeo.decode(bytes).size)
+  _ = trackgeo.read_run_ends(bytes.size, (offset, size) => part_of(bytes, offset, size))
   trackgeo.read_between(
     bytes.size,
     0,
@@ -52,7 +54,7 @@ fn nested(criteria: Criteria, bytes: [u8]) -> Int {
     0,
     500,
     (offset, size) => part_of(bytes, offset, size),
-    _ => count += 1,
+    _ => count += trackgeo.report_between(criteria, bytes, 0, 500).size,
   )
   count
 }
@@ -70,6 +72,7 @@ fn from_file(criteria: Criteria, path: Path) -> Int {
     _ = read_at(file, 0, 1)
     count += block.size
   })
+  _ = trackgeo.read_run_ends(file.size(), (offset, size) => read_at(file, offset, size))
   trackgeo.read_between(
     file.size(),
     0,
@@ -103,7 +106,7 @@ fn main() {
   entries += reporter.finish()
   stretch = trackgeo.report_between(criteria, trackgeo.encode(profile, run), 0, 500)
   Console.print("{entries == trackgeo.report(criteria, run)} {entries == stretch}")
-  Console.print("{trackgeo.exceedances(level, run).size}")
+  Console.print("{trackgeo.exceedances(level, run).size} {trackgeo.run_ends(bytes)?.last == 500}")
 
   Console.print("{without_failures(criteria, bytes)} {nested(criteria, bytes)}")
   io.with_temp_folder(folder => {

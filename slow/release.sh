@@ -77,7 +77,7 @@ for call in $calls; do
   grep -q "\.$call(" src/main.stet || fail "slow/every_call.stet.in doesn't call $call"
 done
 stet needs src/main.stet --fix
-release_prints "0 0 true" "true true" 1 "7 7" 7
+release_prints "0 0 true" "true true" "1 true" "7 7" 7
 
 for file in main.stet line.stet; do
   sed 's|^import trackgeo|import rail/trackgeo|' "$package/demo/$file" >"src/$file"

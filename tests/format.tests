@@ -42,6 +42,7 @@ test "a run that any version saved can still be read" {
   expect judge.first_fault(profile, measured, decoded) is none
   expect decoded[19] == Sample { distance: 4750, left: 14_449, right: -1231 }
   expect trackgeo.decode_between(bytes, 4750, 5001) == decoded[19..21]
+  expect trackgeo.run_ends(bytes) == trackgeo.RunEnds { first: 0, last: 5751 }
 }
 
 test "a run isn't read as another version's" {

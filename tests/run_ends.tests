@@ -1,0 +1,66 @@
+import random
+import trackgeo { Profile, RunEnds, Sample, read_run_ends, run_ends }
+import ./flushing
+import ./report_cases { run_r, track }
+
+const lossless = Profile { height_tolerance: 0 }
+const ends_of_r = RunEnds { first: 0, last: 2750 }
+
+test "a run's ends are its first and last markers" {
+  expect run_ends(trackgeo.encode(lossless, run_r, each(4096, 5, 1))) == ends_of_r
+}
+
+test "a finished run with no samples has none" {
+  expect run_ends(trackgeo.encode(lossless, [])) is none
+}
+
+test "any run's ends are found in five reads" (samples: List<Sample>, seed: Int) {
+  var rng = random.new(seed), reads = 0
+  run = samples.sorted_by(sample => sample.distance)
+  stops = flushing.random_stops(edit rng, rng.below(4), run)
+  bytes = flushing.record(lossless, run, stops, rng.between(1, 9))
+  found = read_run_ends(bytes.size, (offset, size) => {
+    reads += 1
+    copy bytes[offset..offset + size]
+  })
+
+  expect found?.first == run.first()?.distance and found?.last == run.last()?.distance
+  expect reads <= 5 and run_ends(bytes) == found
+}
+
+test "an unfinished run has no ends" {
+  bytes = trackgeo.encode(lossless, run_r, each(4096, 5, 1))
+  for size in 0..bytes.size { expect run_ends(bytes[..size]) fails :unfinished }
+  expect run_ends("distance,left,right") fails :not_a_run
+}
+
+test "damage gives a failure or the right ends" {
+  bytes = trackgeo.encode(lossless, run_r, 5)
+  for at in 0..bytes.size {
+    var damaged = copy bytes
+    damaged[at] ^= 1
+    if 4 <= at < 36 { expect run_ends(damaged) fails :damaged(4) }
+    found = run_ends(damaged) catch _ { continue }
+    expect found == ends_of_r
+  }
+}
+
+test "a file that's replaced as it's read doesn't give a marker from the middle of a run" {
+  // The newer run is longer. It has the same first block, and frames of the same sizes.
+  var newer = track(List.filled(6, i32(0)))
+  file = trackgeo.encode(lossless, newer[..4], 1)
+  for edit sample in newer[1..] { sample.distance += 1 }
+  (other, reads_before) = (trackgeo.encode(lossless, newer, 1), each(1..5))
+  var reads = 0
+  expect read_run_ends(file.size, (offset, size) => {
+    reads += 1
+    bytes = if reads > reads_before { other } else { file }
+    copy bytes[offset..offset + size]
+  }) fails _
+}
+
+data Offline {}
+
+test "the caller's own failure comes through" {
+  expect read_run_ends(99, (_, _) => fail Offline {}) fails Offline {}
+}
