@@ -1,9 +1,12 @@
 // Decodes a run from its start, as its bytes arrive.
 
+import cost
 import ../geometry/formulas { Sample }
 import ./blocks
 import ./frames { Tie, Unreadable, header_size, signature }
 import ./layout { contents, frame_at, is_whole }
+
+const max_frame_size = header_size + blocks.max_bytes
 
 pub type Decoder {
   pending: List<u8> = [],
@@ -73,7 +76,7 @@ pub fn Decoder.push<E>(edit self, bytes: [u8], visit: fn([Sample]) fails E) fail
   // However long the run, it holds only these bytes and those that were left to decode, which are
   // less than one frame after a push that succeeds. Once it has met a fault, it takes no more.
   claim @pending.size <= old @pending.size - old @used + bytes.size or identical(self, old self)
-  claim if succeeds { @pending.size - @used < header_size + blocks.max_bytes }
+  claim if succeeds { @pending.size - @used < max_frame_size }
   claim if old @fault is not none { fails Unreadable(_) and identical(self, old self) }
 
   // It keeps the fault that it reports, so every later call reports the same one.
@@ -116,6 +119,10 @@ fn Decoder.add(edit self, bytes: [u8]) {
   claim @taken == old @taken + bytes and @given == old @given
   claim @pending.size == old @pending.size - old @used + bytes.size
 
+  // Apart from the new bytes and a frame, it copies no more than it drops, and a byte is only
+  // dropped once. So a backlog doesn't make retries slower. A step is 16 bytes.
+  claim 16 * cost.steps() <= bytes.size + max_frame_size + (@dropped - old @dropped)
+
   if @dropped + @pending.size + bytes.size > frames.max_run_size { frames.run_is_too_long() }
   @pending.remove_range(0, @used)
   (@dropped, @used) = (@dropped + @used, 0)
@@ -135,7 +142,7 @@ fn Decoder.peek_block(edit self) -> (Size, List<Sample>, Tie?)? fails Unreadable
     match result {
       some((size, samples, next_tie)) =>
         has_reached(@taken, @dropped + @used + size, next_tie, @has_ended, @given + samples)
-      none => @is_caught_up() and @pending.size - @used < header_size + blocks.max_bytes
+      none => @is_caught_up() and @pending.size - @used < max_frame_size
     }
   }
 
@@ -168,11 +175,7 @@ fn read_frame(bytes: [u8], offset: Size, tie: Tie?) -> (Size, List<Sample>, Tie?
     fails Unreadable {
   proved require offset >= layout.start
   claim if succeeds {
-    if result is some((size, _, _)) {
-      0 < size <= bytes.size
-    } else {
-      bytes.size < header_size + blocks.max_bytes
-    }
+    if result is some((size, _, _)) { 0 < size <= bytes.size } else { bytes.size < max_frame_size }
   }
 
   claim every run: List<u8> {
