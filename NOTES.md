@@ -59,6 +59,8 @@
 - A block counts as given only once `visit` has returned from it without failing. Until then, each
   `push` starts with that block, and keeps all its bytes, with no limit. So rule 6 needs a caller
   whose `visit` keeps failing to retry without new bytes.
+- A `Decoder`'s time is in proportion to the file's size and the number of failures of `visit`,
+  however it's retried. After such a failure, it may hold twice the bytes that are left to decode.
 - A run may be at most 2^48 bytes (256 TiB). An `Encoder` or a `Decoder` panics past that.
 - Both ends of a stretch are included. A stretch with no samples in it is empty, and isn't an error.
 - Asking for a run's ends is a lookup. It uses the first header, the last block and the last frame,

@@ -207,8 +207,10 @@ the proofs show that what it writes is right, and not that it always gets to the
   still run out of memory, since samples can take hundreds of times the size of their file. Use a
   `Decoder` or `read_between` for a file that you don't trust.
 - A `Decoder` holds the latest piece that you pushed, and less than one frame (128 KiB and a header)
-  from before it. If your `visit` fails, it also keeps all that's still to be decoded. After a fault,
-  it takes no more bytes.
+  from before it. If your `visit` fails, it also keeps all that was still to be decoded, and at most
+  as much again. After a fault, it takes no more bytes.
+- To take in a piece, a `Decoder` copies no more than that piece, one frame, and as many bytes as it
+  lets go of. So retries don't copy a backlog over and over. Their whole time is only tested.
 
 **Proved of reports,** for calls that return and runs of up to 2^48 samples:
 - `report`, or a `Reporter` however the samples are split up, gives each of the run's gaps and

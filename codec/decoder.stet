@@ -54,6 +54,14 @@ pub spec fn Decoder.is_caught_up(self) -> Bool {
   @given == contents(@taken) and is_whole(@taken) == (@has_ended and @used == @pending.size)
 }
 
+// How many bytes are left to decode.
+fn Decoder.backlog(self) -> Size { @pending.size - @used }
+
+// Only a `visit` that failed leaves more than a frame, and then as many old bytes may stay with it.
+spec fn most_kept(backlog: Int) -> Int {
+  if backlog < max_frame_size { backlog } else { 2 * backlog }
+}
+
 pub fn Decoder.new() -> Decoder {
   claim result.taken == [] and result.given == [] and result.is_caught_up()
 
@@ -73,10 +81,11 @@ pub fn Decoder.push<E>(edit self, bytes: [u8], visit: fn([Sample]) fails E) fail
   // Even if `visit` fails, it takes all the bytes, and can go on.
   claim if not fails Unreadable(_) { @taken == old @taken + bytes and @fault is none }
 
-  // However long the run, it holds only these bytes and those that were left to decode, which are
+  // However long the run, it holds only these bytes and what it keeps for its backlog, which is
   // less than one frame after a push that succeeds. Once it has met a fault, it takes no more.
-  claim @pending.size <= old @pending.size - old @used + bytes.size or identical(self, old self)
-  claim if succeeds { @pending.size - @used < max_frame_size }
+  claim @pending.size <= most_kept((old self).backlog()) + bytes.size or identical(self, old self)
+  claim @backlog() <= (old self).backlog() + bytes.size
+  claim if succeeds { @backlog() < max_frame_size }
   claim if old @fault is not none { fails Unreadable(_) and identical(self, old self) }
 
   // It keeps the fault that it reports, so every later call reports the same one.
@@ -85,7 +94,7 @@ pub fn Decoder.push<E>(edit self, bytes: [u8], visit: fn([Sample]) fails E) fail
   if @fault is some(fault) { fail fault }
   @add(bytes)
   loop {
-    decreases @pending.size - @used
+    decreases @backlog()
 
     next = @peek_block() catch fault {
       @fault = fault
@@ -117,15 +126,19 @@ pub fn Decoder.finish(take self) fails Unreadable {
 fn Decoder.add(edit self, bytes: [u8]) {
   proved require @fault is none
   claim @taken == old @taken + bytes and @given == old @given
-  claim @pending.size == old @pending.size - old @used + bytes.size
+  claim @backlog() == (old self).backlog() + bytes.size
+  claim @pending.size <= most_kept((old self).backlog()) + bytes.size
 
   // Apart from the new bytes and a frame, it copies no more than it drops, and a byte is only
   // dropped once. So a backlog doesn't make retries slower. A step is 16 bytes.
   claim 16 * cost.steps() <= bytes.size + max_frame_size + (@dropped - old @dropped)
 
   if @dropped + @pending.size + bytes.size > frames.max_run_size { frames.run_is_too_long() }
-  @pending.remove_range(0, @used)
-  (@dropped, @used) = (@dropped + @used, 0)
+  if @backlog() < max_frame_size or @backlog() <= @used {
+    @pending.remove_range(0, @used)
+    (@dropped, @used) = (@dropped + @used, 0)
+  }
+
   @pending.extend(bytes)
   @taken = proof_only(@taken + bytes)
 }
@@ -142,13 +155,13 @@ fn Decoder.peek_block(edit self) -> (Size, List<Sample>, Tie?)? fails Unreadable
     match result {
       some((size, samples, next_tie)) =>
         has_reached(@taken, @dropped + @used + size, next_tie, @has_ended, @given + samples)
-      none => @is_caught_up() and @pending.size - @used < max_frame_size
+      none => @is_caught_up() and @backlog() < max_frame_size
     }
   }
 
   // This removes the guards in `push`, but only while it's a short claim of its own. If they stay,
   // `stet add` can't prove them in a user's project.
-  claim if succeeds and result is some((size, _, _)) { 0 < size <= @pending.size - @used }
+  claim if succeeds and result is some((size, _, _)) { 0 < size <= @backlog() }
 
   if @dropped + @used == 0 {
     @tie = frames.read_signature(@pending.first_items(signature.size))

@@ -1,10 +1,10 @@
 import ../geometry/promises { Profile }
 import ./encoder { Encoder }
 
-// A hundred frames, each of which is smaller than 100 bytes.
-fn long_run() -> List<u8> {
+// Each of its frames is smaller than 100 bytes.
+fn long_run(count: Size = 100) -> List<u8> {
   var encoder = Encoder.new(Profile { height_tolerance: 0 }, 1)
-  bytes = encoder.push(List.filled_by(100, i => Sample { distance: i, left: 0, right: 0 }))
+  bytes = encoder.push(List.filled_by(count, i => Sample { distance: i, left: 0, right: 0 }))
   bytes + encoder.finish()
 }
 
@@ -38,4 +38,24 @@ test "it loses no block after the caller's own failure" {
   decoder.push([], block => count += block.size)
   decoder.finish()
   expect count == 100
+}
+
+test "with a long backlog, it gives each block once and holds at most twice that backlog" {
+  bytes = long_run(5000)
+  expect bytes.size > 3 * max_frame_size
+  piece_size = each(bytes.size, 300)
+  var decoder = Decoder.new(), pushed = 0
+  for accepted in 0..5000 {
+    (piece, backlog) = (bytes[pushed..].first_items(piece_size), decoder.backlog())
+    pushed += piece.size
+    var offered = List<Int>()
+    decoder.push(piece, block => {
+      offered.push(block[0].distance)
+      if offered.size > 1 { fail Busy {} }
+    }) catch Busy(_) {}
+
+    expect offered[0] == accepted and decoder.pending.size <= 2 * backlog + piece.size
+  }
+
+  decoder.finish()
 }
