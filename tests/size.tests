@@ -68,3 +68,12 @@ test "a flush only leaves samples exact for the sake of a limit" {
   expect flushed_size(Profile { ..line.profile(), formulas: unlimited }, run, stops)
     < 5 * run.size / 8
 }
+
+test "a step that suited a stop at a limit isn't kept for the track after it" {
+  set_time_limit(120s)
+  var train = Train.new(1)
+  stop = List.filled_by(4096, i => Sample { distance: 0, left: i32(104_999 + i % 3), right: 0 })
+  run = stop + train.measure(30 * line.samples_per_km)
+  flushes: List<Int> = if each(false, true) { [stop.size] } else { [] }
+  expect flushed_size(line.profile(), run, flushes) <= 45_000
+}
