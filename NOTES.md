@@ -22,7 +22,7 @@
 12. After a flush, the bytes that I've been given hold every sample that the encoder has accepted, in
     order, and each just once. Rules 1 to 4 hold across a flush, whatever I measure after it.
 13. A run that's never flushed has the same bytes as before there was a flush, and is no slower to
-    encode.
+    encode, unless it lingers near a limit, for over a tenth of a block or of its first 1,024 samples.
 14. A program that uses any of the package's public calls can be released from a project that has
     added it.
 15. A stretch's report never succeeds for a stretch that shares no point with the run, which spans its
@@ -48,6 +48,7 @@
   before it add no error to that formula, since the later ones could put it right on a limit. So a
   flush leaves about the last span of the longest such formula exact.
 - What a flush costs in size stays in the blocks that it writes. Later ones pack about as usual.
+- Ordinary track packs about as usual after a stop at a limit, with a flush or without.
 - A lookup only notices damage in the parts that it uses. Its answer is all from one run, which has
   the same first block as the file. If it fails, `visit` may have had the start of the stretch.
 - Where a lookup would say that the run is unfinished, but the first header is all there and fails

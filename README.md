@@ -241,8 +241,9 @@ would be bugs in the encoder, and a reader can only meet the last two:
   [test/extremes.stet](test/extremes.stet) does that with numbers of every size, with flushes and
   without. That includes a flush's leaving room for whatever is measured next.
 - That no block is larger than your block size, that a run which stops at a flush is reported as
-  unfinished and not as some other fault, and that a run which is never flushed has the same bytes as
-  before there was a flush. Its speed was compared by hand.
+  unfinished and not as some other fault, and that a run which is never flushed, and doesn't linger
+  near a limit, has the same bytes as before there was a flush. Its speed was compared by hand.
+- That ordinary track packs about as usual after a stop at a limit.
 - That a block which an older version wrote still decodes to the same samples. The proofs take the
   inside of a block to mean whatever today's decoder makes of it.
 - That the checksums notice a changed byte, a dropped frame or a part of another run, and which

@@ -12,14 +12,21 @@ import ./windows { Problem }
 
 const trial_size = 1024
 const samples_between_tunings = 1 << 17
+const notable_fall = 10  // In the percentage of track that's near a limit.
 
 type Rate = Int where -(1 << 40) <= it <= 1 << 40
 
 // How a step did at the start of a block. `rate` is the search's price for each sample.
 data Trial { step: Step, bytes: Size, rate: Rate, was_stuck: Bool }
 
-// `evidence` is how much track `best` was chosen on.
-pub type Tuner { best: Trial? = none, evidence: Size = 0, samples_since: Size = 0 }
+pub type Tuner {
+  best: Trial? = none,
+  evidence: Size = 0,  // How much track `best` was chosen on.
+  samples_since: Size = 0,
+
+  // Each formula's `percent_near_limit`, at the start of the block that `best` was chosen on.
+  near_limits: List<Size> = [],
+}
 
 pub fn Tuner.new() -> Tuner { Tuner {} }
 
@@ -34,20 +41,46 @@ pub fn Tuner.round(edit self, problem: Problem, constrained: Size) -> Rounded {
     return Rounded { heights: problem.heights, left, right, price: 0, was_stuck: false }
   }
 
+  count = problem.heights.count()
+
   // A flush's block can be tiny, or mostly exact, which favors a step that's far too fine for other
   // track. Its price wouldn't show that, so a step isn't kept for a block that has more to go on.
-  evidence = min(max(problem.heights.count() - constrained, 0), trial_size)
+  evidence = min(max(count - constrained, 0), trial_size)
   if @best is some(best)
       and evidence <= @evidence
-      and @samples_since + problem.heights.count() <= samples_between_tunings {
-    @samples_since += problem.heights.count()
+      and @samples_since + count <= samples_between_tunings
+      and not @has_left_limit(problem) {
+    @samples_since += count
     block = round_with(problem, problem.heights, best.step)
     if is_similar(rate_of(block), best.rate) { return block }
   }
 
-  best = tune(problem)
+  // If the track leaves a limit within this block, the block's start doesn't speak for the rest.
+  trial_count = min(count, trial_size)
+  @near_limits = problem.rules.map(rule => rule.percent_near_limit(trial_count, problem.reach))
+  best = tune(problem, if @has_left_limit(problem) { count } else { trial_count })
   (@best, @evidence, @samples_since) = (best, evidence, 0)
   round_with(problem, problem.heights, best.step)
+}
+
+// Whether the block is near some limit notably less often than the track was at the last tuning.
+// The price needn't show that. A stop at a limit has many exact samples, and favors a step so
+// coarse that moving track would have about as many.
+fn Tuner.has_left_limit(self, problem: Problem) -> Bool {
+  require problem.heights.count() > 0
+  proved require problem.is_whole()
+
+  count = problem.heights.count()
+  for i, rule in problem.rules {
+    // Most formulas were hardly ever near a limit, so their windows needn't be counted.
+    if @near_limits.get(i) is some(before)
+        and before > notable_fall
+        and before - rule.percent_near_limit(count, problem.reach) > notable_fall {
+      return true
+    }
+  }
+
+  false
 }
 
 // A large change in price means that the track has changed its character. Half a bit is added to
@@ -57,11 +90,12 @@ fn is_similar(rate: Rate, other: Rate) -> Bool {
 }
 
 // Halves the step until the search is never stuck, and then looks closer around the best so far.
-fn tune(problem: Problem) -> Trial {
-  require problem.heights.count() > 0
+// Each trial is on the block's first `count` samples.
+fn tune(problem: Problem, count: Size) -> Trial {
+  require 1 <= count <= min(problem.heights.count(), blocks.max_samples)
   proved require problem.is_whole()
 
-  sample = problem.heights.part(0, min(problem.heights.count(), trial_size))
+  sample = problem.heights.part(0, count)
   coarsest = 2 * problem.reach + 1
   var latest = trial(problem, sample, coarsest)
   var best = latest

@@ -25,15 +25,31 @@ pub type Lead = Int where 0 <= it < 1 << 16
 pub data Bounds { least: i32, most: i32 }
 
 // A formula's taps, in the order that a window meets them, and each window that the block may
-// touch.
-pub data Rule { taps: List<Tap>, windows: List<Bounds> }
+// touch. A window's bounds are `full_width` apart, unless a limit narrows them.
+pub data Rule { taps: List<Tap>, windows: List<Bounds>, full_width: Int }
+
+// Of the windows that end in the block's first `count` samples, the percentage that have a limit so
+// near that it hinders rounding.
+pub fn Rule.percent_near_limit(self, count: Size, reach: Reach) -> Size {
+  require 1 <= count <= @windows.size
+
+  weight = @taps.map(tap => Int(tap.left).abs() + Int(tap.right).abs()).max() else return 0
+  near = @windows[..count].count(bounds => {
+    (least, most) = (Int(bounds.least), Int(bounds.most))
+    most - least < @full_width and min(-least, most) < i128(weight) * reach
+  })
+
+  100 * near / count
+}
 
 // `reach` is the most that a height may move.
 pub data Problem { heights: Heights, reach: Reach, rules: List<Rule> }
 
 // Whether the search will find each window that these taps add to in a block of `count` samples.
 pub spec fn Rule.covers(self, count: Int) -> Bool {
-  are_in_order(@taps) and every tap in @taps { count + tap.lead <= @windows.size }
+  count <= @windows.size
+    and are_in_order(@taps)
+    and every tap in @taps { count + tap.lead <= @windows.size }
 }
 
 pub spec fn are_in_order(taps: [Tap]) -> Bool {
@@ -64,6 +80,7 @@ pub simd fn problem(
   rules = profile.formulas.map(formula => Rule {
     taps: taps_of(formula),
     windows: windows_of(formula, original, current, start, count, unmeasured),
+    full_width: 2 * min(Int(formula.tolerance) * formula.divisor, max_total),
   })
 
   var reach = min(Int(profile.height_tolerance), max_error)

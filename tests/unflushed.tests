@@ -1,4 +1,5 @@
-// A run that's never flushed has the bytes that it had before there was a flush.
+// A run that's never flushed has the bytes that it had before there was a flush, unless it lingers
+// near a limit.
 
 import crc
 import trackgeo { BlockSize, Profile, Sample }
