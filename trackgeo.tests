@@ -29,3 +29,12 @@ test "a formula counts samples, so it spans a gap in the markers" {
   expect exceedances(twist(1, 0, [:above(8), :above(9)]), samples)
     == [Exceedance { index: 2, distance: 500_000, limit: :above(8) }]
 }
+
+test "a limit that's listed twice counts once, in its first position" {
+  formula = cross_level(0, [:above(5), :above(7), :above(5)])
+  expect exceedances(formula, track([(6, 0), (8, 0)])) == [
+    Exceedance { index: 0, distance: 0, limit: :above(5) },
+    Exceedance { index: 1, distance: 250, limit: :above(5) },
+    Exceedance { index: 1, distance: 250, limit: :above(7) },
+  ]
+}
