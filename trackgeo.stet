@@ -235,6 +235,11 @@ pub fn exceedances(formula: Formula, samples: [Sample]) -> List<Exceedance> {
     }
   }
 
+  // Nor is any counted twice.
+  claim every i in 0..result.size {
+    every j in 0..i { result[j] != result[i] }
+  }
+
   behind = formula.behind()
   var found = List<Exceedance>()
   for i, sum in formulas.sums_along(formula, Heights.of(samples)) {
