@@ -27,6 +27,7 @@
     added it.
 15. A stretch's report never succeeds for a stretch that shares no point with the run, which spans its
     first marker to its last.
+16. No exceedance is listed twice, and none is missed.
 
 ## Other rules
 - A formula is a weighted sum of heights over a divisor. A measure such as "the worst twist over any
@@ -34,6 +35,8 @@
 - A formula's offsets count samples, and it doesn't interpolate. In encoding and in `exceedances`,
   it spans a gap in the markers. In a report, it doesn't.
 - A value that equals a limit doesn't exceed it. It has to be strictly above or below.
+- A limit that a formula lists twice counts once, in its first position, both in `exceedances` and
+  in a report.
 - Markers may repeat, and never go back. A train that runs toward lower markers can negate them.
 - A lookup needs a finished run, so after a power cut only a `Decoder` can read the file.
 - `decode` and `decode_between` have no limit on their results. 85 KB of level track becomes 66 MB.
@@ -76,8 +79,7 @@
   it if no gap lies between them, and they're neighbours or at most the joining distance apart.
 - A peak is the value furthest past the limit, and the earliest in a tie. It's the formula's sum over
   its divisor, and it prints in lowest terms, as 11/2 or 6950.
-- A limit that a formula lists twice counts once, in its first position. A formula that's listed
-  twice is reported twice.
+- A formula that's listed twice is reported twice.
 - Entries are in the order of their last samples, and a gap's is the one after it. In a tie, a gap
   is first, and then defects go by the order of the formulas, and then of their limits.
 - How the samples are split makes no difference. A piece whose markers go back changes nothing.

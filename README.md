@@ -190,8 +190,9 @@ the proofs show that what it writes is right, and not that it always gets to the
   longest formula.
 - `twist`, `dip` and `cross_level` build the measures that their names say, with your tolerance and
   limits. `either_way` gives both limits for each size, and no others.
-- `exceedances` lists every place where a limit is exceeded, and no other. So it finds the same
-  faults in the decoded run as in the original.
+- `exceedances` lists every place where a limit is exceeded, and no other. It lists each once for each
+  limit, even one that your formula repeats. So it finds the same faults in the decoded run as in the
+  original.
 
 **Proved of decoding:**
 - `decode`, or a `Decoder` that's finished with no block owed, succeeds exactly when every frame is
@@ -255,7 +256,7 @@ would be bugs in the encoder, and a reader can only meet the last two:
   the block that's owed.
 - That decoding by distance reports an unfinished file or damage in what it reads, names byte 4 for
   a damaged first header, and needs only a few reads.
-- That `exceedances` gives its places in order, and lists each just once for each limit.
+- That `exceedances` gives its places in order, and a place's limits in your order.
 - That `read_between` gives the same samples as `decode_between`. They share the proved search.
 - The order of a report's entries. It's only proved among the gaps, and among one limit's defects.
   Random runs are compared with [a plain report](tests/plain_report.stet).

@@ -216,7 +216,7 @@ pub fn either_way(sizes: [Magnitude]) -> List<Limit> {
 pub data Exceedance { index: Size, distance: Int, limit: Limit }
 
 // Lists the places where the formula exceeds a limit, in order. A place near an end of the samples
-// isn't judged if the formula would read past that end.
+// isn't judged if the formula would read past that end. A limit that's listed twice counts once.
 pub fn exceedances(formula: Formula, samples: [Sample]) -> List<Exceedance> {
   claim every found in result {
     is_judged(formula, samples.size, found.index)
@@ -241,9 +241,29 @@ pub fn exceedances(formula: Formula, samples: [Sample]) -> List<Exceedance> {
   }
 
   behind = formula.behind()
+  limits = formulas.distinct_limits(formula)
   var found = List<Exceedance>()
-  for i, sum in formulas.sums_along(formula, Heights.of(samples)) {
-    for limit in formula.limits {
+  sums = formulas.sums_along(formula, Heights.of(samples))
+  for i, sum in sums {
+    invariant every earlier in found { earlier.index < behind + i }
+    invariant every at in 0..i {
+      every limit in limits {
+        if limit.is_exceeded(sums[at], formula.divisor) {
+          found.has(Exceedance {
+            index: behind + at,
+            distance: samples[behind + at].distance,
+            limit,
+          })
+        }
+      }
+    }
+
+    for done, limit in limits {
+      invariant every earlier in found {
+        earlier.index < behind + i
+          or (earlier.index == behind + i and limits[..done].has(earlier.limit))
+      }
+
       if limit.is_exceeded(sum, formula.divisor) {
         found.push(Exceedance { index: behind + i, distance: samples[behind + i].distance, limit })
       }

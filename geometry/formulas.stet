@@ -72,6 +72,16 @@ pub fn Formula.ahead(self) -> Size {
   furthest
 }
 
+// A limit that's listed twice counts once, in its first position.
+pub fn distinct_limits(formula: Formula) -> List<Limit> {
+  claim every limit: Limit { result.has(limit) == formula.limits.has(limit) }
+  claim every i in 0..result.size {
+    every j in 0..i { result[j] != result[i] }
+  }
+
+  Set.of(formula.limits).keys()
+}
+
 // Returns the sum of the terms at each place where they all fall on a sample. The first of those
 // places is `behind()`.
 pub fn sums_along(formula: Formula, heights: Heights) -> List<Int> {

@@ -55,8 +55,7 @@ fn trackers_for(position: Size, formula: Formula) -> List<Tracker> {
       and tracker == Tracker { formula: position, divisor: formula.divisor, limit: tracker.limit }
   }
 
-  // A limit that's listed twice keeps its first position.
-  limits = Set.of(formula.limits).keys()
+  limits = formulas.distinct_limits(formula)
   limits.map(limit => Tracker { formula: position, divisor: formula.divisor, limit })
 }
 
