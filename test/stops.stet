@@ -45,7 +45,7 @@ fn main() {
     block_size = any_of(edit rng, [4096, rng.between(64, 4096)])
     before = approach.last_items(rng.below(10_000)) + any_stop(edit rng)
     flushes: List<Int> = if rng.chance(0.3) { [before.size] } else { [] }
-    added = flushing.record(profile, before + track, flushes, block_size).size
+    added = flushing.record(profile, before + copy track, flushes, block_size).size
       - flushing.record(profile, before, flushes, block_size).size
     usual = trackgeo.encode(profile, track, block_size).size
     if 10 * added > 11 * usual {
