@@ -207,6 +207,7 @@ the proofs show that what it writes is right, and not that it always gets to the
 - No bytes, even forged ones, can make `decode` or `decode_between` panic or loop forever. They can
   still run out of memory, since samples can take hundreds of times the size of their file. Use a
   `Decoder` or `read_between` for a file that you don't trust.
+- Nor can any bytes make `run_ends` panic or loop forever. The markers that it gives are only tested.
 - A `Decoder` holds the latest piece that you pushed, and less than one frame (128 KiB and a header)
   from before it. If your `visit` fails, it also keeps all that was still to be decoded, and at most
   as much again. After a fault, it takes no more bytes.
@@ -222,7 +223,7 @@ the proofs show that what it writes is right, and not that it always gets to the
   with, it has the same defects too, apart from their peaks' markers and values. Each value is
   within the formula's tolerance.
 - No bytes, even forged ones, can make `report_between` loop forever, or panic unless its count of
-  samples overflows 64 bits. Which entries a stretch gives is only tested.
+  samples overflows 64 bits. Which entries a stretch gives, and when it's refused, is only tested.
 
 **Proved of the whole package:** every loop ends, no index is out of range, and no arithmetic
 overflows unless it's meant to wrap. Only the counts of frames and of a report's samples are left to
@@ -262,11 +263,16 @@ would be bugs in the encoder, and a reader can only meet the last two:
   Random runs are compared with [a plain report](tests/plain_report.stet).
 - That a stretch's report has just the entries of the whole run's that touch it, whole and in order,
   and that it reads only what's near them.
+- That a stretch's report is refused just when the stretch shares no point with the run.
+- That `run_ends` and `read_run_ends` give the first and last markers, in at most five reads, and
+  report an unfinished run or damage in what they read.
 - That a stretch's report fails on an unfinished run, damage in what it reads or a failure of your
   own, and that the entries before a failure are right. If the file is replaced as it reads, it
   doesn't mix the two runs.
 - That a new project can add the package with no error, and that the example above builds there and
   prints what it says. [test/add_package.sh](test/add_package.sh) takes it from this page.
+- That such a project can release a program that makes every public call, and the demo.
+  [slow/release.sh](slow/release.sh) does that. It takes minutes, so `stet test` doesn't run it.
 
 **Reading a stretch doesn't check the whole file.** It can succeed though other parts are damaged. If
 a run was written over an older one with the same first block, it can even give the older run's

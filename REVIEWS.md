@@ -1,5 +1,8 @@
 # Reviews
 
+The bugs below have been fixed, apart from the second review's third. So have that review's gaps 1
+and 3. The owner accepts the rest.
+
 ## 2027-01-08, of 17e8bb5
 
 I found two bugs. Neither loses a sample or breaks a tolerance.
