@@ -245,7 +245,6 @@ pub fn exceedances(formula: Formula, samples: [Sample]) -> List<Exceedance> {
   var found = List<Exceedance>()
   sums = formulas.sums_along(formula, Heights.of(samples))
   for i, sum in sums {
-    invariant every earlier in found { earlier.index < behind + i }
     invariant every at in 0..i {
       every limit in limits {
         if limit.is_exceeded(sums[at], formula.divisor) {

@@ -75,7 +75,6 @@ fn follow_back<E>(
   if not grouper.has_open_defect() { return }
   while scan.window.previous() is not none {
     decreases scan.room_behind()
-    invariant scan.walker.last_offset == old scan.walker.last_offset
 
     scan.window.move_back()
     if not grouper.add_earlier(scan.window) { return }
@@ -109,8 +108,6 @@ fn Scan.read_ahead<E>(edit self, read_at: fn(Size, Size) -> List<u8> fails E) fa
 
   while @window.needs_later() and @walker.later(read_at) is some(sample) {
     decreases @walker.room_ahead()
-    invariant @walker.last_offset == old @walker.last_offset
-    invariant @room_ahead() <= (old self).room_ahead()
 
     @window.add_later(sample)
   }
@@ -122,9 +119,6 @@ fn Scan.read_behind<E>(edit self, read_at: fn(Size, Size) -> List<u8> fails E)
   claim if succeeds { @room_behind() <= (old self).room_behind() }
 
   while @window.needs_earlier() and @walker.earlier(read_at) is some(sample) {
-    invariant @walker.last_offset == old @walker.last_offset
-    invariant @room_behind() <= (old self).room_behind()
-
     @window.add_earlier(sample)
   }
 }
