@@ -211,8 +211,6 @@ the proofs show that what it writes is right, and not that it always gets to the
 - A `Decoder` holds the latest piece that you pushed, and less than one frame (128 KiB and a header)
   from before it. If your `visit` fails, it also keeps all that was still to be decoded, and at most
   as much again. After a fault, it takes no more bytes.
-- To take in a piece, a `Decoder` copies no more than that piece, one frame, and as many bytes as it
-  lets go of. So retries don't copy a backlog over and over. Their whole time is only tested.
 
 **Proved of reports,** for calls that return and runs of up to 2^48 samples:
 - `report`, or a `Reporter` however the samples are split up, gives each of the run's gaps and
@@ -255,6 +253,8 @@ would be bugs in the encoder, and a reader can only meet the last two:
   decoder's own record of what it gave, but only tied to `visit` for runs that are whole.
 - That `push` fails with your `visit`'s own error, and that the calls which fail are offered just
   the block that's owed.
+- That a `Decoder`'s time is in proportion to the file's size and the number of your `visit`'s
+  failures, whether you retry with no bytes or with the next ones.
 - That decoding by distance reports an unfinished file or damage in what it reads, names byte 4 for
   a damaged first header, and needs only a few reads.
 - That `exceedances` gives its places in order, and a place's limits in your order.

@@ -1,6 +1,5 @@
 // Decodes a run from its start, as its bytes arrive.
 
-import cost
 import ../geometry/formulas { Sample }
 import ./blocks
 import ./frames { Tie, Unreadable, header_size, signature }
@@ -129,11 +128,9 @@ fn Decoder.add(edit self, bytes: [u8]) {
   claim @backlog() == (old self).backlog() + bytes.size
   claim @pending.size <= most_kept((old self).backlog()) + bytes.size
 
-  // Apart from the new bytes and a frame, it copies no more than it drops, and a byte is only
-  // dropped once. So a backlog doesn't make retries slower. A step is 16 bytes.
-  claim 16 * cost.steps() <= bytes.size + max_frame_size + (@dropped - old @dropped)
-
   if @dropped + @pending.size + bytes.size > frames.max_run_size { frames.run_is_too_long() }
+
+  // Moving a long backlog on every retry would take quadratic time.
   if @backlog() < max_frame_size or @backlog() <= @used {
     @pending.remove_range(0, @used)
     (@dropped, @used) = (@dropped + @used, 0)

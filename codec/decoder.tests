@@ -59,3 +59,23 @@ test "with a long backlog, it gives each block once and holds at most twice that
 
   decoder.finish()
 }
+
+test "however it's retried, it moves no more than a frame and as many bytes as it drops" {
+  (bytes, room) = (long_run(5000), each(0, 1, 40))
+  piece_size = each(bytes.size, 20_000, 300)
+  var decoder = Decoder.new(), pushed = 0
+  for _ in 0..2000 {
+    (piece, backlog) = (bytes[pushed..].first_items(piece_size), decoder.backlog())
+    dropped_before = decoder.dropped
+    pushed += piece.size
+    var visits = 0
+    decoder.push(piece, _ => {
+      visits += 1
+      if visits > room { fail Busy {} }
+    }) catch Busy(_) {}
+
+    // Dropping any bytes moves all of the backlog.
+    dropped = decoder.dropped - dropped_before
+    expect dropped == 0 or backlog <= max_frame_size + dropped
+  }
+}
