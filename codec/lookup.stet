@@ -121,6 +121,7 @@ fn read_last<E>(
   require run_size >= signature.size + header_size
   proved require witness.begins_with(head)
   claim if succeeds { result.offset == run_size - header_size }
+  claim if head.is_damaged() { never fails Unreadable(:unfinished) }
 
   last = header_at(run_size - header_size, head, read_at, edit witness) catch Unreadable(_) {
     fail head.fault_for_missing_frame()
@@ -252,6 +253,7 @@ fn samples_of<E>(
 ) -> Block fails E | Unreadable {
   require header.end() <= 1 << 56
   claim witness.follows(old witness)
+  claim never fails Unreadable(:unfinished)
   claim if witness.is_served and describes(header, witness.run) and not header.is_last() {
     not fails Unreadable(_) and if succeeds { result == samples_at(witness.run, header.offset) }
   }
