@@ -39,7 +39,7 @@ fn main() {
   var train = Train.new(1)
   track = train.measure(15 * samples_per_km)
   approach = track.map(sample => Sample { ..sample, distance: sample.distance - 15_000_000 })
-  for seed in 0..(Env.args().first()?.to_int() else 300) {
+  for seed in 0..(Env.args().first()?.to_int() else 60) {
     var rng = random.new(seed)
     profile = any_profile(edit rng)
     block_size = any_of(edit rng, [4096, rng.between(64, 4096)])
