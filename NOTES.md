@@ -66,7 +66,8 @@
 - A `Decoder`'s time is in proportion to the file's size and the number of failures of `visit`,
   however it's retried. After such a failure, it may hold twice the bytes that are left to decode.
 - A run may be at most 2^48 bytes (256 TiB). An `Encoder` or a `Decoder` panics past that.
-- Both ends of a stretch are included. A stretch with no samples in it is empty, and isn't an error.
+- Both ends of a stretch are included. Asking for its samples isn't an error if it has none, even if
+  it's backward or outside the run.
 - Asking for a run's ends is a lookup. It uses the first header, the last block and the last frame,
   and reports damage if their markers go back.
 - A file that any version wrote has to stay readable, so a new layout needs a new signature.
