@@ -1,5 +1,5 @@
-// A slow report that follows the words of NOTES.md, and random runs to compare the package's with
-// it on. It uses none of the package's own arithmetic.
+// A slow report that follows the words of README.md and NOTES.md, and random runs to compare the
+// package's with it on. It uses none of the package's own arithmetic.
 
 import random
 import trackgeo { Criteria, Defect, Entry, Formula, Gap, Limit, Rail, Sample, Term, Value }
