@@ -1,6 +1,6 @@
 import random
 
-fn encoded(samples: [Sample], step: rails.Step) -> List<u8> {
+fn block_bytes(samples: [Sample], step: rails.Step) -> List<u8> {
   heights = Heights.of(samples)
   left = rails.fit_grid(heights.left, step)
   right = rails.fit_grid(heights.right, step)
@@ -10,7 +10,7 @@ fn encoded(samples: [Sample], step: rails.Step) -> List<u8> {
 type SomeSamples = List<Sample> where 1 <= it.size <= max_samples
 
 test "any samples come back exactly" (samples: SomeSamples, step: rails.Step) {
-  expect decode(encoded(samples, step), samples[0].distance) == samples
+  expect decode(block_bytes(samples, step), samples[0].distance) == samples
 }
 
 test "evenly spaced markers take a few bytes in all" {
@@ -27,7 +27,7 @@ test "a full block of noise fits in max_bytes" {
     right: i32.wrap(rng.next()),
   })
 
-  bytes = encoded(samples, 7)
+  bytes = block_bytes(samples, 7)
   expect bytes.size <= max_bytes
   expect decode(bytes, samples[0].distance) == samples
 }
@@ -37,7 +37,7 @@ fn small_block() -> List<u8> {
     Sample { distance: 250 * i + i % 3, left: i32(i * i), right: i32(i * 40 % 90) }
   })
 
-  encoded(samples, 5)
+  block_bytes(samples, 5)
 }
 
 test "a block that's too short or too long is refused" {

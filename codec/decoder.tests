@@ -1,12 +1,7 @@
-import ../geometry/promises { Profile }
-import ./encoder { Encoder }
+import ../tests/runs { encoded, track }
 
 // Each of its frames is smaller than 100 bytes.
-fn long_run(count: Size = 100) -> List<u8> {
-  var encoder = Encoder.new(Profile { height_tolerance: 0 }, 1)
-  bytes = encoder.push(List.filled_by(count, i => Sample { distance: i, left: 0, right: 0 }))
-  bytes + encoder.finish()
-}
+fn long_run(count: Size = 100) -> List<u8> { encoded(track(List.filled(count, 0), stride: 1), 1) }
 
 test "it holds no more than a frame and the latest piece" {
   var decoder = Decoder.new()

@@ -1,14 +1,12 @@
-import trackgeo { Profile }
+import trackgeo
 import ../geometry/formulas { Heights }
+import ../tests/runs { encoded, track }
 import ./blocks
 import ./rails
 
+// Each marker comes twice.
 fn run_of(heights: [i32]) -> List<Sample> {
-  List.filled_by(heights.size, i => Sample { distance: i / 2, left: heights[i], right: 0 })
-}
-
-fn encoded(run: [Sample], block_size: Int) -> List<u8> {
-  trackgeo.encode(Profile { height_tolerance: 0 }, run, block_size)
+  track(heights, stride: 1).map(sample => Sample { ..sample, distance: sample.distance / 2 })
 }
 
 // Returns the samples before `from` and the rest. `newer` replaces the file after that many reads.

@@ -40,5 +40,7 @@ diff ../promised ../printed || fail "the example doesn't print what README.md sa
 
 # Retries have to work through the added copy too, with a failure that's the user's own.
 mkdir tests
-sed 's|^import trackgeo|import rail/trackgeo|' "$package/tests/retry.tests" >tests/retry.tests
+for file in retry.tests runs.stet; do
+  sed 's|^import trackgeo|import rail/trackgeo|' "$package/tests/$file" >"tests/$file"
+done
 stet test tests/retry.tests

@@ -1,6 +1,7 @@
 import trackgeo { Decoder, Encoder, OutOfOrder, Profile, Sample, twist }
+import ./examples { bumpy_run, level }
 import ./judge
-import ./report_cases as cases { level, run_r, track }
+import ./runs { track }
 
 const exact = Profile { height_tolerance: 0, formulas: [level] }
 
@@ -16,28 +17,28 @@ fn samples_so_far(bytes: [u8]) -> List<Sample> { blocks_so_far(bytes).flat_map(b
 
 test "a flush gives the samples that were held back, and doesn't end the run" {
   var encoder = Encoder.new(exact)
-  expect encoder.push(run_r[..5]) == []
+  expect encoder.push(bumpy_run[..5]) == []
   bytes = encoder.flush()
-  expect samples_so_far(bytes) == run_r[..5]
+  expect samples_so_far(bytes) == bumpy_run[..5]
   expect trackgeo.decode_between(bytes, 0, 1000) fails :unfinished
 }
 
 fn flushed_after_five(flushes: Int) -> List<u8> {
   var encoder = Encoder.new(exact)
-  var bytes = encoder.push(run_r[..5])
+  var bytes = encoder.push(bumpy_run[..5])
   bytes += encoder.flush()
   for _ in 1..flushes { expect encoder.flush() == [] }
-  bytes += encoder.push(run_r[5..])
+  bytes += encoder.push(bumpy_run[5..])
   bytes + encoder.finish()
 }
 
 test "the run goes on after a flush, and a second flush changes nothing" {
-  expect trackgeo.decode(flushed_after_five(2)) == run_r
+  expect trackgeo.decode(flushed_after_five(2)) == bumpy_run
   expect flushed_after_five(2) == flushed_after_five(1)
 }
 
 test "a flush before the first sample changes nothing" {
-  run = each(track([]), run_r)
+  run = each(track([]), bumpy_run)
   var encoder = Encoder.new(exact)
   expect encoder.flush() == []
   var bytes = encoder.push(run)
@@ -48,7 +49,7 @@ test "a flush before the first sample changes nothing" {
 
 test "a marker may repeat across a flush, but not go back" {
   var encoder = Encoder.new(exact)
-  var bytes = encoder.push(run_r[..5])
+  var bytes = encoder.push(bumpy_run[..5])
   bytes += encoder.flush()
   expect encoder.push([Sample { distance: 999, left: 0, right: 0 }]) fails OutOfOrder {
     index: 0,
@@ -66,29 +67,29 @@ test "a flush writes the span after a block too, in blocks that are no larger" {
   var encoder = Encoder.new(Profile { height_tolerance: 0, formulas: [twist(2, 0)] }, 4)
   var bytes = List<u8>()
   for (from, to) in [(0, 5), (5, 12)] {
-    bytes += encoder.push(run_r[from..to])
+    bytes += encoder.push(bumpy_run[from..to])
     bytes += encoder.flush()
-    expect samples_so_far(bytes) == run_r[..to]
+    expect samples_so_far(bytes) == bumpy_run[..to]
     expect blocks_so_far(bytes).all(block => block.size <= 4)
   }
 
-  expect trackgeo.decode(bytes + encoder.finish()) == run_r
+  expect trackgeo.decode(bytes + encoder.finish()) == bumpy_run
 }
 
 test "a run that's flushed after every sample can be looked up and reported on" {
   var encoder = Encoder.new(exact), bytes = List<u8>()
-  for sample in run_r {
+  for sample in bumpy_run {
     bytes += encoder.push([sample])
     bytes += encoder.flush()
   }
 
   bytes += encoder.finish()
   expect trackgeo.decode_between(bytes, 250, 750).map(sample => sample.left) == [6, 8, 8]
-  expect trackgeo.report_between(cases.criteria([level]), bytes, 750, 750) == [cases.p]
+  expect trackgeo.report_between(examples.criteria([level]), bytes, 750, 750) == [examples.hump]
 }
 
 test "a flush still rounds" {
-  (profile, run) = (Profile { height_tolerance: 250 }, cases.run_with_sag())
+  (profile, run) = (Profile { height_tolerance: 250 }, examples.run_with_sag())
   var encoder = Encoder.new(profile), bytes = List<u8>()
   for end in 200..=800 by 200 {
     bytes += encoder.push(run[end - 200..end])

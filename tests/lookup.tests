@@ -1,15 +1,12 @@
 import crc
 import random
 import trackgeo { Profile, Sample, Unreadable }
+import ./runs { at_markers, two_blocks }
 
 type Gap = Int where 0 <= it <= 2
 type Small = Int where 1 <= it <= 4
 
 const profile = Profile { height_tolerance: 2, formulas: [trackgeo.twist(2, 2)] }
-
-fn at_markers(markers: [Int]) -> List<Sample> {
-  List.filled_by(markers.size, i => Sample { distance: markers[i], left: i32(i), right: i32(-i) })
-}
 
 test "a stretch is just what the whole run has there" (gaps: List<Gap>, block_size: Small) {
   markers = List.filled_by(gaps.size, i => gaps[..i].sum() - 3)
@@ -84,11 +81,6 @@ test "damage gives a failure or the right samples, and spares other blocks" {
   }
 
   expect spared > 0
-}
-
-// It has 242 bytes, with frames at 4, 107 and 210.
-fn two_blocks() -> List<u8> {
-  trackgeo.encode(Profile { height_tolerance: 0 }, at_markers(List.filled_by(8, i => 250 * i)), 4)
 }
 
 test "damage to the first header's checksum isn't blamed on the run's end" {

@@ -1,13 +1,11 @@
 // A file can hold parts of two runs, as when one is written over another and the power fails.
 
 import random
-import trackgeo { Decoder, Profile, Sample }
+import trackgeo { Decoder, Sample }
+import ./runs { encoded, track }
 
-// The left rail has these heights, with two in each block.
-fn recorded(heights: [i32]) -> List<u8> {
-  samples = List.filled_by(heights.size, i => Sample { distance: i, left: heights[i], right: 0 })
-  trackgeo.encode(Profile { height_tolerance: 0 }, samples, 2)
-}
+// The left rail has these heights, with two in each block. Sample i has the marker i.
+fn recorded(heights: [i32]) -> List<u8> { encoded(track(heights, stride: 1), 2) }
 
 fn end_of_frames(run: [u8], count: Size) -> Size {
   var end = 4
@@ -57,7 +55,7 @@ fn two_runs(edit rng: random.Rng) -> List<List<u8>> {
       right: 0,
     })
 
-    trackgeo.encode(Profile { height_tolerance: 0 }, samples, block_size)
+    encoded(samples, block_size)
   })
 }
 

@@ -2,43 +2,44 @@ import random
 import trackgeo {
   Criteria, Defect, Entry, OutOfOrder, Profile, Reporter, Sample, Value, cross_level, dip, report,
 }
+import ./examples { bumpy_run, criteria, defect, gap, hollow, hump, hump_and_spike, level, spike }
 import ./plain_report as plain
-import ./report_cases as cases { criteria, defect, gap, j, level, p, q, run_r, s, track }
+import ./runs { track }
 
 test "neighbouring exceedances are one defect, whose peak is the earliest of the worst" {
-  expect report(criteria([level]), run_r) == [p, q, s]
+  expect report(criteria([level]), bumpy_run) == [hump, spike, hollow]
   expect report(criteria([level]), []) == []
 }
 
 test "a defect is given as soon as nothing more could join it" {
   var reporter = Reporter.new(criteria([level]))
-  given = run_r.map(sample => reporter.push([sample]))
-  expect given == [[], [], [], [], [p], [], [], [q], [], [], [], [s]]
+  given = bumpy_run.map(sample => reporter.push([sample]))
+  expect given == [[], [], [], [], [hump], [], [], [spike], [], [], [], [hollow]]
   expect reporter.finish() == []
 }
 
 test "a piece whose markers go back is refused, and changes nothing" {
   var reporter = Reporter.new(criteria([level]))
-  expect reporter.push(run_r[..3]) == []
-  expect reporter.push([run_r[3], run_r[0]]) fails OutOfOrder {
+  expect reporter.push(bumpy_run[..3]) == []
+  expect reporter.push([bumpy_run[3], bumpy_run[0]]) fails OutOfOrder {
     index: 1,
     distance: 0,
     previous: 750,
   }
 
-  expect reporter.push([run_r[1]]) fails OutOfOrder { index: 0, distance: 250, previous: 500 }
-  expect reporter.push(run_r[3..]) + reporter.finish() == [p, q, s]
+  expect reporter.push([bumpy_run[1]]) fails OutOfOrder { index: 0, distance: 250, previous: 500 }
+  expect reporter.push(bumpy_run[3..]) + reporter.finish() == [hump, spike, hollow]
 }
 
 test "places join if they're at most the joining distance apart" {
-  expect report(criteria([level], 749), run_r) == [p, q, s]
-  expect report(criteria([level], 750), run_r) == [j, s]
+  expect report(criteria([level], 749), bumpy_run) == [hump, spike, hollow]
+  expect report(criteria([level], 750), bumpy_run) == [hump_and_spike, hollow]
 }
 
 test "nothing is judged or joined across a gap" {
-  run = cases.run_with_dropout()
-  expect report(cases.dropout_criteria(each(250, 9249)), run) == cases.around_dropout
-  expect report(cases.dropout_criteria(9250), run)
+  run = examples.run_with_dropout()
+  expect report(examples.dropout_criteria(each(250, 9249)), run) == examples.around_dropout
+  expect report(examples.dropout_criteria(9250), run)
     == [defect(:above(5), (750, 10_500), places: 4, peak: (20, 10_000))]
   expect report(criteria([]), run) == [gap(750, 10_000)]
 }
@@ -55,7 +56,7 @@ test "defects that end together go by formula and limit, and a repeated limit co
 }
 
 test "a sag in one rail is a dip and two twists" {
-  expect report(criteria(cases.sag_formulas), cases.run_with_sag()) == [
+  expect report(criteria(examples.sag_formulas), examples.run_with_sag()) == [
     defect(:below(-6000), (100_000, 100_000), places: 1, peak: (-7028, 100_000)),
     defect(:above(5000), (100_000, 100_000), 1, peak: (2 * 6950, 100_000), formula: 1, divisor: 2),
     defect(:above(6000), (103_000, 103_000), places: 1, peak: (7060, 103_000)),

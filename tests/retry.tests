@@ -1,7 +1,8 @@
 // The caller's own `visit` can fail, as it would on a full disk, and the caller then pushes again.
 
 import random
-import trackgeo { Decoder, Profile, Sample, Unreadable }
+import trackgeo { Decoder, Sample, Unreadable }
+import ./runs { eight_samples, encoded, ramp, two_blocks }
 
 data DiskFull {}
 
@@ -13,16 +14,8 @@ fn Caller.visit(edit self, block: [Sample]) fails DiskFull {
   if @failing_calls.has(@calls.size) { fail DiskFull {} }
 }
 
-fn ramp(count: Size) -> List<Sample> {
-  List.filled_by(count, i => Sample { distance: 250 * i, left: i32(i), right: i32(-i) })
-}
-
-const lossless = Profile { height_tolerance: 0 }
-const block_a: List<Sample> = ramp(4)
-const block_b: List<Sample> = copy ramp(8)[4..]
-
-// It has 242 bytes, with frames at 4, 107 and 210.
-fn two_blocks() -> List<u8> { trackgeo.encode(lossless, block_a + block_b, 4) }
+const block_a: List<Sample> = copy eight_samples[..4]
+const block_b: List<Sample> = copy eight_samples[4..]
 
 test "a block whose visit failed is given again" {
   expect two_blocks().size == 242
@@ -77,7 +70,7 @@ test "a visit that fails on some other run doesn't condemn this one" {
 
 test "a byte after the end only spoils a run once it has been pushed" {
   var decoder = Decoder.new()
-  decoder.push(trackgeo.encode(lossless, []), _ => {})
+  decoder.push(encoded([]), _ => {})
   stopped = copy decoder
   stopped.finish()
   expect decoder.push([0], _ => {}) fails :trailing_bytes
@@ -104,7 +97,7 @@ type Event = block(List<Sample>) | fault(Unreadable)
 // and what's due from it, in order.
 fn any_file(edit rng: random.Rng) -> (List<u8>, Size, List<Due>) {
   (samples, block_size) = (ramp(rng.below(10)), rng.between(1, 3))
-  var bytes = trackgeo.encode(lossless, samples, block_size), dues = List<Due>(), start = 4
+  var bytes = encoded(samples, block_size), dues = List<Due>(), start = 4
   for block in samples.chunks(block_size) {
     end = start + 32 + bytes.load_le32(start + 8)
     if rng.chance(0.1) {

@@ -1,18 +1,16 @@
 import random
-import trackgeo { Profile, RunEnds, Sample, read_run_ends, run_ends }
+import trackgeo { RunEnds, Sample, read_run_ends, run_ends }
+import ./examples { bumpy_run }
 import ./flushing
-import ./report_cases { run_r, track }
+import ./runs { encoded, lossless, track }
 
-const lossless = Profile { height_tolerance: 0 }
-const ends_of_r = RunEnds { first: 0, last: 2750 }
+const bumpy_ends = RunEnds { first: 0, last: 2750 }
 
 test "a run's ends are its first and last markers" {
-  expect run_ends(trackgeo.encode(lossless, run_r, each(4096, 5, 1))) == ends_of_r
+  expect run_ends(encoded(bumpy_run, each(4096, 5, 1))) == bumpy_ends
 }
 
-test "a finished run with no samples has none" {
-  expect run_ends(trackgeo.encode(lossless, [])) is none
-}
+test "a finished run with no samples has none" { expect run_ends(encoded([])) is none }
 
 test "any run's ends are found in five reads" (samples: List<Sample>, seed: Int) {
   var rng = random.new(seed), reads = 0
@@ -29,28 +27,28 @@ test "any run's ends are found in five reads" (samples: List<Sample>, seed: Int)
 }
 
 test "an unfinished run has no ends" {
-  bytes = trackgeo.encode(lossless, run_r, each(4096, 5, 1))
+  bytes = encoded(bumpy_run, each(4096, 5, 1))
   for size in 0..bytes.size { expect run_ends(bytes[..size]) fails :unfinished }
   expect run_ends("distance,left,right") fails :not_a_run
 }
 
 test "damage gives a failure or the right ends" {
-  bytes = trackgeo.encode(lossless, run_r, 5)
+  bytes = encoded(bumpy_run, 5)
   for at in 0..bytes.size {
     var damaged = copy bytes
     damaged[at] ^= 1
     if 4 <= at < 36 { expect run_ends(damaged) fails :damaged(4) }
     found = run_ends(damaged) catch _ { continue }
-    expect found == ends_of_r
+    expect found == bumpy_ends
   }
 }
 
 test "a file that's replaced as it's read doesn't give a marker from the middle of a run" {
   // The newer run is longer. It has the same first block, and frames of the same sizes.
   var newer = track(List.filled(6, i32(0)))
-  file = trackgeo.encode(lossless, newer[..4], 1)
+  file = encoded(newer[..4], 1)
   for edit sample in newer[1..] { sample.distance += 1 }
-  (other, reads_before) = (trackgeo.encode(lossless, newer, 1), each(1..5))
+  (other, reads_before) = (encoded(newer, 1), each(1..5))
   var reads = 0
   expect read_run_ends(file.size, (offset, size) => {
     reads += 1

@@ -1,22 +1,18 @@
 import trackgeo { Decoder, Encoder, OutOfOrder, Profile, Sample }
+import ./runs { encoded, lossless, ramp }
 
 type Small = Int where 1 <= it <= 9
 
-const lossless = Profile { height_tolerance: 0 }
 const profile = Profile { height_tolerance: 9, formulas: [trackgeo.twist(3, 6)] }
-
-fn ramp(count: Size) -> List<Sample> {
-  List.filled_by(count, i => Sample { distance: 250 * i, left: i32(i * i), right: i32(-7 * i) })
-}
 
 test "with no tolerance, decoding undoes encoding" (unsorted: List<Sample>, block_size: Small) {
   samples = unsorted.sorted_by(sample => sample.distance)
-  expect trackgeo.decode(trackgeo.encode(lossless, samples, block_size)) == samples
+  expect trackgeo.decode(encoded(samples, block_size)) == samples
 }
 
 test "a run may be empty, or end just where a block does" {
   samples = ramp(each(0, 1, 4095, 4096, 4097))
-  expect trackgeo.decode(trackgeo.encode(lossless, samples)) == samples
+  expect trackgeo.decode(encoded(samples)) == samples
 }
 
 test "how samples and bytes are split up makes no difference" (piece: Small, block_size: Small) {

@@ -1,12 +1,9 @@
 import random
 import trackgeo { Criteria, Defect, Entry, OutsideRun, Profile, Sample, Unreadable, report_between }
+import ./examples { bumpy_run, criteria, defect, gap, hollow, hump, hump_and_spike, level, spike }
 import ./flushing
 import ./plain_report as plain
-import ./report_cases as cases { criteria, defect, gap, j, level, p, q, run_r, s, track }
-
-fn encoded(run: [Sample], block_size: Int = 2) -> List<u8> {
-  trackgeo.encode(Profile { height_tolerance: 0 }, run, block_size)
-}
+import ./runs { encoded, lossless, track }
 
 fn unless_refused(asked: Criteria, bytes: [u8], from: Int, to: Int) -> List<Entry>? {
   report_between(asked, bytes, from, to) catch OutsideRun(_) { none }
@@ -52,15 +49,15 @@ fn from_file(
 }
 
 test "a stretch has each entry that it touches, whole" {
-  bytes = encoded(run_r)
-  expect report_between(criteria([level]), bytes, 750, 750) == [p]
-  expect report_between(criteria([level]), bytes, 1500, 2250) == [q, s]
-  expect from_file(criteria([level]), bytes, 1500, 2250).given == [q, s]
+  bytes = encoded(bumpy_run, 2)
+  expect report_between(criteria([level]), bytes, 750, 750) == [hump]
+  expect report_between(criteria([level]), bytes, 1500, 2250) == [spike, hollow]
+  expect from_file(criteria([level]), bytes, 1500, 2250).given == [spike, hollow]
 }
 
 test "a stretch that shares no point with the run has no report, and no samples" {
   (bytes, (from, to)) =
-    (encoded(run_r, each(4096, 5, 1)), each((2751, 5000), (-500, -1), (750, 250)))
+    (encoded(bumpy_run, each(4096, 5, 1)), each((2751, 5000), (-500, -1), (750, 250)))
   expect report_between(criteria([level]), bytes, from, to) fails OutsideRun(refused)
     and refused == OutsideRun { from, to }
   expect trackgeo.decode_between(bytes, from, to) == []
@@ -68,35 +65,35 @@ test "a stretch that shares no point with the run has no report, and no samples"
 
 test "nor has any stretch of a run with no samples" {
   to = each(0, 9)
-  expect report_between(criteria([level]), encoded([]), 0, to) fails OutsideRun(_)
+  expect report_between(criteria([level]), encoded([], 2), 0, to) fails OutsideRun(_)
 }
 
 expect "{OutsideRun { from: 2751, to: 5000 }}" == "the stretch from 2751 to 5000 is outside the run"
 expect "{OutsideRun { from: 750, to: 250 }}" == "the stretch from 750 to 250 is backward"
 
 test "a stretch may reach past an end of the run" {
-  bytes = encoded(run_r, each(4096, 5, 1))
+  bytes = encoded(bumpy_run, each(4096, 5, 1))
   expect report_between(criteria([level]), bytes, 2750, 5000) == []
   expect report_between(criteria([level]), bytes, -500, 0) == []
-  expect report_between(criteria([level]), bytes, 2500, 5000) == [s]
+  expect report_between(criteria([level]), bytes, 2500, 5000) == [hollow]
 }
 
 test "a stretch with no samples can be inside a defect, unless it's backward" {
-  bytes = encoded(run_r)
+  bytes = encoded(bumpy_run, 2)
   expect report_between(criteria([level]), bytes, 1100, 1200) == []
-  expect report_between(criteria([level], 750), bytes, 1100, 1200) == [j]
+  expect report_between(criteria([level], 750), bytes, 1100, 1200) == [hump_and_spike]
   expect report_between(criteria([level], 750), bytes, 1200, 1100) fails OutsideRun(_)
 }
 
 test "a stretch inside a gap has the gap alone" {
-  bytes = encoded(cases.run_with_dropout())
-  asked = cases.dropout_criteria(each(250, 9249))
+  bytes = encoded(examples.run_with_dropout(), 2)
+  asked = examples.dropout_criteria(each(250, 9249))
   expect report_between(asked, bytes, 5000, 6000) == [gap(750, 10_000)]
-  expect report_between(asked, bytes, 750, 10_500) == cases.around_dropout
+  expect report_between(asked, bytes, 750, 10_500) == examples.around_dropout
 }
 
 test "a rounded run's stretch has the measured defects, with peaks that are within tolerance" {
-  (asked, run) = (criteria(cases.sag_formulas), cases.run_with_sag())
+  (asked, run) = (criteria(examples.sag_formulas), examples.run_with_sag())
   bytes = trackgeo.encode(Profile { height_tolerance: 250, formulas: asked.formulas }, run)
   found = report_between(asked, bytes, 100_000, 100_000)
   expect found.size == 2
@@ -123,7 +120,7 @@ test "a stretch has just the entries of the plain report that touch it" (seed: I
 
 test "that holds for numbers of any size" (asked: Criteria, samples: List<Sample>, marker: Int) {
   run = samples.sorted_by(sample => sample.distance)
-  (bytes, whole) = (encoded(run), plain.report(asked, run))
+  (bytes, whole) = (encoded(run, 2), plain.report(asked, run))
   for from in [Int.min_value(), marker, Int.max_value()] {
     for to in [Int.min_value(), marker, Int.max_value()] {
       expect unless_refused(asked, bytes, from, to) == plain.touching(run, whole, from, to)
@@ -135,7 +132,7 @@ test "flushes make no difference to a stretch's samples or its entries" (seed: I
   var rng = random.new(seed)
   run = plain.random_run(edit rng, rng.below(40))
   stops = flushing.random_stops(edit rng, rng.below(12), run)
-  bytes = flushing.record(Profile { height_tolerance: 0 }, run, stops, rng.between(1, 9))
+  bytes = flushing.record(lossless, run, stops, rng.between(1, 9))
   asked = plain.random_criteria(edit rng)
   whole = plain.report(asked, run)
   for from in -10..(run.last()?.distance else 0) + 2 {
@@ -207,18 +204,18 @@ test "only what's near the stretch and its entries is read, and only once" (seed
 }
 
 test "a defect that runs into a damaged block isn't given" {
-  var bytes = encoded(run_r)
+  var bytes = encoded(bumpy_run, 2)
   expect bytes.size == 600
   bytes[150] ^= 1
   outcome = from_file(criteria([level]), bytes, 250, 250)
   expect outcome.given == [] and outcome.fault == :damaged(99)
   expect report_between(criteria([level]), bytes, 250, 250) fails :damaged(99)
   expect report_between(criteria([level], 750), bytes, 1500, 1500) fails :damaged(99)
-  expect report_between(criteria([level]), bytes, 1500, 2250) == [q, s]
+  expect report_between(criteria([level]), bytes, 1500, 2250) == [spike, hollow]
 }
 
 test "an unfinished run is reported as that, even for a stretch that would be refused" {
-  bytes = encoded(run_r)
+  bytes = encoded(bumpy_run, 2)
   (from, to) = each((250, 250), (250, 0), (750, 250), (2751, 5000), (-500, -1))
   for size in 0..600 {
     expect report_between(criteria([level]), bytes[..size], from, to) fails :unfinished
@@ -228,7 +225,7 @@ test "an unfinished run is reported as that, even for a stretch that would be re
 }
 
 test "whichever byte is damaged, a report of the whole run blames what a lookup does" {
-  bytes = encoded(run_r)
+  bytes = encoded(bumpy_run, 2)
   for at in 0..bytes.size {
     var damaged = copy bytes
     damaged[at] ^= 1
@@ -243,7 +240,7 @@ test "whichever byte is damaged, a report of the whole run blames what a lookup 
 }
 
 test "whichever byte is damaged, a stretch outside the run doesn't pass for clean track" {
-  (bytes, (from, to)) = (encoded(run_r), each((2751, 5000), (-500, -1), (750, 250)))
+  (bytes, (from, to)) = (encoded(bumpy_run, 2), each((2751, 5000), (-500, -1), (750, 250)))
   for at in 0..bytes.size {
     var damaged = copy bytes
     damaged[at] ^= 1
@@ -252,15 +249,16 @@ test "whichever byte is damaged, a stretch outside the run doesn't pass for clea
 }
 
 test "damage in the block at an end is reported as that, for a stretch beyond it" {
-  var bytes = encoded(run_r)
+  var bytes = encoded(bumpy_run, 2)
   (frame, marker) = each((4, -1), (frame_offsets(bytes)[5], 2751))
   bytes[frame + 40] ^= 1
   expect from_file(criteria([level]), bytes, marker, marker).fault == :damaged(frame)
 }
 
 test "the entries before a failure are the first of the right ones" {
-  // With one more block, damage can come after j has ended and before s has.
-  bytes = encoded(track(run_r.map(sample => sample.left) + [0, 0]))
+  // With one more block, damage can come after the first defect has ended and before the second
+  // has.
+  bytes = encoded(track(bumpy_run.map(sample => sample.left) + [0, 0]), 2)
   (asked, from) = (criteria([level], each(0, 750)), each(750, 1500))
   expected = report_between(asked, bytes, from, 2250)
   var cut_short = 0
@@ -298,7 +296,7 @@ test "a file that's replaced during a report doesn't give a mixture" (seed: Int)
 data Offline {}
 
 test "the caller's own failure comes through, from any read or visit, and is the last call" {
-  (asked, bytes) = (criteria([level], 750), encoded(run_r))
+  (asked, bytes) = (criteria([level], 750), encoded(bumpy_run, 2))
   complete = from_file(asked, bytes, 1500, 2250)
   for failing in 1..=complete.reads.size + complete.given.size {
     var reads = 0, visits = 0

@@ -3,7 +3,7 @@
 
 import crc
 import trackgeo { BlockSize, Profile, Sample }
-import ./report_cases as cases
+import ./examples
 
 // It uses only whole numbers, and gets rougher and smoother, so that the step is tuned many times.
 fn uneven_run() -> List<Sample> {
@@ -20,7 +20,7 @@ fn fingerprint(profile: Profile, block_size: BlockSize) -> Text {
 }
 
 test "a run that's never flushed keeps its bytes" {
-  profile = Profile { height_tolerance: 250, formulas: cases.sag_formulas }
+  profile = Profile { height_tolerance: 250, formulas: examples.sag_formulas }
   expect fingerprint(profile, 4096) == "3516 bytes, aba96a27"
   expect fingerprint(profile, 700) == "3925 bytes, 2e31920f"
   expect fingerprint(profile, 32) == "32315 bytes, 0ed788b5"

@@ -1,14 +1,10 @@
-// The runs and entries that the tests of whole reports and of stretches share.
+// Runs whose reports were worked out by hand, and short ways to write criteria and entries.
 
 import trackgeo {
   Criteria, Defect, Entry, Formula, Gap, Length, Limit, Sample, Value, cross_level, dip, either_way,
   twist,
 }
-
-// The left rail has these heights, and sample i has the marker 250 * i.
-pub fn track(heights: [i32]) -> List<Sample> {
-  List.filled_by(heights.size, i => Sample { distance: 250 * i, left: heights[i], right: 0 })
-}
+import ./runs { track }
 
 pub fn criteria(take formulas: List<Formula>, joining_distance: Length = 0) -> Criteria {
   Criteria { formulas, longest_step: 250, joining_distance }
@@ -30,13 +26,13 @@ pub fn defect(
 
 pub fn gap(first: Int, last: Int) -> Entry { :gap(Gap { first, last }) }
 
-// It has the defects p, q and s. A joining distance of 750 makes the first two into j.
-pub const run_r = track([0, 6, 8, 8, 5, 0, 7, 0, 0, -6, -9, 0])
+// By `level`, it has three defects. A joining distance of 750 makes the first two into one.
+pub const bumpy_run = track([0, 6, 8, 8, 5, 0, 7, 0, 0, -6, -9, 0])
 pub const level = cross_level(0, either_way([5]))
-pub const p = defect(:above(5), (250, 750), places: 3, peak: (8, 500))
-pub const q = defect(:above(5), (1500, 1500), places: 1, peak: (7, 1500))
-pub const s = defect(:below(-5), (2250, 2500), places: 2, peak: (-9, 2500))
-pub const j = defect(:above(5), (250, 1500), places: 4, peak: (8, 500))
+pub const hump = defect(:above(5), (250, 750), places: 3, peak: (8, 500))
+pub const spike = defect(:above(5), (1500, 1500), places: 1, peak: (7, 1500))
+pub const hollow = defect(:below(-5), (2250, 2500), places: 2, peak: (-9, 2500))
+pub const hump_and_spike = defect(:above(5), (250, 1500), places: 4, peak: (8, 500))
 
 // It jumps from the marker 750 to 10,000.
 pub fn run_with_dropout() -> List<Sample> {
