@@ -1,5 +1,6 @@
 import trackgeo
 import ../geometry/formulas { Heights }
+import ../tests/files { FakeFile }
 import ../tests/runs { encoded, track }
 import ./blocks
 import ./rails
@@ -9,19 +10,9 @@ fn run_of(heights: [i32]) -> List<Sample> {
   track(heights, stride: 1).map(sample => Sample { ..sample, distance: sample.distance / 2 })
 }
 
-// Returns the samples before `from` and the rest. `newer` replaces the file after that many reads.
-fn walk_both_ways(
-  file: [u8],
-  from: Int,
-  newer: [u8] = [],
-  reads_before: Int = Int.max_value(),
-) -> (List<Sample>, List<Sample>) {
-  var reads = 0
-  walk_by(file.size, from, (offset, size) => {
-    reads += 1
-    bytes = if reads > reads_before { newer } else { file }
-    copy bytes[min(offset, bytes.size)..].first_items(size)
-  })
+// Returns the samples before `from` and the rest.
+fn walk_both_ways(take file: FakeFile, from: Int) -> (List<Sample>, List<Sample>) {
+  walk_by(file.size, from, (offset, size) => file.read_at(offset, size))
 }
 
 fn walk_by(
@@ -42,7 +33,7 @@ test "a walker reaches every sample from any marker" {
   bytes = encoded(run, each(1, 2, 3, 9))
   for from in -1..=4 {
     split = run.count(sample => sample.distance < from)
-    expect walk_both_ways(bytes, from) == (copy run[..split], copy run[split..])
+    expect walk_both_ways(FakeFile(bytes), from) == (copy run[..split], copy run[split..])
   }
 }
 
@@ -51,10 +42,11 @@ test "a walk over a file that's replaced doesn't give a mixture" {
   alike = each(1, 3, 6)
   older = run_of(List.filled(8, i32(2)))
   newer = run_of(List.filled_by(each(8, 10), i => if i < alike { i32(2) } else { i32(3) }))
-  (file, other) = (encoded(older, 1), encoded(newer, 1))
+  (bytes, other) = (encoded(older, 1), encoded(newer, 1))
   for from in 0..=4 {
     for reads_before in 1..40 {
-      (before, after) = walk_both_ways(file, from, other, reads_before) catch _ { continue }
+      file = FakeFile.replaced(bytes, other, reads_before)
+      (before, after) = walk_both_ways(file, from) catch _ { continue }
       expect before + after == older or before + after == newer
     }
   }
@@ -75,10 +67,10 @@ fn forged(markers: [List<Int>]) -> List<u8> {
 }
 
 test "markers that go back are damage, within a block or between two" {
-  expect walk_both_ways(forged([[1, 0]]), 0) fails :damaged(4)
+  expect walk_both_ways(FakeFile(forged([[1, 0]])), 0) fails :damaged(4)
   second_frame = forged([[0, 2]]).size - header_size
   fault = Unreadable.damaged(second_frame)
-  expect walk_both_ways(forged([[0, 2], [1, 3]]), each(0, 3)) fails fault
+  expect walk_both_ways(FakeFile(forged([[0, 2], [1, 3]])), each(0, 3)) fails fault
 }
 
 test "so is a last marker that's before the first" {

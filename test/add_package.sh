@@ -40,7 +40,7 @@ diff ../promised ../printed || fail "the example doesn't print what README.md sa
 
 # Retries have to work through the added copy too, with a failure that's the user's own.
 mkdir tests
-for file in retry.tests runs.stet; do
+for file in retry.tests files.stet runs.stet; do
   sed 's|^import trackgeo|import rail/trackgeo|' "$package/tests/$file" >"tests/$file"
 done
 stet test tests/retry.tests

@@ -1,6 +1,7 @@
 import crc
 import random
 import trackgeo { Profile, Sample, Unreadable }
+import ./files { FakeFile, Offline }
 import ./runs { at_markers, two_blocks }
 
 type Gap = Int where 0 <= it <= 2
@@ -42,18 +43,15 @@ test "markers may be at the very ends of the range" {
 test "any place among 255 blocks is found in a few reads" {
   bytes = trackgeo.encode(profile, at_markers(List.filled_by(510, i => i)), 2)
   for place in 0..510 {
-    var reads = 0, found = List<Int>()
+    var file = FakeFile(bytes), found = List<Int>()
     trackgeo.read_between(
-      bytes.size,
+      file.size,
       place,
       place,
-      (offset, size) => {
-        reads += 1
-        copy bytes[offset..offset + size]
-      },
+      (offset, size) => file.read_at(offset, size),
       samples => found += samples.map(sample => sample.distance),
     )
-    expect found == [place] and reads <= 64
+    expect found == [place] and file.reads.size <= 64
   }
 }
 
@@ -122,26 +120,20 @@ test "whenever a file is cut, its start is blamed just if that's damaged too" (s
   for reads_before_cut in 0..10 {
     cut = rng.below(if rng.chance(0.3) { min(40, bytes.size) } else { bytes.size })
     is_cut_already = reads_before_cut == 0 and rng.chance(0.5)
-    var reads = 0, has_met_cut = false, cut_body: Size? = none
+    opened = if is_cut_already { bytes[..cut] } else { bytes[..] }
+    var file = FakeFile.replaced(opened, bytes[..cut], reads_before_cut)
     trackgeo.read_between(
-      if is_cut_already { cut } else { bytes.size },
+      file.size,
       from,
       from + 3,
-      (offset, size) => {
-        reads += 1
-        end = if reads > reads_before_cut { cut } else { bytes.size }
-        if offset + size > end {
-          has_met_cut = true
-          if size > 36 { cut_body = offset }
-        }
-
-        copy bytes[min(offset, end)..end].first_items(size)
-      },
+      (offset, size) => file.read_at(offset, size),
       _ => {},
     ) catch fault {
       has_header = reads_before_cut > 0 or cut >= 36
-      blamed: Unreadable = match cut_body {
-        some(body) => :damaged(body - 32)  // A short body is damage to its own frame.
+      blamed: Unreadable = match file.reads.last_where(
+        request => request.is_short and request.size > 36
+      ) {
+        some(body) => :damaged(body.offset - 32)  // A short body is damage to its own frame.
         none => if is_damaged and has_header { :damaged(4) } else { :unfinished }
       }
 
@@ -149,7 +141,7 @@ test "whenever a file is cut, its start is blamed just if that's damaged too" (s
       continue
     }
 
-    expect not is_cut_already and not has_met_cut
+    expect not is_cut_already and not file.reads.any(request => request.is_short)
   }
 }
 
@@ -174,18 +166,15 @@ test "a block that runs into the last frame, or past it, is refused before it's 
   reseal(edit bytes, bytes.size - 32)
   expect trackgeo.decode_between(bytes, 0, 1) fails :damaged(4)
 
-  var largest_read = 0
+  var file = FakeFile(bytes)
   expect trackgeo.read_between(
-    bytes.size,
+    file.size,
     0,
     1,
-    (offset, size) => {
-      largest_read = max(largest_read, size)
-      copy bytes[offset..].first_items(size)
-    },
+    (offset, size) => file.read_at(offset, size),
     _ => {},
   ) fails :damaged(4)
-  expect largest_read == 4 + 32
+  expect file.reads.map(request => request.size).max() == 4 + 32
 }
 
 test "a first header that's forged with the right checksum isn't blamed for the run's end" {
@@ -207,8 +196,6 @@ test "forged links that don't lead back are refused" {
   reseal(edit bytes, last)
   expect trackgeo.decode_between(bytes, 0, 1) fails :unfinished
 }
-
-data Offline {}
 
 test "the caller's own failure comes through" {
   expect trackgeo.read_between(99, 0, 0, (_, _) => fail Offline {}, _ => {}) fails Offline {}

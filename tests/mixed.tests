@@ -2,21 +2,16 @@
 
 import random
 import trackgeo { Decoder, Sample }
+import ./files { FakeFile, frame_bounds }
 import ./runs { encoded, track }
 
 // The left rail has these heights, with two in each block. Sample i has the marker i.
 fn recorded(heights: [i32]) -> List<u8> { encoded(track(heights, stride: 1), 2) }
 
-fn end_of_frames(run: [u8], count: Size) -> Size {
-  var end = 4
-  for _ in 0..count { end += 32 + run.load_le32(end + 8) }
-  end
-}
-
 test "an unfinished run isn't completed by the older one that it was written over" {
   older = recorded([1, 1, 1, 1, 1, 1])
   newer = recorded([each(1, 9); 2] + [9, 9, 9, 9])
-  cut = end_of_frames(newer, 2)
+  cut = frame_bounds(newer)[2]
   mixed = newer[..cut] + older[cut..]
   expect trackgeo.decode(mixed) fails :damaged(_)
   expect trackgeo.decode_between(mixed, 0, 5) fails _
@@ -25,21 +20,18 @@ test "an unfinished run isn't completed by the older one that it was written ove
 test "a lookup in an unfinished run isn't answered from the older one" {
   older = recorded(List.filled(14, i32(1)))
   newer = recorded(List.filled(14, i32(9000)))
-  cut = end_of_frames(newer, 2)
+  cut = frame_bounds(newer)[2]
   expect trackgeo.decode_between(newer[..cut] + older[cut..], 13, 13) fails :unfinished
 }
 
 test "a lookup isn't cut short when its file is replaced by a longer one that begins alike" {
-  files = [recorded([1, 1, 2, 2]), recorded([1, 1, 9, 9, 9, 9])]
-  var reads = 0
+  // The first two reads are of its ends.
+  var file = FakeFile.replaced(recorded([1, 1, 2, 2]), recorded([1, 1, 9, 9, 9, 9]), 2)
   expect trackgeo.read_between(
-    files[0].size,
+    file.size,
     0,
     5,
-    (offset, size) => {
-      reads += 1
-      copy files[Int(reads > 2)][offset..offset + size]  // The first two reads are of its ends.
-    },
+    (offset, size) => file.read_at(offset, size),
     _ => {},
   ) fails :unfinished
 }
@@ -63,9 +55,8 @@ fn two_runs(edit rng: random.Rng) -> List<List<u8>> {
 fn any_place(edit rng: random.Rng, run: [u8]) -> Size {
   place = rng.between(0, run.size)
   if rng.chance(0.2) { return place }
-  var count = 0
-  while end_of_frames(run, count + 1) < place { count += 1 }
-  end_of_frames(run, count) - if rng.chance(0.5) { 0 } else { rng.below(5) }
+  frame = frame_bounds(run).last_where(bound => bound < place) else 4
+  frame - if rng.chance(0.5) { 0 } else { rng.below(5) }
 }
 
 // The older run, with the start of the newer one, or some other part of it, written over it.
@@ -127,19 +118,15 @@ test "a file that's replaced during a lookup doesn't give a mixture" (seed: Int)
   from = rng.between(-1, 10)
   to = rng.between(from, 10)
   for reads_before in 1..32 {
-    var reads = 0, found = List<Sample>()
+    var file = FakeFile.replaced(runs[0], runs[1], reads_before), found = List<Sample>()
     trackgeo.read_between(
-      runs[0].size,
+      file.size,
       from,
       to,
-      (offset, size) => {
-        file = runs[Int(reads >= reads_before)]
-        reads += 1
-        copy file[min(offset, file.size)..].first_items(size)
-      },
+      (offset, size) => file.read_at(offset, size),
       samples => found.extend(samples),
     ) catch _ {
-      expect reads > reads_before and runs[0] != runs[1]
+      expect file.reads.size > reads_before and runs[0] != runs[1]
       continue
     }
 

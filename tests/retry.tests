@@ -2,6 +2,7 @@
 
 import random
 import trackgeo { Decoder, Sample, Unreadable }
+import ./files { frame_bounds }
 import ./runs { eight_samples, encoded, ramp, two_blocks }
 
 data DiskFull {}
@@ -97,9 +98,10 @@ type Event = block(List<Sample>) | fault(Unreadable)
 // and what's due from it, in order.
 fn any_file(edit rng: random.Rng) -> (List<u8>, Size, List<Due>) {
   (samples, block_size) = (ramp(rng.below(10)), rng.between(1, 3))
-  var bytes = encoded(samples, block_size), dues = List<Due>(), start = 4
-  for block in samples.chunks(block_size) {
-    end = start + 32 + bytes.load_le32(start + 8)
+  var bytes = encoded(samples, block_size), dues = List<Due>()
+  bounds = frame_bounds(bytes)
+  for i, block in samples.chunks(block_size).list() {
+    (start, end) = (bounds[i], bounds[i + 1])
     if rng.chance(0.1) {
       at = rng.between(start, end - 1)
       bytes[at] ^= 1
@@ -108,7 +110,6 @@ fn any_file(edit rng: random.Rng) -> (List<u8>, Size, List<Due>) {
     }
 
     dues.push(Due { end, event: :block(block) })
-    start = end
   }
 
   run_size = bytes.size

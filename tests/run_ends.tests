@@ -1,6 +1,7 @@
 import random
 import trackgeo { RunEnds, Sample, read_run_ends, run_ends }
 import ./examples { bumpy_run }
+import ./files { FakeFile, Offline }
 import ./flushing
 import ./runs { encoded, lossless, track }
 
@@ -13,17 +14,14 @@ test "a run's ends are its first and last markers" {
 test "a finished run with no samples has none" { expect run_ends(encoded([])) is none }
 
 test "any run's ends are found in five reads" (samples: List<Sample>, seed: Int) {
-  var rng = random.new(seed), reads = 0
+  var rng = random.new(seed)
   run = samples.sorted_by(sample => sample.distance)
   stops = flushing.random_stops(edit rng, rng.below(4), run)
   bytes = flushing.record(lossless, run, stops, rng.between(1, 9))
-  found = read_run_ends(bytes.size, (offset, size) => {
-    reads += 1
-    copy bytes[offset..offset + size]
-  })
-
+  var file = FakeFile(bytes)
+  found = read_run_ends(file.size, (offset, size) => file.read_at(offset, size))
   expect found?.first == run.first()?.distance and found?.last == run.last()?.distance
-  expect reads <= 5 and run_ends(bytes) == found
+  expect file.reads.size <= 5 and run_ends(bytes) == found
 }
 
 test "an unfinished run has no ends" {
@@ -46,18 +44,11 @@ test "damage gives a failure or the right ends" {
 test "a file that's replaced as it's read doesn't give a marker from the middle of a run" {
   // The newer run is longer. It has the same first block, and frames of the same sizes.
   var newer = track(List.filled(6, i32(0)))
-  file = encoded(newer[..4], 1)
+  older = encoded(newer[..4], 1)
   for edit sample in newer[1..] { sample.distance += 1 }
-  (other, reads_before) = (encoded(newer, 1), each(1..5))
-  var reads = 0
-  expect read_run_ends(file.size, (offset, size) => {
-    reads += 1
-    bytes = if reads > reads_before { other } else { file }
-    copy bytes[offset..offset + size]
-  }) fails _
+  var file = FakeFile.replaced(older, encoded(newer, 1), reads_before: each(1..5))
+  expect read_run_ends(file.size, (offset, size) => file.read_at(offset, size)) fails _
 }
-
-data Offline {}
 
 test "the caller's own failure comes through" {
   expect read_run_ends(99, (_, _) => fail Offline {}) fails Offline {}

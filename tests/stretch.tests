@@ -1,6 +1,7 @@
 import random
 import trackgeo { Criteria, Defect, Entry, OutsideRun, Profile, Sample, Unreadable, report_between }
 import ./examples { bumpy_run, criteria, defect, gap, hollow, hump, hump_and_spike, level, spike }
+import ./files { FakeFile, Offline, Read, frame_bounds }
 import ./flushing
 import ./plain_report as plain
 import ./runs { encoded, lossless, track }
@@ -9,50 +10,38 @@ fn unless_refused(asked: Criteria, bytes: [u8], from: Int, to: Int) -> List<Entr
   report_between(asked, bytes, from, to) catch OutsideRun(_) { none }
 }
 
-// What a report gave, how it failed, and where each of its reads began.
+// What a report gave, how it failed, and what it read.
 data Outcome {
   given: List<Entry> = [],
   fault: Unreadable? = none,
   is_refused: Bool = false,
-  reads: List<Size> = [],
+  reads: List<Read> = [],
 }
 
-// `newer` replaces the file after that many reads.
-fn from_file(
-  asked: Criteria,
-  file: [u8],
-  from: Int,
-  to: Int,
-  newer: [u8] = [],
-  reads_before: Int = Int.max_value(),
-) -> Outcome {
-  var given = List<Entry>(), reads = List<Size>()
+fn from_file(asked: Criteria, take file: FakeFile, from: Int, to: Int) -> Outcome {
+  var given = List<Entry>()
   trackgeo.read_report_between(
     asked,
     file.size,
     from,
     to,
-    (offset, size) => {
-      reads.push(offset)
-      bytes = if reads.size > reads_before { newer } else { file }
-      copy bytes[min(offset, bytes.size)..].first_items(size)
-    },
+    (offset, size) => file.read_at(offset, size),
     entry => given.push(entry),
   ) catch failure {
     return match failure {
-      Unreadable(fault) => Outcome { given, fault, reads }
-      OutsideRun(_) => Outcome { given, is_refused: true, reads }
+      Unreadable(fault) => Outcome { given, fault, reads: file.reads }
+      OutsideRun(_) => Outcome { given, is_refused: true, reads: file.reads }
     }
   }
 
-  Outcome { given, reads }
+  Outcome { given, reads: file.reads }
 }
 
 test "a stretch has each entry that it touches, whole" {
   bytes = encoded(bumpy_run, 2)
   expect report_between(criteria([level]), bytes, 750, 750) == [hump]
   expect report_between(criteria([level]), bytes, 1500, 2250) == [spike, hollow]
-  expect from_file(criteria([level]), bytes, 1500, 2250).given == [spike, hollow]
+  expect from_file(criteria([level]), FakeFile(bytes), 1500, 2250).given == [spike, hollow]
 }
 
 test "a stretch that shares no point with the run has no report, and no samples" {
@@ -143,21 +132,11 @@ test "flushes make no difference to a stretch's samples or its entries" (seed: I
   }
 }
 
-fn frame_offsets(bytes: [u8]) -> List<Size> {
-  var offsets = List<Size>(), at = 4
-  while at < bytes.size {
-    offsets.push(at)
-    at += 32 + bytes.load_le32(at + 8)
-  }
-
-  offsets
-}
-
 // Which samples a report reads, in a run that has one in each block. It lists one for each read.
 fn samples_read(asked: Criteria, bytes: [u8], from: Int, to: Int) -> List<Int> {
-  offsets = frame_offsets(bytes)
-  from_file(asked, bytes, from, to).reads
-    .filter_map(at => offsets.find_where(o => o == at - 32))
+  frames = frame_bounds(bytes)
+  from_file(asked, FakeFile(bytes), from, to).reads
+    .filter_map(request => frames.find_where(frame => frame + 32 == request.offset))
     .sorted()
 }
 
@@ -207,7 +186,7 @@ test "a defect that runs into a damaged block isn't given" {
   var bytes = encoded(bumpy_run, 2)
   expect bytes.size == 600
   bytes[150] ^= 1
-  outcome = from_file(criteria([level]), bytes, 250, 250)
+  outcome = from_file(criteria([level]), FakeFile(bytes), 250, 250)
   expect outcome.given == [] and outcome.fault == :damaged(99)
   expect report_between(criteria([level]), bytes, 250, 250) fails :damaged(99)
   expect report_between(criteria([level], 750), bytes, 1500, 1500) fails :damaged(99)
@@ -229,7 +208,8 @@ test "whichever byte is damaged, a report of the whole run blames what a lookup 
   for at in 0..bytes.size {
     var damaged = copy bytes
     damaged[at] ^= 1
-    fault = from_file(criteria([level]), damaged, 0, 2750).fault else panic("{at} wasn't noticed")
+    fault = from_file(criteria([level]), FakeFile(damaged), 0, 2750).fault
+      else panic("{at} wasn't noticed")
     _ = trackgeo.decode_between(damaged, 0, 2750) catch blamed {
       expect fault == blamed
       continue
@@ -250,9 +230,9 @@ test "whichever byte is damaged, a stretch outside the run doesn't pass for clea
 
 test "damage in the block at an end is reported as that, for a stretch beyond it" {
   var bytes = encoded(bumpy_run, 2)
-  (frame, marker) = each((4, -1), (frame_offsets(bytes)[5], 2751))
+  (frame, marker) = each((4, -1), (frame_bounds(bytes)[5], 2751))
   bytes[frame + 40] ^= 1
-  expect from_file(criteria([level]), bytes, marker, marker).fault == :damaged(frame)
+  expect from_file(criteria([level]), FakeFile(bytes), marker, marker).fault == :damaged(frame)
 }
 
 test "the entries before a failure are the first of the right ones" {
@@ -265,7 +245,7 @@ test "the entries before a failure are the first of the right ones" {
   for at in 0..bytes.size {
     var damaged = copy bytes
     damaged[at] ^= 1
-    outcome = from_file(asked, damaged, from, 2250)
+    outcome = from_file(asked, FakeFile(damaged), from, 2250)
     expect outcome.given == expected.first_items(outcome.given.size)
     expect outcome.fault is not none or outcome.given == expected
     if 0 < outcome.given.size < expected.size { cut_short += 1 }
@@ -279,25 +259,23 @@ test "a file that's replaced during a report doesn't give a mixture" (seed: Int)
   var rng = random.new(seed)
   heights = List.filled_by(24, _ => i32(rng.between(5, 8)))
   alike = rng.below(10)
-  runs = [track(heights[..10]), track(heights[..alike] + heights[12 + alike..rng.between(22, 24)])]
-  files = runs.map(run => encoded(run, 1))
+  both = [track(heights[..10]), track(heights[..alike] + heights[12 + alike..rng.between(22, 24)])]
+  (older, newer) = (encoded(both[0], 1), encoded(both[1], 1))
   asked = criteria([level], rng.below(800))
   from = rng.below(2500)
   to = from + rng.below(1500)
-  answers = runs.map(run => plain.touching(run, plain.report(asked, run), from, to))
+  answers = both.map(run => plain.touching(run, plain.report(asked, run), from, to))
   for reads_before in 1..45 {
-    outcome = from_file(asked, files[0], from, to, files[1], reads_before)
+    outcome = from_file(asked, FakeFile.replaced(older, newer, reads_before), from, to)
     expect answers.any(answer => outcome.given == (answer else []).first_items(outcome.given.size))
     expect outcome.fault is not none
       or answers.has(if outcome.is_refused { none } else { outcome.given })
   }
 }
 
-data Offline {}
-
 test "the caller's own failure comes through, from any read or visit, and is the last call" {
   (asked, bytes) = (criteria([level], 750), encoded(bumpy_run, 2))
-  complete = from_file(asked, bytes, 1500, 2250)
+  complete = from_file(asked, FakeFile(bytes), 1500, 2250)
   for failing in 1..=complete.reads.size + complete.given.size {
     var reads = 0, visits = 0
     expect trackgeo.read_report_between(
