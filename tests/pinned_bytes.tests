@@ -1,5 +1,5 @@
-// A run that's never flushed has the bytes that it had before there was a flush, unless it lingers
-// near a limit.
+// Many different files would keep a run's promises, so no other test notices when the encoder makes
+// another choice. These figures should only change when that's the purpose of an edit.
 
 import crc
 import trackgeo { BlockSize, Profile, Sample }
@@ -19,7 +19,7 @@ fn fingerprint(profile: Profile, block_size: BlockSize) -> Text {
   "{bytes.size} bytes, {crc.crc32c(0, bytes).hex(8)}"
 }
 
-test "a run that's never flushed keeps its bytes" {
+test "the encoder writes the bytes that were pinned" {
   profile = Profile { height_tolerance: 250, formulas: examples.sag_formulas }
   expect fingerprint(profile, 4096) == "3516 bytes, aba96a27"
   expect fingerprint(profile, 700) == "3925 bytes, 2e31920f"
