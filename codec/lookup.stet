@@ -53,8 +53,7 @@ pub fn read_between<E>(
   }
 
   witness.is_served = proof_only(witness.is_served and run.size == run_size)
-  head = read_head(run_size, read_at, edit witness)
-  last = read_last(run_size, head, read_at, edit witness)
+  (head, last) = open_run(run_size, read_at, edit witness)
   if from > to { return }
 
   var header = find_start(last, from, head, read_at, edit witness)
@@ -87,6 +86,19 @@ pub fn read_between<E>(
   // A run that no longer ends there has been replaced, and may have more of the stretch.
   if header.offset == last.offset and not header.is_last() { fail head.fault_for_missing_frame() }
   proof if witness.is_good() { nothing_after(run, header, from, to, witness.given) }
+}
+
+// Reads both ends of a finished run, and returns its head and its last frame's header.
+fn open_run<E>(
+  run_size: Size,
+  read_at: fn(Size, Size) -> List<u8> fails E,
+  edit witness: Witness,
+) -> (Head, Header) fails E | Unreadable {
+  claim if succeeds { result.1.offset == run_size - header_size }
+
+  head = read_head(run_size, read_at, edit witness)
+  last = read_last(run_size, head, read_at, edit witness)
+  (head, last)
 }
 
 fn read_head<E>(

@@ -20,7 +20,8 @@ fn walk_by(
   from: Int,
   read_at: fn(Size, Size) -> List<u8>,
 ) -> (List<Sample>, List<Sample>) {
-  var onward = walk_from(run_size, from, from, read_at) else panic("it isn't backward")
+  var onward = Walker.at_end(run_size, read_at)
+  onward.seek(from, read_at)
   var backward = copy onward, before = List<Sample>(), after = List<Sample>()
   while onward.later(read_at) is some(sample) { after.push(sample) }
   while backward.earlier(read_at) is some(sample) { before.push(sample) }

@@ -29,7 +29,9 @@ pub fn read_report<E>(
   // Whatever the file holds, nothing past its end is asked for.
   claim before lookup.read(offset, size, _, _) { offset + size <= run_size }
 
-  walker = lookup.walk_from(run_size, from, to, read_at) else fail OutsideRun { from, to }
+  var walker = Walker.at_end(run_size, read_at)
+  if from > to { fail OutsideRun { from, to } }
+  walker.seek(from, read_at)
   var onward = Scan { walker, window: Window.new(criteria) }
   onward.read_ahead(read_at)
   start = onward.window.here() else fail OutsideRun { from, to }
@@ -45,7 +47,7 @@ pub fn read_report<E>(
   if backward.window.previous() is some(before) {
     while onward.window.here() is some(place) and joins(before, place, criteria.joining_distance) {
       decreases onward.room_ahead()
-      invariant onward.walker.last_offset == run_size - header_size
+      invariant onward.walker.last.offset == run_size - header_size
 
       _ = grouper.add_later(onward.window)
       onward.move_on(read_at)
@@ -56,7 +58,7 @@ pub fn read_report<E>(
 
   while onward.window.here() is some(place) {
     decreases onward.room_ahead()
-    invariant onward.walker.last_offset == run_size - header_size
+    invariant onward.walker.last.offset == run_size - header_size
 
     give(grouper.add_later(onward.window), from, to, visit)
     if place.sample.distance > to and not grouper.has_open_defect(begun_by: to) { return }
@@ -103,7 +105,7 @@ fn Scan.move_on<E>(edit self, read_at: fn(Size, Size) -> List<u8> fails E) fails
 }
 
 fn Scan.read_ahead<E>(edit self, read_at: fn(Size, Size) -> List<u8> fails E) fails E | Unreadable {
-  claim @walker.last_offset == old @walker.last_offset
+  claim @walker.last.offset == old @walker.last.offset
   claim if succeeds { @room_ahead() <= (old self).room_ahead() }
 
   while @window.needs_later() and @walker.later(read_at) is some(sample) {
@@ -115,7 +117,7 @@ fn Scan.read_ahead<E>(edit self, read_at: fn(Size, Size) -> List<u8> fails E) fa
 
 fn Scan.read_behind<E>(edit self, read_at: fn(Size, Size) -> List<u8> fails E)
     fails E | Unreadable {
-  claim @walker.last_offset == old @walker.last_offset
+  claim @walker.last.offset == old @walker.last.offset
   claim if succeeds { @room_behind() <= (old self).room_behind() }
 
   while @window.needs_earlier() and @walker.earlier(read_at) is some(sample) {
