@@ -6,7 +6,7 @@ import ../codec/lookup { Walker }
 import ./criteria { Criteria }
 import ./entries { Entry }
 import ./grouper { Grouper, joins }
-import ./window { Window }
+import ./window { Place, Window }
 
 // A stretch that shares no point with the run. An empty report would pass it off as sound track.
 pub data OutsideRun { from: Int, to: Int }
@@ -29,43 +29,71 @@ pub fn read_report<E>(
   // Whatever the file holds, nothing past its end is asked for.
   claim before lookup.read(offset, size, _, _) { offset + size <= run_size }
 
-  var walker = Walker.at_end(run_size, read_at)
-  if from > to { fail OutsideRun { from, to } }
-  walker.seek(from, read_at)
-  var onward = Scan { walker, window: Window.new(criteria) }
-  onward.read_ahead(read_at)
-  start = onward.window.here() else fail OutsideRun { from, to }
-  var backward = Scan { walker, window: onward.window }
-  backward.read_behind(read_at)
-  onward.window = backward.window
-  is_before_run = backward.window.previous() is none and to < start.sample.distance
-  if is_before_run { fail OutsideRun { from, to } }
+  start = find_start(criteria, run_size, from, to, read_at) else fail OutsideRun { from, to }
+  var onward = Scan { walker: take start.ahead, window: start.window }
+  var grouper = Grouper.new(criteria)
 
   // A defect from before the stretch only touches it by joining a later place. So those places come
-  // first, and then only what's found there is followed back. No entry can end among them.
-  var grouper = Grouper.new(criteria)
-  if backward.window.previous() is some(before) {
-    while onward.window.here() is some(place) and joins(before, place, criteria.joining_distance) {
-      decreases onward.room_ahead()
-      invariant onward.walker.last.offset == run_size - header_size
-
-      _ = grouper.add_later(onward.window)
-      onward.move_on(read_at)
-    }
-
-    follow_back(backward, edit grouper, read_at)
+  // first, and then only what's found there is followed back.
+  if start.window.previous() is some(before) {
+    catch_up(edit onward, edit grouper, before, read_at)
+    follow_back(
+      Scan { walker: take start.behind, window: take start.window },
+      edit grouper,
+      read_at,
+    )
   }
 
-  while onward.window.here() is some(place) {
-    decreases onward.room_ahead()
-    invariant onward.walker.last.offset == run_size - header_size
+  report_rest(onward, grouper, from, to, read_at, visit)
+}
 
-    give(grouper.add_later(onward.window), from, to, visit)
-    if place.sample.distance > to and not grouper.has_open_defect(begun_by: to) { return }
-    onward.move_on(read_at)
+// A window at the first sample that isn't before the stretch, and a walker at each end of it.
+data Start { window: Window, behind: Walker, ahead: Walker }
+
+// Returns none if the stretch shares no point with the run. It reads no more once it knows that, so
+// damage further off doesn't get in the way of the refusal.
+fn find_start<E>(
+  criteria: Criteria,
+  run_size: Size,
+  from: Int,
+  to: Int,
+  read_at: fn(Size, Size) -> List<u8> fails E,
+) -> Start? fails E | Unreadable {
+  claim if succeeds and result is some(start) {
+    start.behind.last.offset == run_size - header_size
+      and start.ahead.last.offset == run_size - header_size
   }
 
-  give(grouper.last_entries(), from, to, visit)
+  var ahead = Walker.at_end(run_size, read_at)
+  if from > to { return none }
+
+  ahead.seek(from, read_at)
+  var behind = copy ahead, window = Window.new(criteria)
+  read_ahead(edit window, edit ahead, read_at)
+  first = window.here() else return none  // The run ends before the stretch.
+
+  read_behind(edit window, edit behind, read_at)
+  begins_after_stretch = window.previous() is none and to < first.sample.distance
+  if begins_after_stretch { return none }
+  Start { window, behind, ahead }
+}
+
+// Judges the places that the one just before the stretch could join. No entry can end among them.
+fn catch_up<E>(
+  edit scan: Scan,
+  edit grouper: Grouper,
+  before: Place,
+  read_at: fn(Size, Size) -> List<u8> fails E,
+) fails E | Unreadable {
+  claim scan.walker.last.offset == old scan.walker.last.offset
+
+  while scan.window.here() is some(place)
+      and joins(before, place, grouper.criteria.joining_distance) {
+    decreases room_ahead(scan.window, scan.walker)
+
+    _ = grouper.add_later(scan.window)
+    scan.move_on(read_at)
+  }
 }
 
 // Extends each open defect to its true start.
@@ -76,12 +104,32 @@ fn follow_back<E>(
 ) fails E | Unreadable {
   if not grouper.has_open_defect() { return }
   while scan.window.previous() is not none {
-    decreases scan.room_behind()
+    decreases room_behind(scan.window, scan.walker)
 
     scan.window.move_back()
     if not grouper.add_earlier(scan.window) { return }
-    scan.read_behind(read_at)
+    read_behind(edit scan.window, edit scan.walker, read_at)
   }
+}
+
+// Goes on until no more entries can touch the stretch, and gives `visit` those that do.
+fn report_rest<E>(
+  take scan: Scan,
+  take grouper: Grouper,
+  from: Int,
+  to: Int,
+  read_at: fn(Size, Size) -> List<u8> fails E,
+  visit: fn(Entry) fails E,
+) fails E | Unreadable {
+  while scan.window.here() is some(place) {
+    decreases room_ahead(scan.window, scan.walker)
+
+    give(grouper.add_later(scan.window), from, to, visit)
+    if place.sample.distance > to and not grouper.has_open_defect(begun_by: to) { return }
+    scan.move_on(read_at)
+  }
+
+  give(grouper.last_entries(), from, to, visit)
 }
 
 fn give<E>(ready: [Entry], from: Int, to: Int, visit: fn(Entry) fails E) fails E {
@@ -93,34 +141,55 @@ fn give<E>(ready: [Entry], from: Int, to: Int, visit: fn(Entry) fails E) fails E
 // A window, and a walker at the end of it that leads.
 data Scan { walker: Walker, window: Window }
 
-fn Scan.room_ahead(self) -> u64 { u64(@window.count_left()) + @walker.room_ahead() }
-fn Scan.room_behind(self) -> u64 { u64(@window.count_before()) + @walker.room_behind() }
-
 fn Scan.move_on<E>(edit self, read_at: fn(Size, Size) -> List<u8> fails E) fails E | Unreadable {
   require @window.here() is not none
-  claim if succeeds { @room_ahead() < (old self).room_ahead() }
+  claim if succeeds {
+    room_ahead(@window, @walker) < room_ahead(old @window, old @walker)
+  }
 
   @window.move_on()
-  @read_ahead(read_at)
+  read_ahead(edit @window, edit @walker, read_at)
 }
 
-fn Scan.read_ahead<E>(edit self, read_at: fn(Size, Size) -> List<u8> fails E) fails E | Unreadable {
-  claim @walker.last.offset == old @walker.last.offset
-  claim if succeeds { @room_ahead() <= (old self).room_ahead() }
+// Fills the window from a walker that's at its later end.
+fn read_ahead<E>(
+  edit window: Window,
+  edit walker: Walker,
+  read_at: fn(Size, Size) -> List<u8> fails E,
+) fails E | Unreadable {
+  claim walker.last.offset == old walker.last.offset
+  claim if succeeds {
+    room_ahead(window, walker) <= room_ahead(old window, old walker)
+  }
 
-  while @window.needs_later() and @walker.later(read_at) is some(sample) {
-    decreases @walker.room_ahead()
+  while window.needs_later() and walker.later(read_at) is some(sample) {
+    decreases walker.room_ahead()
 
-    @window.add_later(sample)
+    window.add_later(sample)
   }
 }
 
-fn Scan.read_behind<E>(edit self, read_at: fn(Size, Size) -> List<u8> fails E)
-    fails E | Unreadable {
-  claim @walker.last.offset == old @walker.last.offset
-  claim if succeeds { @room_behind() <= (old self).room_behind() }
-
-  while @window.needs_earlier() and @walker.earlier(read_at) is some(sample) {
-    @window.add_earlier(sample)
+// The same at its earlier end.
+fn read_behind<E>(
+  edit window: Window,
+  edit walker: Walker,
+  read_at: fn(Size, Size) -> List<u8> fails E,
+) fails E | Unreadable {
+  claim walker.last.offset == old walker.last.offset
+  claim if succeeds {
+    room_behind(window, walker) <= room_behind(old window, old walker)
   }
+
+  while window.needs_earlier() and walker.earlier(read_at) is some(sample) {
+    window.add_earlier(sample)
+  }
+}
+
+// Bounds on how far the window can still move each way, which show that the loops end.
+fn room_ahead(window: Window, walker: Walker) -> u64 {
+  u64(window.count_left()) + walker.room_ahead()
+}
+
+fn room_behind(window: Window, walker: Walker) -> u64 {
+  u64(window.count_before()) + walker.room_behind()
 }
