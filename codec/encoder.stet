@@ -166,7 +166,7 @@ fn Encoder.write_block(edit self, edit out: List<u8>, may_go_on: Bool) {
   current = Heights.of(@audit.decoded + @waiting + blanks)
   start = @audit.measured.size
   problem = windows.problem(@audit.profile, original, current, start, count, unmeasured)
-  block = @tuner.round(problem, constrained: unmeasured)
+  block = @tuner.round(problem, unmeasured)
   distances = @waiting[..count].map(sample => sample.distance)
   bytes = blocks.encode(distances, block.heights, block.left, block.right)
 

@@ -19,19 +19,21 @@ type Rate = Int where -(1 << 40) <= it <= 1 << 40
 // How a step did at the start of a block. `rate` is the search's price for each sample.
 data Trial { step: Step, bytes: Size, rate: Rate, was_stuck: Bool }
 
-pub type Tuner {
-  best: Trial? = none,
-  evidence: Size = 0,  // How much track `best` was chosen on.
+// The step that did best, and what's known of the track that it was chosen on.
+data Tuning {
+  best: Trial,
+  evidence: Size,           // How many of that track's samples could be rounded freely.
+  near_limits: List<Size>,  // Each formula's `percent_near_limit`, at the start of that block.
   samples_since: Size = 0,
-
-  // Each formula's `percent_near_limit`, at the start of the block that `best` was chosen on.
-  near_limits: List<Size> = [],
 }
+
+pub type Tuner { latest: Tuning? = none }
 
 pub fn Tuner.new() -> Tuner { Tuner {} }
 
-// In a flush, the block's last `constrained` samples may have to stay exact.
-pub fn Tuner.round(edit self, problem: Problem, constrained: Size) -> Rounded {
+// In a flush, formulas read the block together with `unmeasured` samples that are still to come,
+// and as many at its end may have to stay exact.
+pub fn Tuner.round(edit self, problem: Problem, unmeasured: Size) -> Rounded {
   require 1 <= problem.heights.count() <= blocks.max_samples
   proved require problem.is_whole()
   claim result.heights.count() == problem.heights.count()
@@ -42,38 +44,58 @@ pub fn Tuner.round(edit self, problem: Problem, constrained: Size) -> Rounded {
   }
 
   count = problem.heights.count()
+  evidence = min(max(count - unmeasured, 0), trial_size)
+  if edit @latest is some(tuning) and tuning.may_suit(problem, evidence) {
+    tuning.samples_since += count
+    block = round_with(problem, problem.heights, tuning.best.step)
+    if is_similar(rate_of(block), tuning.best.rate) { return block }
+  }
+
+  fresh = Tuning.new(problem, evidence)
+  block = round_with(problem, problem.heights, fresh.best.step)
+  @latest = fresh
+  block
+}
+
+fn Tuning.new(problem: Problem, evidence: Size) -> Tuning {
+  require 1 <= problem.heights.count() <= blocks.max_samples
+  proved require problem.is_whole()
+
+  count = problem.heights.count()
+  trial_count = min(count, trial_size)
+  at_start = problem.rules.map(rule => rule.percent_near_limit(trial_count, problem.reach))
+
+  // If the track leaves a limit within this block, the block's start doesn't speak for the rest.
+  leaves_limit = is_near_limit_less_often(problem, than: at_start)
+  best = best_trial(problem, if leaves_limit { count } else { trial_count })
+  Tuning { best, evidence, near_limits: at_start }
+}
+
+// Whether its step is worth trying on this block, which has `evidence` of its own to offer.
+fn Tuning.may_suit(self, problem: Problem, evidence: Size) -> Bool {
+  require problem.heights.count() > 0
+  proved require problem.is_whole()
 
   // A flush's block can be tiny, or mostly exact, which favors a step that's far too fine for other
   // track. Its price wouldn't show that, so a step isn't kept for a block that has more to go on.
-  evidence = min(max(count - constrained, 0), trial_size)
-  if @best is some(best)
-      and evidence <= @evidence
-      and @samples_since + count <= samples_between_tunings
-      and not @has_left_limit(problem) {
-    @samples_since += count
-    block = round_with(problem, problem.heights, best.step)
-    if is_similar(rate_of(block), best.rate) { return block }
-  }
+  if evidence > @evidence { return false }
+  if @samples_since + problem.heights.count() > samples_between_tunings { return false }
 
-  // If the track leaves a limit within this block, the block's start doesn't speak for the rest.
-  trial_count = min(count, trial_size)
-  @near_limits = problem.rules.map(rule => rule.percent_near_limit(trial_count, problem.reach))
-  best = tune(problem, if @has_left_limit(problem) { count } else { trial_count })
-  (@best, @evidence, @samples_since) = (best, evidence, 0)
-  round_with(problem, problem.heights, best.step)
+  // Nor need the price show that the track has left a limit since. A stop at a limit has many exact
+  // samples, and favors a step so coarse that moving track would have about as many.
+  not is_near_limit_less_often(problem, than: @near_limits)
 }
 
-// Whether the block is near some limit notably less often than the track was at the last tuning.
-// The price needn't show that. A stop at a limit has many exact samples, and favors a step so
-// coarse that moving track would have about as many.
-fn Tuner.has_left_limit(self, problem: Problem) -> Bool {
+// Whether, for some formula, the whole block's `percent_near_limit` is notably less than the given
+// one.
+fn is_near_limit_less_often(problem: Problem, than: [Size]) -> Bool {
   require problem.heights.count() > 0
   proved require problem.is_whole()
 
   count = problem.heights.count()
   for i, rule in problem.rules {
     // Most formulas were hardly ever near a limit, so their windows needn't be counted.
-    if @near_limits.get(i) is some(before)
+    if than.get(i) is some(before)
         and before > notable_fall
         and before - rule.percent_near_limit(count, problem.reach) > notable_fall {
       return true
@@ -91,7 +113,7 @@ fn is_similar(rate: Rate, other: Rate) -> Bool {
 
 // Halves the step until the search is never stuck, and then looks closer around the best so far.
 // Each trial is on the block's first `count` samples.
-fn tune(problem: Problem, count: Size) -> Trial {
+fn best_trial(problem: Problem, count: Size) -> Trial {
   require 1 <= count <= min(problem.heights.count(), blocks.max_samples)
   proved require problem.is_whole()
 

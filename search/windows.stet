@@ -36,7 +36,11 @@ pub fn Rule.percent_near_limit(self, count: Size, reach: Reach) -> Size {
   weight = @taps.map(tap => Int(tap.left).abs() + Int(tap.right).abs()).max() else return 0
   near = @windows[..count].count(bounds => {
     (least, most) = (Int(bounds.least), Int(bounds.most))
-    most - least < @full_width and min(-least, most) < i128(weight) * reach
+    is_narrowed = most - least < @full_width
+
+    // With a huge tolerance, even a limit that's far off narrows a window. It only hinders rounding
+    // if it leaves less room than the error of one sample could take up.
+    is_narrowed and min(-least, most) < i128(weight) * reach
   })
 
   100 * near / count
