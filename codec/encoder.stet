@@ -46,7 +46,7 @@ pub unique type Encoder {
   claim @waiting.size <= @block_size + @audit.span
 
   // What it has written is just what the audit has passed.
-  claim @writer.is_open() and @writer.samples == @audit.all_decoded
+  claim @writer.samples == @audit.all_decoded
   claim layout.is_in_order(@taken())
   claim @last_distance == (@taken().last()?.distance else Int.min_value())
 
@@ -130,8 +130,7 @@ pub fn Encoder.finish(take self) -> List<u8> {
   claim is_record_of(@written() + result, @profile(), @taken())
 
   var out = @write_waiting(may_go_on: false)
-  var writer = take @writer
-  writer.end(edit out)
+  (take @writer).end(edit out)
   out
 }
 

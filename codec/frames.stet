@@ -63,7 +63,8 @@ pub fn read_signature(bytes: [u8]) -> Tie? fails Unreadable {
   fail :not_a_run
 }
 
-pub type Writer {
+// Writes a run's frames. Writing the last one uses it up, so more may always follow what it has.
+pub unique type Writer {
   offset: Size = 0,
   count: Size = 0,
   previous_size: u32 = 0,
@@ -79,7 +80,9 @@ pub type Writer {
 }
   claim @written.size == @offset <= max_run_size
   claim if @count == 0 { @tie == Tie {} }
-  claim if @count > 0 and @previous_size > header_size { layout.tie_at(@written, @offset) == @tie }
+  claim if @count > 0 {
+    @previous_size > header_size and layout.tie_at(@written, @offset) == @tie
+  }
   claim if @count == 0 {
     @offset == 0 and @samples == [] and every at in @latest { at == layout.start }
   } else {
@@ -97,71 +100,77 @@ spec fn ends_with_frame(run: [u8], at: Int, samples: [Sample]) -> Bool {
     and layout.samples_before(run, at) + frame.samples == samples
 }
 
-// Whether more frames may follow.
-pub spec fn Writer.is_open(self) -> Bool { @count == 0 or @previous_size > header_size }
-
 pub fn Writer.new() -> Writer { Writer {} }
 
-// Writes a frame. One with an empty block ends the run.
+// Writes a block's frame.
 pub fn Writer.add(edit self, first_distance: Int, block: [u8], edit out: List<u8>) {
   require block.size <= blocks.max_bytes - echo_size
   spec added = samples_of(block, first_distance)
-  proved require @is_open(), block.is_empty() == added.is_empty()
+  proved require not added.is_empty()
   claim out.starts_with(old out) and @written == old @written + out[old out.size..]
   claim @samples == old @samples + added
-  claim if block.is_empty() {
-    layout.is_finished(@written) and layout.contents(@written) == @samples
-  } else {
-    @is_open()
-  }
 
-  opening = if @count == 0 { signature } else { "" }
-  at = @offset + opening.size
-  size = header_size + body_size(block)
-  if at + size > max_run_size { run_is_too_long() }
-
-  ones = u64(@count).count_ones()
-  far = if ones == 0 { 0 } else { @latest[ones - 1] }
-  header = header_for(@tie, at, first_distance, block, @previous_size, far)
-  echo = header.last_items(body_size(block) - block.size)
-  out.extend(opening)
+  at = @next_frame()
+  body_size = block.size + echo_size
+  header = @next_header(first_distance, body_size, crc.crc32c(0, block))
+  echo = header.last_items(echo_size)
+  out.extend(@opening())
   out.extend(header)
   out.extend(block)
   out.extend(echo)
 
-  spec more = opening.bytes + header + block + echo
-  spec run = @written + more
-  proof {
-    prove (ones == 0) == (@count == 0)
-    prove layout.tie_at(run, at) == @tie
-    prove layout.is_header(header, at, @tie)
-    prove run[at..at + header_size] == header and run[at + header_size..] == block + echo
-    frame_reads_back(run, at, @tie, header, block, echo)
-    if @count > 0 {
-      layout.links_stay(@written, more, @offset - @previous_size)
-      prove every earlier in @latest { layout.is_linked(run, earlier) } by {
-        layout.links_stay(@written, more, earlier)
-      }
-    }
-
-    prove layout.is_linked(run, at)
-    prove ends_with_frame(run, at, @samples + added)
-    layout.is_reached(run, at)
-  }
-
-  @written = proof_only(run)
+  proof @goes_on_with(header, block, echo)
+  @written = proof_only(@written + (@opening().bytes + header + block + echo))
   @samples = proof_only(@samples + added)
-  @latest[ones] = at
-  @previous_size = u32(size)
+  @latest[u64(@count).count_ones()] = at
+  @previous_size = u32(header_size + body_size)
   @tie = @tie.next(at, header.load_le32(28))
-  @offset = at + size
+  @offset = at + header_size + body_size
   @count += 1
 }
 
-pub fn Writer.end(edit self, edit out: List<u8>) {
-  proved require @is_open()
+// Writes the last frame, which ends the run.
+pub fn Writer.end(take self, edit out: List<u8>) {
+  claim out.starts_with(old out)
+  claim layout.is_finished(@written + out[old out.size..])
+  claim layout.contents(@written + out[old out.size..]) == @samples
+  claim @written.size + out.size - old out.size <= max_run_size
 
-  @add(0, [], edit out)
+  header = @next_header(first_distance: 0, body_size: 0, block_checksum: 0)
+  out.extend(@opening())
+  out.extend(header)
+  proof @goes_on_with(header, [], [])
+}
+
+// What has to be written before the next frame, and where that frame then begins.
+fn Writer.opening(self) -> Str {
+  if @count == 0 { signature } else { "" }
+}
+
+fn Writer.next_frame(self) -> Size { @offset + @opening().size }
+
+fn Writer.far_link(self) -> Size {
+  ones = u64(@count).count_ones()
+  if ones == 0 { 0 } else { @latest[ones - 1] }
+}
+
+fn Writer.next_header(self, first_distance: Int, body_size: Size, block_checksum: u32) -> List<u8> {
+  require body_size <= blocks.max_bytes
+  claim @next_frame() + header_size + body_size <= max_run_size
+  claim @is_next_header(result)
+    and Int.wrap(result.load_le64(0)) == first_distance
+    and result.load_le32(8) == body_size
+    and result.load_le32(12) == block_checksum
+
+  if @next_frame() + header_size + body_size > max_run_size { run_is_too_long() }
+  var header = List<u8>()
+  header.put_le_i64(first_distance)
+  header.put_le32(u32(body_size))
+  header.put_le32(block_checksum)
+  header.put_le32(@previous_size)
+  header.put_le_i64(@far_link())
+  header.put_le32(header_checksum(@tie, @next_frame(), header))
+  header
 }
 
 pub spec fn samples_of(block: [u8], first_distance: Int) -> List<Sample> {
@@ -170,37 +179,6 @@ pub spec fn samples_of(block: [u8], first_distance: Int) -> List<Sample> {
   } else {
     []
   }
-}
-
-fn body_size(block: [u8]) -> Int {
-  if block.is_empty() { 0 } else { block.size + echo_size }
-}
-
-fn header_for(
-  tie: Tie,
-  offset: Size,
-  first_distance: Int,
-  block: [u8],
-  previous_size: u32,
-  far: Size,
-) -> List<u8> {
-  require block.size <= blocks.max_bytes
-  claim result.size == header_size
-    and Int.wrap(result.load_le64(0)) == first_distance
-    and result.load_le32(8) == body_size(block)
-    and result.load_le32(12) == crc.crc32c(0, block)
-    and result.load_le32(16) == previous_size
-    and Int.wrap(result.load_le64(20)) == far
-    and result.load_le32(28) == header_checksum(tie, offset, result[..28])
-
-  var header = List<u8>()
-  header.put_le_i64(first_distance)
-  header.put_le32(u32(body_size(block)))
-  header.put_le32(crc.crc32c(0, block))
-  header.put_le32(previous_size)
-  header.put_le_i64(far)
-  header.put_le32(header_checksum(tie, offset, header))
-  header
 }
 
 pub fn run_is_too_long() -> never { panic("a run is longer than 2^48 bytes") }
