@@ -7,6 +7,20 @@ import ./layout { contents, frame_at, is_whole }
 
 const max_frame_size = header_size + blocks.max_bytes
 
+// A run's bytes are a signature, a frame for each block, and the last frame. The signature gives
+// the first frame's tie.
+type Segment = signature(Tie?) | block(BlockFrame) | last_frame
+
+data BlockFrame { size: Size, samples: List<Sample>, next_tie: Tie? }
+
+fn Segment.size(self) -> Size {
+  match self {
+    :signature(_) => signature.size
+    :block(frame) => frame.size
+    :last_frame => header_size
+  }
+}
+
 pub type Decoder {
   pending: List<u8> = [],
   dropped: Size = 0,  // How much of the run came before `pending`.
@@ -95,18 +109,25 @@ pub fn Decoder.push<E>(edit self, bytes: [u8], visit: fn([Sample]) fails E) fail
   loop {
     decreases @backlog()
 
-    next = @peek_block() catch fault {
+    next = @peek() catch fault {
       @fault = fault
       fail fault
     }
 
-    (size, samples, next_tie) = next else break
-    visit(samples)
+    segment = next else break
+    match segment {
+      :signature(tie) => @tie = tie
+      :block(frame) => {
+        visit(frame.samples)
 
-    // Only now does the block count as given.
-    @used += size
-    @tie = next_tie
-    @given = proof_only(@given + samples)
+        // Only now does the block count as given.
+        @tie = frame.next_tie
+        @given = proof_only(@given + frame.samples)
+      }
+      :last_frame => @has_ended = true
+    }
+
+    @used += segment.size()
   }
 }
 
@@ -140,63 +161,58 @@ fn Decoder.add(edit self, bytes: [u8]) {
   @taken = proof_only(@taken + bytes)
 }
 
-// Reads the next block's frame, as `read_frame` does. It moves past the signature and the last
-// frame, but never past a block or damage, so neither can be skipped by accident.
-fn Decoder.peek_block(edit self) -> (Size, List<Sample>, Tie?)? fails Unreadable {
-  proved require @fault is none
+// Returns what comes next, or none if it isn't all there yet.
+fn Decoder.peek(self) -> Segment? fails Unreadable {
   claim never panics
-  claim @pending.size == old @pending.size and @taken == old @taken and @fault is none
-  claim @given == old @given and @used >= old @used
   claim if fails { is_hopeless(@taken, @given) }
   claim if succeeds {
     match result {
-      some((size, samples, next_tie)) =>
-        has_reached(@taken, @dropped + @used + size, next_tie, @has_ended, @given + samples)
+      some(segment) => @may_pass(segment)
       none => @is_caught_up() and @backlog() < max_frame_size
     }
   }
 
   // This removes the guards in `push`, but only while it's a short claim of its own. If they stay,
   // `stet add` can't prove them in a user's project.
-  claim if succeeds and result is some((size, _, _)) { 0 < size <= @backlog() }
+  claim if succeeds and result is some(segment) { 0 < segment.size() <= @backlog() }
+
+  if @has_ended {
+    if @used < @pending.size { fail :trailing_bytes }
+    return none
+  }
 
   if @dropped + @used == 0 {
-    @tie = frames.read_signature(@pending.first_items(signature.size))
-    if @pending.size < signature.size { return none }
-    @used = signature.size
-    prove has_reached(@taken, @dropped + @used, @tie, @has_ended, @given)
+    tie = frames.read_signature(@pending.first_items(signature.size))
+    return if @pending.size < signature.size { none } else { :signature(tie) }
   }
 
-  if not @has_ended {
-    prove appears_at(@taken, @pending[@used..], @dropped + @used)
-    (size, samples, next_tie) = try read_frame(@pending[@used..], @dropped + @used, @tie)
-    if not samples.is_empty() { return (size, samples, next_tie) }
-    @used += size
-    @has_ended = true
-  }
-
-  if @used < @pending.size { fail :trailing_bytes }
-  none
+  prove appears_at(@taken, @pending[@used..], @dropped + @used)
+  read_frame(@pending[@used..], @dropped + @used, @tie)
 }
 
-// Returns the size and the samples of the frame that's at `offset` in its run, and the next frame's
-// tie, or none if `bytes` is only the start of it.
-fn read_frame(bytes: [u8], offset: Size, tie: Tie?) -> (Size, List<Sample>, Tie?)?
-    fails Unreadable {
+// Whether moving past this segment keeps it in step with the run.
+spec fn Decoder.may_pass(self, segment: Segment) -> Bool {
+  end = @dropped + @used + segment.size()
+  match segment {
+    :signature(tie) => has_reached(@taken, end, tie, @has_ended, @given)
+    :block(frame) => has_reached(@taken, end, frame.next_tie, @has_ended, @given + frame.samples)
+    :last_frame => has_reached(@taken, end, @tie, true, @given)
+  }
+}
+
+// Returns the frame that's at `offset` in its run, or none if `bytes` is only the start of it.
+fn read_frame(bytes: [u8], offset: Size, tie: Tie?) -> Segment? fails Unreadable {
   proved require offset >= layout.start
   claim if succeeds {
-    if result is some((size, _, _)) { 0 < size <= bytes.size } else { bytes.size < max_frame_size }
+    if result is some(found) { 0 < found.size() <= bytes.size } else { bytes.size < max_frame_size }
   }
 
   claim every run: List<u8> {
     if appears_at(run, bytes, offset) and layout.tie_at(run, offset) == tie {
       if fails {
         frame_at(run, offset) is none
-      } else if result is some((size, samples, next_tie)) {
-        frame_at(run, offset) is some(frame)
-          and frame.end == offset + size
-          and frame.samples == samples
-          and (samples.is_empty() or layout.tie_at(run, frame.end) == next_tie)
+      } else if result is some(found) {
+        found.is_frame_at(run, offset)
       } else {
         run.size > offset + bytes.size or frame_at(run, offset) is none
       }
@@ -204,7 +220,20 @@ fn read_frame(bytes: [u8], offset: Size, tie: Tie?) -> (Size, List<Sample>, Tie?
   }
 
   header = frames.read_header(try bytes.slice(0, header_size), offset, tie)
+  if header.is_last() { return :last_frame }
+
   size = header_size + header.body_size
-  if header.is_last() { return (size, [], header.next_tie) }
-  (size, header.samples(try bytes.slice(header_size, size)), header.next_tie)
+  samples = header.samples(try bytes.slice(header_size, size))
+  :block(BlockFrame { size, samples, next_tie: header.next_tie })
+}
+
+spec fn Segment.is_frame_at(self, run: [u8], offset: Int) -> Bool {
+  frame = frame_at(run, offset) else return false
+  frame.end == offset + @size() and match self {
+    :signature(_) => false
+    :block(found) => not frame.samples.is_empty()
+      and found.samples == frame.samples
+      and found.next_tie == layout.tie_at(run, frame.end)
+    :last_frame => frame.samples.is_empty()
+  }
 }
