@@ -27,6 +27,7 @@ pub const signature = "TRK2"
 const untied_signature = "TRK1"
 pub const header_size = 32
 pub const echo_size = 4
+const checksum_at = 28  // In a header, after all the fields that it covers.
 
 // The most that a list can hold, and so the longest run that the proofs can speak of. It's 256 TiB.
 pub const max_run_size = 1 << 48
@@ -124,7 +125,7 @@ pub fn Writer.add(edit self, first_distance: Int, block: [u8], edit out: List<u8
   @samples = proof_only(@samples + added)
   @latest[u64(@count).count_ones()] = at
   @previous_size = u32(header_size + body_size)
-  @tie = @tie.next(at, header.load_le32(28))
+  @tie = @tie.next(at, stored_checksum(header))
   @offset = at + header_size + body_size
   @count += 1
 }
@@ -192,12 +193,19 @@ fn header_checksum(tie: Tie?, offset: Size, fields: [u8]) -> u32 {
   crc.crc32c(crc.crc32c(sum, u64(offset).le_bytes()), fields)
 }
 
+// The checksum that a header holds, which may not be the right one.
+pub fn stored_checksum(header: [u8]) -> u32 {
+  require header.size == header_size
+
+  header.load_le32(checksum_at)
+}
+
 pub fn passes_checksum(header: [u8], offset: Size, tie: Tie?) -> Bool {
   require header.size == header_size
   proved require offset >= signature.size
   claim result == layout.passes_checksum(header, offset, tie)
 
-  header.load_le32(28) == header_checksum(tie, offset, header[..28])
+  stored_checksum(header) == header_checksum(tie, offset, header[..checksum_at])
 }
 
 // The offsets of the frame just before, and of one that's usually much further back.
@@ -238,7 +246,7 @@ pub fn read_header(bytes: [u8], offset: Size, tie: Tie?) -> Header fails Unreada
     body_size: size,
     block_checksum: bytes.load_le32(12),
     links,
-    next_tie: tie?.next(offset, bytes.load_le32(28)),
+    next_tie: tie?.next(offset, stored_checksum(bytes)),
   }
 }
 

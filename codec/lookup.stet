@@ -8,6 +8,10 @@ import ./layout { contents, frame_at, is_linked, samples_from }
 
 part walker, proofs/lookup
 
+// The furthest that `read_at` can be asked for. No encoder passes `frames.max_run_size`, but a
+// lookup takes whatever size its caller gives.
+const max_offset = Size.largest()
+
 // The first frame's header and tie, which say what run every other frame has to be from.
 data Head { header: List<u8>, tie: Tie? } where header.size == header_size
 
@@ -217,7 +221,8 @@ fn header_at<E>(
 
   bytes = read(offset - echo_size, echo_size + header_size, read_at, edit witness)
   if bytes.size < echo_size { fail head.fault_for_missing_frame() }
-  tie = head.tie.map(_ => Tie { first: head.header.load_le32(28), previous: bytes.load_le32(0) })
+  first = frames.stored_checksum(head.header)
+  tie = head.tie.map(_ => Tie { first, previous: bytes.load_le32(0) })
   parse_header(bytes[echo_size..], offset, tie, head, witness)
 }
 
@@ -228,7 +233,7 @@ fn header_after<E>(
   read_at: fn(Size, Size) -> List<u8> fails E,
   edit witness: Witness,
 ) -> Header fails E | Unreadable {
-  require header.end() <= 1 << 56
+  require header.end() <= max_offset
   claim witness.follows(old witness)
   claim if succeeds { result.offset == header.end() }
   claim if head.is_damaged() { never fails Unreadable(:unfinished) }
@@ -263,7 +268,7 @@ fn samples_of<E>(
   read_at: fn(Size, Size) -> List<u8> fails E,
   edit witness: Witness,
 ) -> Block fails E | Unreadable {
-  require header.end() <= 1 << 56
+  require header.end() <= max_offset
   claim witness.follows(old witness)
   claim never fails Unreadable(:unfinished)
   claim if witness.is_served and describes(header, witness.run) and not header.is_last() {

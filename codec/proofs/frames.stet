@@ -13,7 +13,7 @@ spec fn Writer.is_next_header(self, header: [u8]) -> Bool {
 // A frame with such a header follows on from all that has been written.
 proof fn Writer.goes_on_with(self, header: [u8], block: [u8], echo: [u8]) {
   require @is_next_header(header)
-  require if block.is_empty() { echo.is_empty() } else { echo == header[28..] }
+  require if block.is_empty() { echo.is_empty() } else { echo == header[checksum_at..] }
   require header.load_le32(8) == block.size + echo.size <= blocks.max_bytes
   require block.is_empty() or header.load_le32(12) == crc.crc32c(0, block)
 
@@ -32,7 +32,7 @@ proof fn Writer.goes_on_with(self, header: [u8], block: [u8], echo: [u8]) {
   claim if block.is_empty() {
     layout.is_finished(run) and layout.contents(run) == @samples
   } else {
-    layout.tie_at(run, run.size) == @tie.next(at, header.load_le32(28))
+    layout.tie_at(run, run.size) == @tie.next(at, stored_checksum(header))
   }
 
   prove (u64(@count).count_ones() == 0) == (@count == 0)
@@ -55,7 +55,7 @@ proof fn Writer.goes_on_with(self, header: [u8], block: [u8], echo: [u8]) {
 proof fn frame_reads_back(run: [u8], at: Int, tie: Tie, header: [u8], block: [u8], echo: [u8]) {
   require layout.tie_at(run, at) == tie, layout.is_header(header, at, tie)
   require run.size == at + header_size + block.size + echo.size
-  require if block.is_empty() { echo.is_empty() } else { echo == header[28..] }
+  require if block.is_empty() { echo.is_empty() } else { echo == header[checksum_at..] }
   require run[at..at + header_size] == header, run[at + header_size..] == block + echo
   require header.load_le32(8) == block.size + echo.size
   require block.is_empty() or header.load_le32(12) == crc.crc32c(0, block)
@@ -69,7 +69,7 @@ proof fn frame_reads_back(run: [u8], at: Int, tie: Tie, header: [u8], block: [u8
     and frame.samples == samples
     and frame.near == at - header.load_le32(16)
     and frame.far == Int.wrap(header.load_le64(20))
-  claim block.is_empty() or layout.tie_at(run, run.size) == tie.next(at, header.load_le32(28))
+  claim block.is_empty() or layout.tie_at(run, run.size) == tie.next(at, stored_checksum(header))
 }
 
 // A run that stops after any frame but the last holds all the samples so far, and isn't whole.
