@@ -12,7 +12,8 @@ import ./codec/frames
 import ./codec/layout
 import ./codec/lookup
 import ./geometry/formulas { Heights }
-import ./geometry/meaning { height, is_judged, total }
+import ./geometry/markers
+import ./geometry/meaning { height, is_in_order, is_judged, total }
 import ./geometry/promises
 import ./report/criteria
 import ./report/entries
@@ -34,7 +35,7 @@ pub type Profile = promises.Profile
 
 pub type Encoder = encoder.Encoder
 pub type BlockSize = blocks.BlockSize
-pub type OutOfOrder = encoder.OutOfOrder
+pub type OutOfOrder = markers.OutOfOrder
 pub type Decoder = decoder.Decoder
 pub type Unreadable = frames.Unreadable
 pub type RunEnds = lookup.RunEnds
@@ -54,7 +55,7 @@ pub fn encode(
   samples: [Sample],
   block_size: BlockSize = blocks.max_samples,
 ) -> List<u8> fails OutOfOrder {
-  claim succeeds == layout.is_in_order(samples)
+  claim succeeds == is_in_order(samples)
   claim if succeeds { encoder.is_record_of(result, profile, samples) }
 
   var run = Encoder.new(profile, block_size)
@@ -289,7 +290,7 @@ pub proof fn faults_survive(
 // They're in the order of their last samples, and a gap's is the one after it. In a tie, a gap is
 // first, and then defects go by the order of the formulas, and then of their limits.
 pub fn report(criteria: Criteria, samples: [Sample]) -> List<Entry> fails OutOfOrder {
-  claim succeeds == layout.is_in_order(samples)
+  claim succeeds == is_in_order(samples)
   claim if succeeds { is_report(result, criteria, samples) }
 
   var run = Reporter.new(criteria)

@@ -2,34 +2,14 @@
 
 import ../geometry/audit { Audit }
 import ../geometry/formulas { Heights, Sample }
-import ../geometry/meaning
+import ../geometry/markers { OutOfOrder, check_order }
+import ../geometry/meaning { is_in_order }
 import ../geometry/promises { Profile }
 import ../search/tuner { Tuner }
 import ../search/windows
 import ./blocks { BlockSize }
 import ./frames
 import ./layout
-
-// A marker that's less than the one before it. `index` counts the samples of that one call.
-pub data OutOfOrder { index: Size, distance: Int, previous: Int }
-
-OutOfOrder is Shown {
-  fn text(self) -> Text {
-    "sample {@index} goes back from distance {@previous} to {@distance}"
-  }
-}
-
-// Fails if a marker goes back from the one before it, which for the first is `last_distance`.
-pub fn check_order(last_distance: Int, samples: [Sample]) fails OutOfOrder {
-  var previous = last_distance
-  for index, sample in samples {
-    if sample.distance < previous {
-      fail OutOfOrder { index, distance: sample.distance, previous }
-    }
-
-    previous = sample.distance
-  }
-}
 
 pub unique type Encoder {
   audit: Audit,
@@ -47,7 +27,7 @@ pub unique type Encoder {
 
   // What it has written is just what the audit has passed.
   claim @writer.samples == @audit.all_decoded
-  claim layout.is_in_order(@taken())
+  claim is_in_order(@taken())
   claim @last_distance == (@taken().last()?.distance else Int.min_value())
 
 // Every sample that it has taken. The audit has passed all but those that are waiting.
@@ -85,13 +65,13 @@ pub fn Encoder.push(edit self, samples: [Sample]) -> List<u8> fails OutOfOrder {
     samples[i].distance >= if i == 0 { old @last_distance } else { samples[i - 1].distance }
   }
 
-  claim succeeds == layout.is_in_order((old self).taken() + samples)
+  claim succeeds == is_in_order((old self).taken() + samples)
   claim if succeeds { @taken() == (old self).taken() + samples } else { identical(self, old self) }
   claim if succeeds { @written() == (old self).written() + result }
   claim @audit.profile == old @audit.profile and @block_size == old @block_size
 
   check_order(@last_distance, samples)
-  prove layout.is_in_order(@taken() + samples)
+  prove is_in_order(@taken() + samples)
   var out = List<u8>(), taken = 0
   while taken < samples.size {
     decreases (samples.size - taken, @waiting.size)

@@ -3,6 +3,7 @@
 
 import crc
 import ../geometry/formulas { Sample }
+import ../geometry/meaning { is_in_order }
 import ./blocks
 import ./frames { Tie }
 
@@ -146,12 +147,6 @@ pub spec fn samples_before(run: [u8], at: Int) -> List<Sample> {
   if at == start { return [] }
   previous = frame_at(run, frame.near) else return []
   samples_before(run, frame.near) + previous.samples
-}
-
-pub spec fn is_in_order(samples: [Sample]) -> Bool {
-  every i in 0..samples.size {
-    every j in 0..i { samples[j].distance <= samples[i].distance }
-  }
 }
 
 // Whether a run is whole, and can be searched from its last frame.

@@ -1,8 +1,9 @@
 // Finds and decodes a stretch of a finished run by its distance markers.
 
 import ../geometry/formulas { Sample }
+import ../geometry/markers { check_order }
+import ../geometry/meaning { is_in_order }
 import ./blocks { Block, max_samples }
-import ./encoder
 import ./frames { Header, Tie, Unreadable, echo_size, header_size, signature }
 import ./layout { contents, frame_at, is_linked, samples_from }
 

@@ -128,5 +128,5 @@ fn Walker.read_block<E>(
 
 // No encoder writes markers that go back, and a gap or a defect would mean nothing among them.
 fn check_markers(samples: [Sample], header: Header) fails Unreadable {
-  encoder.check_order(Int.min_value(), samples) catch _ { fail :damaged(header.offset) }
+  check_order(Int.min_value(), samples) catch _ { fail :damaged(header.offset) }
 }

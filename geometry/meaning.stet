@@ -3,6 +3,13 @@
 import ./formulas { Formula, Limit, Rail, Sample, Term }
 import ./promises { Profile }
 
+// Whether no marker goes back.
+pub spec fn is_in_order(samples: [Sample]) -> Bool {
+  every i in 0..samples.size {
+    every j in 0..i { samples[j].distance <= samples[i].distance }
+  }
+}
+
 // Whether the place and all that the formula reads there are in a run of this size.
 pub spec fn is_judged(formula: Formula, size: Int, place: Int) -> Bool {
   0 <= place < size and every term in formula.terms { 0 <= place + term.offset < size }

@@ -3,8 +3,8 @@
 // Every limit has the same joining distance, so a defect never ends before one whose last place is
 // earlier. That's why no entry has to be held back for the sake of their order.
 
-import ../codec/layout { is_in_order }
 import ../geometry/formulas { Divisor, Formula, Limit, Sample, Sum }
+import ../geometry/meaning as geometry { is_in_order }
 import ./criteria { Criteria, Length, is_within }
 import ./entries { Defect, Entry, Gap, Value }
 import ./meaning { Check, Extent, listed_defects }

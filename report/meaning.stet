@@ -1,8 +1,7 @@
 // What a report means, in exact arithmetic. Only claims use this, and it calls none of the code.
 
-import ../codec/layout { is_in_order }
 import ../geometry/formulas { Formula, Limit, Sample }
-import ../geometry/meaning as geometry
+import ../geometry/meaning as geometry { is_in_order }
 import ./criteria { Criteria }
 import ./entries { Entry, Gap }
 

@@ -1,8 +1,8 @@
 // Reports on a whole run as its samples arrive.
 
-import ../codec/encoder { OutOfOrder, check_order }
-import ../codec/layout { is_in_order }
 import ../geometry/formulas { Sample }
+import ../geometry/markers { OutOfOrder, check_order }
+import ../geometry/meaning as geometry { is_in_order }
 import ./criteria { Criteria }
 import ./entries { Entry }
 import ./grouper { Grouper }

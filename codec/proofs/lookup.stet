@@ -58,7 +58,7 @@ spec fn has_reached(run: [u8], at: Int, from: Int, to: Int, given: [Sample]) -> 
   opaque
 
   layout.is_whole_from(run, at)
-    and layout.is_in_order(samples_from(run, at))
+    and is_in_order(samples_from(run, at))
     and between(contents(run), from, to) == given + between(samples_from(run, at), from, to)
 }
 
