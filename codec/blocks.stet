@@ -1,12 +1,12 @@
 // A block holds consecutive samples, and can be decoded without any other block.
 //
 //   varint          how many samples there are
-//   zigzag varint   the gap between the first two markers, or 0
-//   numbers         how much each gap differs from the one before (entropy.stet)
+//   zigzag varint   the first stride, or 0
+//   numbers         how much each stride differs from the one before (entropy.stet)
 //   the rest        the left rail and then the right (rails.stet)
 //
-// The first marker is in the block's frame. Gaps wrap around 2^64, so any markers come back
-// exactly.
+// A stride is the distance from one marker to the next. The first marker is in the block's frame.
+// Strides wrap around 2^64, so any markers come back exactly.
 
 import cursor
 import leb128
@@ -38,12 +38,12 @@ fn write_markers(distances: [Int], edit out: List<u8>) {
   require 1 <= distances.size <= max_samples
   claim old out.size <= out.size <= old out.size + 10 + entropy.most_bytes(distances.size)
 
-  var gap = if distances.size > 1 { distances[1] -% distances[0] } else { 0 }
-  leb128.put_zigzag(edit out, gap)
-  var changes = entropy.Writer.new(), previous = distances[0] -% gap
+  var stride = if distances.size > 1 { distances[1] -% distances[0] } else { 0 }
+  leb128.put_zigzag(edit out, stride)
+  var changes = entropy.Writer.new(), previous = distances[0] -% stride
   for distance in distances {
-    changes.put(distance -% previous -% gap, false)
-    (gap, previous) = (distance -% previous, distance)
+    changes.put(distance -% previous -% stride, false)
+    (stride, previous) = (distance -% previous, distance)
   }
 
   changes.finish(edit out)
@@ -65,11 +65,11 @@ fn read_samples(bytes: [u8], first_distance: Int) -> List<Sample> fails Malforme
   count = BlockSize.of(input.varint_size()) else fail Malformed {}
   var samples = List.filled(count, Sample { distance: 0, left: 0, right: 0 })
 
-  var gap = input.zigzag_varint()
-  var distance = first_distance -% gap
+  var stride = input.zigzag_varint()
+  var distance = first_distance -% stride
   entropy.read(edit input, count, (i, change, _) => {
-    gap = gap +% change
-    distance = distance +% gap
+    stride = stride +% change
+    distance = distance +% stride
     samples[i].distance = distance
   })
 

@@ -106,7 +106,7 @@ pub fn Writer.new() -> Writer { Writer {} }
 // Writes a block's frame.
 pub fn Writer.add(edit self, first_distance: Int, block: [u8], edit out: List<u8>) {
   require block.size <= blocks.max_bytes - echo_size
-  spec added = samples_of(block, first_distance)
+  spec added = samples_in(block, first_distance)
   proved require not added.is_empty()
   claim out.starts_with(old out) and @written == old @written + out[old out.size..]
   claim @samples == old @samples + added
@@ -174,7 +174,7 @@ fn Writer.next_header(self, first_distance: Int, body_size: Size, block_checksum
   header
 }
 
-pub spec fn samples_of(block: [u8], first_distance: Int) -> List<Sample> {
+pub spec fn samples_in(block: [u8], first_distance: Int) -> List<Sample> {
   if 1 <= block.size <= blocks.max_bytes {
     blocks.decode(block, first_distance) else []
   } else {

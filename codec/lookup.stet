@@ -75,7 +75,7 @@ pub fn read_between<E>(
 
     proof if witness.is_good() { moves_on(run, header, from, to, witness.given) }
     if header.end() > last.offset { fail :damaged(header.offset) }
-    var samples = samples_of(header, read_at, edit witness)
+    var samples = read_body(header, read_at, edit witness)
     samples.retain(sample => from <= sample.distance <= to)
 
     // These are this frame's share of the stretch.
@@ -264,7 +264,8 @@ fn parse_header(bytes: [u8], offset: Size, tie: Tie?, head: Head, witness: Witne
   frames.read_header(bytes, offset, tie)
 }
 
-fn samples_of<E>(
+// Reads and decodes the block that follows this header.
+fn read_body<E>(
   header: Header,
   read_at: fn(Size, Size) -> List<u8> fails E,
   edit witness: Witness,

@@ -121,7 +121,7 @@ fn Walker.read_block<E>(
   }
 
   if header.end() > @last.offset { fail :damaged(header.offset) }
-  block = samples_of(header, read_at, edit @witness)
+  block = read_body(header, read_at, edit @witness)
   check_markers(block, header)
   block
 }

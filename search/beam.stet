@@ -243,8 +243,8 @@ inline fn order_pairs<flip, upper>(row: Row) -> Row {
 // Each candidate's running total in each open window. A total is stored less the window's least,
 // and plus the least i32, so that one signed comparison tests both bounds.
 type WindowTotals {
-  taps: List<Tap>,
-  windows: List<Window>,
+  taps: List<LaneTap>,
+  windows: List<LaneBounds>,
   rings: List<Row>,
 
   // Each row has ten fields of 3 bits. Counting through the rows, field n is the lane that a
@@ -252,25 +252,27 @@ type WindowTotals {
   ancestry: List<Row>,
 }
 
-data Window { start: i32, ceiling: i32 }
+// A window's Bounds in that form: what its total starts at, and the most that it may reach.
+data LaneBounds { start: i32, ceiling: i32 }
 
 type Index = Int where 0 <= it < 1 << 49
 type Shift = Int where 0 <= it < 30
 
-data Tap {
+// A rule's Tap, and where the lanes keep what it reads and writes.
+data LaneTap {
   left: i32,
   right: i32,
   window: Index,  // The window that it adds to at the block's first sample.
   ring: Index,
   ring_mask: Index,
-  gap: Index,  // The samples since the window's last tap, or the whole block if it had none.
+  delay: Index,  // The samples since the window's last tap, or the whole block if it had none.
   ancestry_row: Index,
   ancestry_shift: Shift,
   is_last: Bool,
 }
 
 // Whether all that these taps read in a block of `count` samples is in lists of these sizes.
-spec fn stay_within(taps: [Tap], count: Int, windows: Int, rings: Int, ancestry: Int) -> Bool {
+spec fn stay_within(taps: [LaneTap], count: Int, windows: Int, rings: Int, ancestry: Int) -> Bool {
   every tap in taps {
     tap.window + count <= windows
       and tap.ring + tap.ring_mask < rings
@@ -286,21 +288,21 @@ inline fn WindowTotals.new(problem: Problem, count: Size) -> WindowTotals {
   proved require problem.is_whole(), count <= problem.heights.count(), count <= blocks.max_samples
   claim result.covers(count)
 
-  var taps = List<Tap>(), all_windows = List<Window>(), rings = List<Row>(), deepest = 0
+  var taps = List<LaneTap>(), all_windows = List<LaneBounds>(), rings = List<Row>(), deepest = 0
   for rule in problem.rules {
     longest = rule.taps.first()?.lead else continue
     ring_size = 1 << longest.bit_width()
     for i, tap in rule.taps {
-      gap = if i == 0 { count } else { min(rule.taps[i - 1].lead - tap.lead, count) }
-      depth = if gap < count { gap - 1 } else { 0 }
+      delay = if i == 0 { count } else { min(rule.taps[i - 1].lead - tap.lead, count) }
+      depth = if delay < count { delay - 1 } else { 0 }
       deepest = max(deepest, depth)
-      taps.push(Tap {
+      taps.push(LaneTap {
         left: tap.left,
         right: tap.right,
         window: all_windows.size + tap.lead,
         ring: rings.size,
         ring_mask: ring_size - 1,
-        gap,
+        delay,
         ancestry_row: depth / 10,
         ancestry_shift: depth % 10 * 3,
         is_last: i == rule.taps.size - 1,
@@ -310,7 +312,7 @@ inline fn WindowTotals.new(problem: Problem, count: Size) -> WindowTotals {
     rings.grow_by(ring_size, [0; width])
     for bounds in rule.windows[..count + longest] {
       start = i32(-(1 << 31)) -% bounds.least
-      all_windows.push(Window { start, ceiling: start +% bounds.most })
+      all_windows.push(LaneBounds { start, ceiling: start +% bounds.most })
     }
   }
 
@@ -334,10 +336,10 @@ inline fn WindowTotals.refuse_breaches(
   edit offers: [Row; 5],
 ) {
   for tap in @taps {
-    window = @windows[tap.window + t]
+    bounds = @windows[tap.window + t]
     slot = tap.ring + ((tap.window + t) & tap.ring_mask)
-    var total = [window.start; width]
-    if t >= tap.gap {
+    var total = [bounds.start; width]
+    if t >= tap.delay {
       var lanes = copy @ancestry[tap.ancestry_row]
       for k in 0..width { lanes[k] >>= tap.ancestry_shift }
       total = gather(@rings[slot], lanes)
@@ -348,10 +350,10 @@ inline fn WindowTotals.refuse_breaches(
     right_up = tap.right *% i32(right_step)
     for k in 0..width {
       down = total[k] +% tap.left *% left[k] +% tap.right *% right[k]
-      offers[0][k] |= if down > window.ceiling { refused } else { 0 }
-      offers[1][k] |= if down +% left_up > window.ceiling { refused } else { 0 }
-      offers[2][k] |= if down +% right_up > window.ceiling { refused } else { 0 }
-      offers[3][k] |= if down +% left_up +% right_up > window.ceiling { refused } else { 0 }
+      offers[0][k] |= if down > bounds.ceiling { refused } else { 0 }
+      offers[1][k] |= if down +% left_up > bounds.ceiling { refused } else { 0 }
+      offers[2][k] |= if down +% right_up > bounds.ceiling { refused } else { 0 }
+      offers[3][k] |= if down +% left_up +% right_up > bounds.ceiling { refused } else { 0 }
     }
   }
 }

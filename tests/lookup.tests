@@ -4,16 +4,16 @@ import trackgeo { Profile, Sample, Unreadable }
 import ./files { FakeFile, Offline }
 import ./runs { at_markers, two_blocks }
 
-type Gap = Int where 0 <= it <= 2
+type Stride = Int where 0 <= it <= 2
 type Small = Int where 1 <= it <= 4
 
 const profile = Profile { height_tolerance: 2, formulas: [trackgeo.twist(2, 2)] }
 
-test "a stretch is just what the whole run has there" (gaps: List<Gap>, block_size: Small) {
-  markers = List.filled_by(gaps.size, i => gaps[..i].sum() - 3)
+test "a stretch is just what the whole run has there" (strides: List<Stride>, block_size: Small) {
+  markers = List.filled_by(strides.size, i => strides[..i].sum() - 3)
   bytes = trackgeo.encode(profile, at_markers(markers), block_size)
   whole = trackgeo.decode(bytes)
-  for from in -4..gaps.sum() {
+  for from in -4..strides.sum() {
     for to in [from - 1, from, from + 3] {
       expected = whole.filter(sample => from <= sample.distance <= to)
       expect trackgeo.decode_between(bytes, from, to) == expected

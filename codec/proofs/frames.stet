@@ -20,7 +20,7 @@ proof fn Writer.goes_on_with(self, header: [u8], block: [u8], echo: [u8]) {
   spec at = @next_frame()
   spec more = @opening().bytes + header + block + echo
   spec run = @written + more
-  spec added = samples_of(block, Int.wrap(header.load_le64(0)))
+  spec added = samples_in(block, Int.wrap(header.load_le64(0)))
 
   require block.is_empty() == added.is_empty()
 
@@ -60,7 +60,7 @@ proof fn frame_reads_back(run: [u8], at: Int, tie: Tie, header: [u8], block: [u8
   require header.load_le32(8) == block.size + echo.size
   require block.is_empty() or header.load_le32(12) == crc.crc32c(0, block)
 
-  spec samples = samples_of(block, Int.wrap(header.load_le64(0)))
+  spec samples = samples_in(block, Int.wrap(header.load_le64(0)))
 
   require block.is_empty() == samples.is_empty()
 
