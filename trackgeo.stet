@@ -308,6 +308,9 @@ pub fn report_between(criteria: Criteria, bytes: [u8], from: Int, to: Int) -> Li
   claim never panics except [window.add_counts]
   claim terminates
 
+  // The slice is always in range, as `read_report` claims. But the prover can't use that claim
+  // inside the closure, and it doesn't follow a report's reads by itself as it does a lookup's. So
+  // only this reader has to test its slice, for the sake of `never panics`.
   var found = List<Entry>()
   read_report_between(
     criteria,

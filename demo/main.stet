@@ -32,6 +32,18 @@ fn record(path: Path, km: Int) -> List<Entry> {
   entries
 }
 
+// A reading function needs a failure of its own. If it failed with the package's `Unreadable`, a
+// `catch e` on the call that it's given to wouldn't compile.
+data FileShrank {}
+
+FileShrank is Shown {
+  fn text(self) -> Text { "the file got shorter as it was being read" }
+}
+
+fn read_at(file: io.File, offset: Size, size: Size) -> List<u8> {
+  file.read_exact(offset, size) else fail FileShrank {}
+}
+
 // Reads only the parts of the file that it needs.
 fn print_stretch(file: io.File, from: Int, to: Int) {
   trackgeo.read_report_between(
@@ -39,7 +51,7 @@ fn print_stretch(file: io.File, from: Int, to: Int) {
     file.size(),
     from,
     to,
-    (offset, size) => file.read_exact(offset, size) else fail trackgeo.Unreadable.unfinished,
+    (offset, size) => read_at(file, offset, size),
     entry => Console.print("  {describe(entry)}"),
   )
 }

@@ -21,3 +21,23 @@ test "the demo finds the same gaps and defects in the file as in the measurement
   expect lines[6] == "As measured:" and lines[2..6] == lines[7..]
   expect printed.contains("at 1 place, with a peak of 10509/2 at 12045 m")
 }
+
+test "a caller who copies the demo's reading function can catch every failure" {
+  with Fs, Disk, FileInfo, FileControl = FakeDisk.new(), Process = FakeProcess.new() {
+    io.save("run.trk", "TRK2")
+    file = io.open("run.trk")
+    var message = ""
+    trackgeo.read_report_between(
+      criteria,
+      99,
+      0,
+      0,
+      (offset, size) => read_at(file, offset, size),
+      _ => {},
+    ) catch e {
+      message = "{e}"
+    }
+
+    expect message == "{FileShrank {}}"
+  }
+}
