@@ -71,7 +71,12 @@ pub fn decode(bytes: [u8]) -> List<Sample> fails Unreadable {
   claim if succeeds { result == layout.contents(bytes) }
 
   var run = Decoder.new(), samples = List<Sample>()
-  run.push(bytes, block => samples.extend(block))
+  run.push(bytes, block => {
+    invariant samples == run.given
+
+    samples.extend(block)
+  })
+
   run.finish()
   samples
 }
