@@ -7,7 +7,7 @@ part of lookup
 // A position between two samples, and the block that it's in. The last frame's block is empty.
 pub type Walker {
   head: Head,
-  pub readonly last: Header,
+  pub readonly last: Header,  // The last frame's.
   header: Header,
   block: Block = [],
   at: Size = 0,

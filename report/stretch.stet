@@ -29,7 +29,7 @@ pub fn read_report<E>(
   // Whatever the file holds, nothing past its end is asked for.
   claim before lookup.read(offset, size, _, _) { offset + size <= run_size }
 
-  start = find_start(criteria, run_size, from, to, read_at) else fail OutsideRun { from, to }
+  start = locate_stretch(criteria, run_size, from, to, read_at) else fail OutsideRun { from, to }
   var onward = Scan { walker: take start.ahead, window: start.window }
   var grouper = Grouper.new(criteria)
 
@@ -52,7 +52,7 @@ data Start { window: Window, behind: Walker, ahead: Walker }
 
 // Returns none if the stretch shares no point with the run. It reads no more once it knows that, so
 // damage further off doesn't get in the way of the refusal.
-fn find_start<E>(
+fn locate_stretch<E>(
   criteria: Criteria,
   run_size: Size,
   from: Int,
