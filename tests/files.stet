@@ -37,8 +37,8 @@ pub data Offline {}
 // Where each frame of a finished run begins, and then where the run ends.
 pub fn frame_bounds(run: [u8]) -> List<Size> {
   var bounds: List<Size> = [4], at = 4
-  while at < run.size {
-    at += 32 + run.load_le32(at + 8)
+  while run.le32(at + 8) is some(body_size) {
+    at += 32 + body_size
     bounds.push(at)
   }
 
